@@ -1,0 +1,32 @@
+// Reads and changes the rows of a healthy table, and keeps its indexes in step with them.
+import ./btree { Forest }
+import ./entry { Index }
+import ./row { Id, Label, Row }
+
+pub fn rows(forest: Forest) -> List<Row> { forest.scan(:rows).map(key => entry.to_row(key)) }
+
+pub fn get(forest: Forest, id: Id) -> Row? {
+  entry.to_row(try forest.scan(:rows, entry.id_prefix(id)).first())
+}
+
+pub fn find(forest: Forest, index: Index, label: Label) -> List<Row> {
+  forest.scan(index.tree, entry.label_prefix(label)).map(key => {
+    get(forest, entry.to_listing(key).id) else panic("a healthy index lists only rows that exist")
+  })
+}
+
+// Returns false if there was no such row.
+pub fn delete(edit forest: Forest, id: Id) -> Bool {
+  held = get(forest, id) else return false
+  forest.remove(:rows, entry.row_key(held))
+  for index in Index.all { forest.remove(index.tree, entry.index_key(index, held)) }
+  true
+}
+
+// Replaces any row that has the same id.
+pub fn put(edit forest: Forest, row: Row) {
+  if get(forest, row.id) == row { return }
+  _ = delete(edit forest, row.id)
+  forest.insert(:rows, entry.row_key(row))
+  for index in Index.all { forest.insert(index.tree, entry.index_key(index, row)) }
+}
