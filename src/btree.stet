@@ -94,7 +94,7 @@ fn Forest.insert_below(edit self, number: Int, key: [u8]) -> Split? {
     edit leaf = @node(number)
     at = leaf.keys.partition_point(held => held < key)
     if leaf.keys.get(at) is some(held) and held == key { return none }
-    leaf.keys.insert(at, key)
+    leaf.keys.insert(at, copy key)
   } else {
     at = child_position(@node(number), key)
     split = try @insert_below(@node(number).children[at], key)
