@@ -1,0 +1,37 @@
+fn free_pages(links: [Int]) -> List<Block> {
+  List.filled_by(links.size, number => page.encode(number, :free(links[number])))
+}
+
+// This change rewrites page 2 and adds page 3.
+fn example() -> Journal {
+  before = free_pages([0, 0, 0])
+  Journal(before, patch.between(before, free_pages([0, 0, 7, 7])))
+}
+
+test "a journal reads back, unless it's cut short or a byte has changed" (position: u16) {
+  var saved = example().encode()
+  at = Int(position) % saved.size
+  expect decode(saved) == example()
+  expect decode(saved[..at]) is none
+  saved[at] ^= 1
+  expect decode(saved) is none
+}
+
+test "a journal fits its file at any point in the change" {
+  expect example().fits(free_pages([0, 0, 0]))
+  expect example().fits(free_pages([0, 0, 7]))
+  expect example().fits(free_pages([0, 0, 0, 7]))
+  expect example().fits(free_pages([0, 0, 7, 7]))
+
+  var torn = free_pages([0, 0, 7, 7])
+  torn[2][..100].fill(255)
+  torn[3].truncate(9)
+  expect example().fits(torn)
+}
+
+test "a journal doesn't fit another file" {
+  expect not example().fits(free_pages([0, 5, 0]))
+  expect not example().fits(free_pages([0, 0, 5]))
+  expect not example().fits(free_pages([0]))
+  expect not example().fits(free_pages([0, 0, 7, 7, 0]))
+}

@@ -1,0 +1,104 @@
+// Reads table files, and rewrites their pages in place under a journal.
+//
+// A change has happened once its journal is saved. Until the journal is removed, readers see the
+// file as if the change were finished, and the next writer finishes it.
+import io
+import system
+import ./journal { Journal }
+import ./page { Block, page_size }
+import ./patch { Patch }
+
+pub type Refusal =
+  | damaged_journal(name: Text)
+  | foreign_journal(name: Text)
+  | stopped(written: Int, total: Int)
+
+pub data Snapshot { blocks: List<Block>, has_unfinished_change: Bool }
+
+// The file is locked for as long as this is held.
+pub type Writer {
+  file: io.File,
+  journal_path: Path,
+  stop_after: Size?,
+  pub readonly blocks: List<Block>,
+  pub readonly has_resumed: Bool,
+}
+
+// The last block is short if the file ends inside a page.
+pub fn to_blocks(contents: [u8]) -> List<Block> {
+  contents.chunks(page_size).map(part => copy part)
+}
+
+// The journal goes beside the file itself, so that it's found through any symbolic link.
+fn journal_path_for(path: Path) -> Path { system.any_path("{io.real_path(path)}.journal") }
+
+// Returns the change that was interrupted, if there was one.
+fn read_journal(journal_path: Path, blocks: [Block]) -> Patch? {
+  saved = io.read(journal_path) catch io.Error { reason: :missing, .. } { return none }
+  found = journal.decode(saved) else fail Refusal.damaged_journal("{journal_path}")
+  if not found.fits(blocks) { fail Refusal.foreign_journal("{journal_path}") }
+  found.patch
+}
+
+pub fn create(path: Path, blocks: [Block]) {
+  leftover: Path = "{path}.journal"
+  if io.exists(leftover) and not io.exists(path) { fail Refusal.foreign_journal("{leftover}") }
+  io.save_new(path, blocks.join([]))
+}
+
+pub fn read(path: Path) -> Snapshot {
+  claim never uses files except [files.read, io.File.lock]
+
+  file = io.open(path)
+  file.lock(shared: true)
+  var blocks = to_blocks(file.read_all())
+  unfinished = read_journal(journal_path_for(path), blocks)
+  if unfinished is some(change) { change.apply(edit blocks) }
+  Snapshot { blocks, has_unfinished_change: unfinished is not none }
+}
+
+// Finishes any interrupted change. `stop_after` interrupts a change on purpose, once that many of
+// its pages have been written.
+pub fn open(path: Path, stop_after: Size? = none) -> Writer {
+  file = io.open_to_write(path, create: false)
+  file.lock()
+  journal_path = journal_path_for(path)
+  var blocks = to_blocks(file.read_all())
+  unfinished = read_journal(journal_path, blocks)
+  if unfinished is some(change) {
+    // Whoever saved the journal may have been killed before its name was durable.
+    io.sync_parent(journal_path)
+    carry_out(file, change, journal_path, stop_after)
+    change.apply(edit blocks)
+  }
+
+  Writer { file, journal_path, stop_after, blocks, has_resumed: unfinished is not none }
+}
+
+pub fn Writer.commit(take self, after: [Block]) {
+  claim if old @blocks == after { io.save_private never called and carry_out never called }
+  claim before carry_out(_, _, _, _) { io.save_private returned _ }
+  claim never uses files except [io.save_private, carry_out]
+
+  if @blocks == after { return }
+  record = Journal(@blocks, patch.between(@blocks, after))
+  io.save_private(@journal_path, record.encode())
+  carry_out(@file, record.patch, @journal_path, @stop_after)
+}
+
+// This writes even the pages that look right already, since after a failed sync a page can read
+// back without being on the disk.
+fn carry_out(file: io.File, change: Patch, journal_path: Path, stop_after: Size?) {
+  // The journal stays until every write has been made, and then synced.
+  claim before io.File.sync(_) { io.File.write_at.calls.size == change.writes.size }
+  claim before io.remove(_, _) { io.File.sync returned _ and io.File.write_at never failed }
+
+  for written, write in change.writes {
+    if written == stop_after { fail Refusal.stopped(written, change.writes.size) }
+    file.write_at(write.number * page_size, write.block)
+  }
+
+  file.resize(change.page_count * page_size)
+  file.sync()
+  io.remove(journal_path)
+}

@@ -1,0 +1,40 @@
+import system { FakeDisk }
+
+with Fs, Disk, FileInfo, FileControl = FakeDisk.new()
+
+fn blocks_of(fills: [u8]) -> List<Block> { fills.map(fill => List.filled(page_size, fill)) }
+
+test "a change can grow or shrink a file, and leaves no journal" {
+  after = each(blocks_of([1, 9, 3, 4]), blocks_of([9]))
+  create("t", blocks_of([1, 2, 3]))
+  open("t").commit(after)
+  expect io.read("t") == after.join([]) and not io.exists("t.journal")
+}
+
+test "a reader sees an interrupted change whole, and the next writer finishes it" {
+  after = blocks_of([7, 2, 8, 9])
+  create("t", blocks_of([1, 2, 3]))
+  expect open("t", stop_after: each(0..3)).commit(after) fails Refusal.stopped(_, 3)
+  interrupted = io.read("t")
+
+  expect read("t") == Snapshot { blocks: after, has_unfinished_change: true }
+  expect io.read("t") == interrupted
+
+  expect open("t").has_resumed
+  expect read("t") == Snapshot { blocks: after, has_unfinished_change: false }
+}
+
+test "a journal isn't applied to another file, or when it's damaged" {
+  create("t", blocks_of([1, 2]))
+  expect open("t", stop_after: 0).commit(blocks_of([1, 9])) fails Refusal.stopped(0, 1)
+
+  io.remove("t")
+  expect create("t", blocks_of([5])) fails Refusal.foreign_journal(_)
+
+  io.save("t", blocks_of([5, 2]).join([]))
+  expect open("t") fails Refusal.foreign_journal(_)
+
+  io.save("t.journal", "junk")
+  expect open("t") fails Refusal.damaged_journal(_)
+  expect io.read("t") == blocks_of([5, 2]).join([])
+}
