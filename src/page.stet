@@ -164,6 +164,19 @@ pub fn decode(number: Int, block: [u8]) -> Page {
   read_page(number, block) catch _ { :unreadable(block) }
 }
 
+pub fn encode_all(pages: [Page]) -> List<Block> {
+  List.filled_by(pages.size, number => encode(number, pages[number]))
+}
+
+// If the file ends inside its last page, the rest of that page reads as zeros.
+pub fn decode_all(blocks: [Block]) -> List<Page> {
+  List.filled_by(blocks.size, number => {
+    var block = copy blocks[number]
+    block.grow_to(page_size, 0)
+    decode(number, block)
+  })
+}
+
 // Returns every cell that's still whole, wherever in the page it is.
 pub fn salvage(block: [u8]) -> List<(Tree, Key)> {
   var cells = List<(Tree, Key)>()
