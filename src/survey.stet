@@ -1,0 +1,202 @@
+// Follows every link in a file that may be damaged, and decides who owns each page.
+//
+// A page is stamped with its tree and its level, or as free, and a claim on it is upheld only if
+// it agrees with that stamp. If two claims do, the one whose range holds the page's keys wins. No
+// page is entered twice, so a loop can't trap the walk.
+import ./entry { Key, Tree }
+import ./finding { Finding, Link, Owner }
+import ./page { Block, Header, Node, Page, no_page, page_size }
+
+pub type Survey {
+  pub readonly pages: List<Page>,
+  pub readonly findings: List<Finding> = [],
+  pub readonly free_list: List<Int> = [],  // As far as it could be followed.
+  upheld: List<Link?>,
+  rejected: List<Link> = [],
+  broken: Set<Owner> = Set(),
+}
+
+// A link that's still to be followed, and what its parent expects there. A root may have any level.
+data Lead { link: Link, level: u8?, low: Key, high: Key? }
+
+pub fn survey(blocks: [Block]) -> Survey {
+  require not blocks.is_empty()
+
+  var found = Survey { pages: page.decode_all(blocks), upheld: List.filled(blocks.size, none) }
+  if found.header() is some(header) {
+    size = blocks.sum(block => block.size)
+    if size != header.page_count * page_size {
+      found.findings.push(:wrong_size(header.page_count, size))
+    }
+
+    for tree in Tree.all { found.walk_tree(tree, header.root(tree)) }
+    found.walk_free_list(header.first_free)
+  } else {
+    found.findings.push(:lost_header)
+  }
+
+  found.report_rejected_links()
+  found.report_loose_pages()
+  found
+}
+
+pub fn Survey.header(self) -> Header? {
+  if @pages[0] is :header(header) { header } else { none }
+}
+
+pub fn Survey.owner(self, number: Int) -> Owner? {
+  if number == 0 { :header } else { @upheld[number]?.owner }
+}
+
+// Whether each of the tree's links led to a readable page of its own. If so, then what wasn't found
+// in the tree isn't in it.
+pub fn Survey.is_whole(self, tree: Tree) -> Bool {
+  @header() is not none and not @broken.has(:tree(tree))
+}
+
+pub fn Survey.is_in_order(self, tree: Tree) -> Bool {
+  not @findings.any(found => found is :out_of_order(_, disordered) and disordered == tree)
+}
+
+// Passes on each of the tree's entries that can be read anywhere in the file, with its page.
+pub fn Survey.each_entry(self, tree: Tree, visit: fn([u8], Int)) {
+  for number, held in @pages {
+    if held is :node(node) and node.tree == tree and node.level == 0 {
+      for key in node.keys { visit(key, number) }
+    } else if held is :unreadable(block) {
+      for (cell_tree, key) in page.salvage(block) {
+        if cell_tree == tree { visit(key, number) }
+      }
+    }
+  }
+}
+
+fn Survey.reject(edit self, link: Link) {
+  @rejected.push(link)
+  @broken.add(link.owner)
+}
+
+// Goes a level at a time, so that rival claims within the tree are weighed together.
+fn Survey.walk_tree(edit self, tree: Tree, root: Int) {
+  if root == no_page { return }
+  link = Link { owner: :tree(tree), from: 0, to: root }
+  var leads: List<Lead> = [Lead { link, level: none, low: [], high: none }]
+  while not leads.is_empty() {
+    var next = List<Lead>()
+    for _, rivals in leads.group_by(lead => lead.link.to) {
+      best = @best_lead(tree, rivals)
+      for at, lead in rivals {
+        if at == best { @follow(tree, lead, edit next) } else { @reject(lead.link) }
+      }
+    }
+
+    leads = next
+  }
+}
+
+// Returns the position of the right claim among several on one page, if any of them is right.
+fn Survey.best_lead(self, tree: Tree, rivals: [Lead]) -> Int? {
+  number = rivals[0].link.to
+  if number == 0 or number >= @pages.size or @upheld[number] is not none { return none }
+  level = rivals[0].level
+  match @pages[number] {
+    :node(node) if node.tree == tree and (level is none or level == node.level) => {
+      rivals.find_max_by(lead => node.keys.count(key => lead.covers(key)))
+    }
+    // With its stamp gone, a page's surviving cells say whose leaf it was.
+    :unreadable(block) if (level else 0) == 0 => {
+      if page.salvage(block).any(cell => cell.0 == tree) { 0 } else { none }
+    }
+    else => none
+  }
+}
+
+fn Lead.covers(self, key: [u8]) -> Bool { key >= @low and (@high is not some(high) or key < high) }
+
+fn Survey.follow(edit self, tree: Tree, lead: Lead, edit next: List<Lead>) {
+  number = lead.link.to
+  @upheld[number] = lead.link
+  :node(node) = @pages[number] else {
+    @broken.add(lead.link.owner)
+    return
+  }
+
+  is_rising = every at in 1..node.keys.size { node.keys[at - 1] < node.keys[at] }
+  if not is_rising or not node.keys.all(key => lead.covers(key)) {
+    @findings.push(:out_of_order(number, tree))
+  }
+
+  for at, child in node.children {
+    // Dividers that are out of order say nothing about the children.
+    has_low = is_rising and at > 0
+    has_high = is_rising and at < node.keys.size
+    next.push(Lead {
+      link: Link { owner: lead.link.owner, from: number, to: child },
+      level: node.level - 1,
+      low: if has_low { node.keys[at - 1] } else { lead.low },
+      high: if has_high { node.keys[at] } else { lead.high },
+    })
+  }
+}
+
+fn Survey.walk_free_list(edit self, first: Int) {
+  var link = Link { owner: :free_list, from: 0, to: first }
+  while link.to != no_page {
+    some(:free(next)) = @pages.get(link.to) else return @reject(link)
+    if @upheld[link.to] is not none { return @reject(link) }
+    @upheld[link.to] = link
+    @free_list.push(link.to)
+    link = Link { owner: :free_list, from: link.to, to: next }
+  }
+}
+
+// Whether a link leads back to a page on the way to it.
+fn Survey.is_loop(self, link: Link) -> Bool {
+  var number = link.from
+  while @upheld[number] is some(parent) {
+    if number == link.to { return true }
+    number = parent.from
+  }
+
+  false
+}
+
+fn Survey.report_rejected_links(edit self) {
+  var disputes = Map<Int, List<Link>>()
+  for link in @rejected {
+    if link.to == 0 or link.to >= @pages.size {
+      @findings.push(:bad_link(link))
+    } else if @is_loop(link) {
+      @findings.push(:looped(link))
+    } else {
+      disputes.get_or_insert(link.to, []).push(link)
+    }
+  }
+
+  for number, links in disputes {
+    if links.size > 1 or @upheld[number] is not none {
+      @findings.push(:claimed_twice(number, @upheld[number], links))
+    } else if @pages[number] is not :unreadable(_) {
+      @findings.push(:bad_link(links[0]))
+    }
+  }
+}
+
+fn Survey.report_loose_pages(edit self) {
+  var orphans = Map<Owner, List<Int>>()
+  for number in 1..@pages.size {
+    stamp: Owner = match @pages[number] {
+      :node(node) => :tree(node.tree)
+      :free(_) => :free_list
+      :header(_) => panic("only page 0 is read as a header")
+      :unreadable(_) => {
+        @findings.push(:unreadable(number))
+        continue
+      }
+    }
+
+    if @upheld[number] is none { orphans.get_or_insert(stamp, []).push(number) }
+  }
+
+  for stamp, numbers in orphans { @findings.push(:orphaned(stamp, numbers)) }
+}
