@@ -1,0 +1,84 @@
+// Decides which version of a row stays in the table, if any.
+import ./entry { Aside, Reason }
+import ./row { Row }
+
+// Whether a witness has this version of a row. One that's damaged can't say no.
+pub type Testimony = yes | no | unsure
+
+// The witnesses are the row tree, the name index and the city index.
+pub data Version { row: Row, witnesses: [Testimony; 3] }
+
+pub data Verdict { kept: Row?, set_aside: List<Aside> }
+
+pub fn Version.votes(self, answer: Testimony) -> Int {
+  claim result
+    == Int(@witnesses[0] == answer) + Int(@witnesses[1] == answer) + Int(@witnesses[2] == answer)
+
+  @witnesses.count(witness => witness == answer)
+}
+
+spec fn deserves_to_stay(versions: [Version], at: Int) -> Bool {
+  versions[at].votes(:yes) >= 1
+    and versions[at].votes(:yes) >= versions[at].votes(:no)
+    and every other in 0..versions.size {
+      other == at or versions[other].votes(:yes) < versions[at].votes(:yes)
+    }
+}
+
+// Returns none for the version that stays.
+fn doubt_about(versions: [Version], at: Int) -> Reason? {
+  require 0 <= at < versions.size
+
+  claim (result is none) == deserves_to_stay(versions, at)
+
+  support = versions[at].votes(:yes)
+  if versions.any(rival => rival.votes(:yes) > support) { return :outvoted }
+  if any other in 0..versions.size { other != at and versions[other].votes(:yes) == support } {
+    return :conflict
+  }
+
+  if support == 0 or support < versions[at].votes(:no) { :unconfirmed } else { none }
+}
+
+// Weighs the different versions that were found of one row.
+pub fn judge(versions: [Version]) -> Verdict {
+  // A version stays exactly if it has more witnesses than any other, and they aren't outnumbered.
+  claim every at in 0..versions.size {
+    if deserves_to_stay(versions, at) { result.kept == versions[at].row }
+  }
+
+  claim if result.kept is some(kept) {
+    any at in 0..versions.size { deserves_to_stay(versions, at) and versions[at].row == kept }
+  }
+
+  // No version is lost, and none is made up.
+  claim every version in versions {
+    result.kept == version.row or any aside in result.set_aside { aside.row == version.row }
+  }
+
+  claim every aside in result.set_aside {
+    any version in versions { version.row == aside.row }
+  }
+
+  // If two versions have as much evidence, and none has more, then none of them is chosen.
+  claim every first in 0..versions.size {
+    every second in 0..first {
+      if every version in versions {
+        version.votes(:yes) <= min(versions[first].votes(:yes), versions[second].votes(:yes))
+      } {
+        result.kept is none
+      }
+    }
+  }
+
+  var verdict = Verdict { kept: none, set_aside: [] }
+  for at, version in versions {
+    if doubt_about(versions, at) is some(reason) {
+      verdict.set_aside.push(Aside { row: version.row, reason })
+    } else {
+      verdict.kept = version.row
+    }
+  }
+
+  verdict
+}
