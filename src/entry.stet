@@ -84,7 +84,8 @@ pub fn Tree.accepts(self, key: [u8]) -> Bool {
   }
 }
 
-// These three take a key from a page, which holds only keys that its tree accepts.
+// These take a key from a page, which holds only keys that its tree accepts.
+pub fn id_in(key: [u8]) -> Id { read_id(key) else panic("not a key that starts with an id") }
 pub fn to_row(key: [u8]) -> Row { read_row(key) else panic("not a row's key") }
 pub fn to_listing(key: [u8]) -> Listing { read_listing(key) else panic("not an index's key") }
 pub fn to_aside(key: [u8]) -> Aside { read_aside(key) else panic("not a key of the review list") }
