@@ -30,6 +30,8 @@ data Witness { index: Index, is_whole: Bool, entries: Map<Key, Mention> }
 
 pub fn Diagnosis.is_healthy(self) -> Bool { @findings.is_empty() }
 
+pub fn Diagnosis.into_pages(take self) -> List<page.Page> { @survey.into_pages() }
+
 pub fn examine(blocks: [Block]) -> Diagnosis {
   if blocks.is_empty() { fail Unrecognized.not_a_table }
   if page.is_other_version(blocks[0]) { fail Unrecognized.other_version }

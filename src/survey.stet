@@ -40,6 +40,8 @@ pub fn survey(blocks: [Block]) -> Survey {
   found
 }
 
+pub fn Survey.into_pages(take self) -> List<Page> { take @pages }
+
 pub fn Survey.header(self) -> Header? {
   if @pages[0] is :header(header) { header } else { none }
 }

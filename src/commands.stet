@@ -1,0 +1,68 @@
+// What each command does with its file.
+import io
+import ./btree { Forest }
+import ./diagnosis
+import ./engine
+import ./entry { Index }
+import ./page { Block }
+import ./row { Id, Label, Row }
+import ./sample
+import ./storage
+
+pub type Problem = damaged | no_such_row(Id) | bad_line(number: Int)
+
+fn print_lines(lines: [Text]) {
+  io.with_stdout(add => for line in lines { add("{line}\n") })
+}
+
+// Only a healthy file opens, so damage can't give a wrong answer, or spread.
+fn open_forest(blocks: [Block]) -> Forest {
+  found = diagnosis.examine(blocks)
+  if not found.is_healthy() { fail Problem.damaged }
+  Forest.of_healthy(found.into_pages())
+}
+
+fn read_table(path: Path) -> Forest { open_forest(storage.read(path).blocks) }
+
+fn change_table<E>(path: Path, change: fn(edit Forest) fails E) {
+  writer = storage.open(path)
+  var forest = open_forest(writer.blocks)
+  change(edit forest)
+  writer.commit(page.encode_all(forest.into_pages()))
+}
+
+pub fn create(path: Path, sample_rows: u32) {
+  storage.create(path, page.encode_all(sample.build(sample_rows).into_pages()))
+}
+
+pub fn put(path: Path, rows: [Row]) {
+  change_table(path, (edit forest) => for each_row in rows { engine.put(edit forest, each_row) })
+}
+
+// All the input is read first, so that the file isn't locked while this waits for it.
+pub fn load(path: Path) {
+  var rows = List<Row>()
+  io.each_stdin_line(
+    line => rows.push(row.from_line(line) else fail Problem.bad_line(rows.size + 1))
+  )
+  put(path, rows)
+}
+
+pub fn delete(path: Path, id: Id) {
+  change_table(path, (edit forest) => {
+    if not engine.delete(edit forest, id) { fail Problem.no_such_row(id) }
+  })
+}
+
+pub fn get(path: Path, id: Id) {
+  found = engine.get(read_table(path), id) else fail Problem.no_such_row(id)
+  print_lines([found.line()])
+}
+
+pub fn find(path: Path, index: Index, label: Label) {
+  print_lines(engine.find(read_table(path), index, label).map(found => found.line()))
+}
+
+pub fn list(path: Path) {
+  print_lines(engine.rows(read_table(path)).map(found => found.line()))
+}
