@@ -1,10 +1,12 @@
 // What each command does with its file.
 import io
 import ./btree { Forest }
+import ./damage
 import ./diagnosis
 import ./engine
 import ./entry { Index }
 import ./page { Block }
+import ./report
 import ./row { Id, Label, Row }
 import ./sample
 import ./storage
@@ -65,4 +67,31 @@ pub fn find(path: Path, index: Index, label: Label) {
 
 pub fn list(path: Path) {
   print_lines(engine.rows(read_table(path)).map(found => found.line()))
+}
+
+// Unlike the commands above, this works on a file that's damaged already.
+pub fn inflict(path: Path, kind: damage.Kind, seed: Int) {
+  writer = storage.open(path)
+  _ = diagnosis.examine(writer.blocks)  // This refuses a file that isn't a table.
+  damaged = damage.inflict(writer.blocks, kind, seed)
+  writer.commit(damaged.blocks)
+  print_lines([damaged.description])
+}
+
+pub fn pages(path: Path) {
+  layout = diagnosis.examine(storage.read(path).blocks).survey
+  print_lines(List.filled_by(layout.pages.size, number => report.page_line(layout, number)))
+}
+
+// Returns true if the file is healthy.
+pub fn check(path: Path) -> Bool {
+  snapshot = storage.read(path)
+  found = diagnosis.examine(snapshot.blocks)
+  if snapshot.has_unfinished_change {
+    print_lines(["interrupted: the journal has a change that repair will finish"])
+  }
+
+  if found.is_healthy() and snapshot.has_unfinished_change { return false }
+  print_lines(report.diagnosis_lines(found))
+  found.is_healthy()
 }

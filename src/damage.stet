@@ -1,4 +1,5 @@
 // Damages a file on purpose. Most kinds leave the checksums right, as a bug in an engine would.
+import cli
 import random { Rng }
 import ./entry { Tree }
 import ./page { Block, Node, Page, no_page, page_size }
@@ -20,6 +21,8 @@ pub type Kind =
   | misplace     // write one page over another
   | header       // fill the header with zeros
   | truncate     // cut off the last page
+
+pub Kind is cli.Cli
 
 // The file has no page that this kind of damage applies to.
 pub type NoTarget {}

@@ -3,6 +3,7 @@ import cli { File }
 import io
 import system
 import ./commands
+import ./damage
 import ./diagnosis
 import ./entry { Index }
 import ./row { Id, Label, Note, Row }
@@ -17,12 +18,21 @@ type Command =
   | get(file: File, id: Id)  // print a row
   | find(file: File, index: Index, value: Label)  // print the rows with this name or city
   | list(file: File)  // print every row
+  | damage(file: File, Damage)  // damage a table on purpose
+  | pages(file: File)  // print each page's owner and links
+  | check(file: File)  // print what's wrong
 
 data Create {
   sample: u32 = 0,  // fill it with N sample rows
 }
 
+data Damage {
+  kind: damage.Kind,
+  seed: Int = 1,  // choose where the damage goes
+}
+
 Command is cli.Cli
+Damage is cli.Cli { kind as "COMMAND" }
 
 const exit_no: u8 = 1
 const exit_failed: u8 = 2
@@ -39,6 +49,9 @@ fn run(command: Command) -> u8 {
     :get(file, id) => commands.get(file.path(), id)
     :find(file, index, value) => commands.find(file.path(), index, value)
     :list(file) => commands.list(file.path())
+    :damage(file, options) => commands.inflict(file.path(), options.kind, options.seed)
+    :pages(file) => commands.pages(file.path())
+    :check(file) => if not commands.check(file.path()) { return exit_no }
   }
 
   0
@@ -68,6 +81,7 @@ fn main() -> u8 {
       storage.Refusal(refusal) => explain_refusal(refusal)
       diagnosis.Unrecognized(:not_a_table) => (exit_failed, "this isn't a table file")
       diagnosis.Unrecognized(:other_version) => (exit_failed, "this is another version's table")
+      damage.NoTarget(_) => (exit_failed, "the file has no page that this damage applies to")
       io.Error(e) => (exit_failed, e.unquoted())
     }
 

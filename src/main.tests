@@ -57,6 +57,46 @@ test "a damaged file doesn't open" with scenarios {
   })
 }
 
+// How the first line about each kind of damage starts.
+table symptom(kind: damage.Kind) -> Str {
+  :shared_page => "claimed twice: page 11, by the row tree (from page 5) and the city index"
+  :freed_page  => "claimed twice: page 14, by the row tree (from page 5) and the free list"
+  :key_order   => "keys out of order: page 14, in the row tree"
+  :tree_loop   => "loop: the city index (from page 10) leads back to page 10"
+  :free_loop   => "loop: the free list (from page 19) leads back to page 22"
+  :orphan      => "orphaned: page 13, of the city index"
+  :lost_row    => "entry with no row: the name index has \"Goran\" for row 41"
+  :lost_entry  => "row with no entry: the name index lacks row 30"
+  :conflict    => "conflict: row 37 has 2 versions"
+  :stale_copy  => "orphaned: page 23, of the row tree"
+  :bit_flip    => "unreadable: page 14"
+  :wipe        => "unreadable: page 14"
+  :misplace    => "unreadable: page 11"
+  :header      => "unreadable: the header"
+  :truncate    => "wrong size: 11264 bytes, but the header says 11776"
+}
+
+test "check names each kind of damage, and changes nothing" with scenarios {
+  kind = each(damage.Kind.all)
+  with_tool(() => {
+    expect run_command("check t") == printed(["healthy: 60 rows, 0 set aside, 23 pages, 3 free"])
+    expect run_command("damage t {kind.name.replace("_", "-")}").exit_code == 0
+    before = read_file_bytes("t")
+    checked = run_command("check t")
+    expect checked.exit_code == 1 and checked.stdout.starts_with(symptom(kind))
+    expect read_file_bytes("t") == before
+  })
+}
+
+test "pages shows who owns each page" with scenarios {
+  with_tool(() => {
+    _ = run_command("damage t orphan")
+    lines = run_command("pages t").stdout
+    expect lines.contains("\n13\tnobody\ta leaf of the city index\t10 entries\n")
+    expect lines.contains("\n22\tthe free list\ta free page\tnext 20\n")
+  })
+}
+
 table Concurrent | arguments: Str {
   put            | "put t 5 Zed Quito"
   delete         | "delete t 5"

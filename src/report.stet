@@ -1,0 +1,108 @@
+// Puts findings into words.
+import ./diagnosis { Diagnosis }
+import ./finding { Finding, Link, Owner }
+import ./page { Page, page_size }
+import ./survey { Survey }
+
+table title(owner: Owner) -> Str {
+  :header     => "the header"
+  :tree(tree) => tree.title
+  :free_list  => "the free list"
+}
+
+// Lists rising numbers briefly, as in "pages 1-3, 7".
+fn numbered(noun: Str, numbers: [Int]) -> Text {
+  var runs = List<Text>(), start = 0
+  for at, number in numbers {
+    if numbers.get(at + 1) is some(next) and next - 1 == number { continue }
+    runs.push(if start == at { "{number}" } else { "{numbers[start]}-{number}" })
+    start = at + 1
+  }
+
+  "{noun}{if numbers.size == 1 { "" } else { "s" }} {runs.join(", ")}"
+}
+
+fn claimant(link: Link) -> Text {
+  "{title(link.owner)} (from {if link.from == 0 { "the header" } else { "page {link.from}" }})"
+}
+
+fn stamp(held: Page) -> Text {
+  match held {
+    :header(_) => "the header"
+    :free(_) => "a free page"
+    :unreadable(_) => "unreadable"
+    :node(node) if node.level == 0 => "a leaf of {node.tree.title}"
+    :node(node) => "a level {node.level} branch of {node.tree.title}"
+  }
+}
+
+fn dispute(held: Page, upheld: Link?, rejected: [Link]) -> Text {
+  losers = rejected.map(link => claimant(link)).join(" and ")
+  winner = upheld else return "by {losers}; no claim holds, since it's {stamp(held)}"
+  grounds = if held is :unreadable(_) {
+    "its surviving entries belong there"
+  } else if rejected.any(link => link.owner == winner.owner) {
+    "its level and keys fit best there"
+  } else {
+    "it's {stamp(held)}"
+  }
+
+  "by {claimant(winner)} and {losers}; the first is right, since {grounds}"
+}
+
+fn finding_line(layout: Survey, found: Finding) -> Text {
+  match found {
+    :lost_header => "unreadable: the header, so nothing links to the other pages"
+    :wrong_size(pages, bytes) =>
+      "wrong size: {bytes} bytes, but the header says {pages * page_size}"
+    :unreadable(number) => "unreadable: page {number}"
+    :claimed_twice(number, upheld, rejected) => {
+      "claimed twice: page {number}, {dispute(layout.pages[number], upheld, rejected)}"
+    }
+    :looped(link) => "loop: {claimant(link)} leads back to page {link.to}"
+    :bad_link(link) => {
+      what = if layout.pages.get(link.to) is some(held) { stamp(held) } else { "past the end" }
+      "bad link: {claimant(link)} leads to page {link.to}, which is {what}"
+    }
+    :out_of_order(number, tree) => "keys out of order: page {number}, in {tree.title}"
+    :orphaned(owner, numbers) => "orphaned: {numbered("page", numbers)}, of {title(owner)}"
+    :entry_without_row(index, listing) => {
+      "entry with no row: {index.tree.title} has \"{listing.label}\" for row {listing.id}"
+    }
+    :row_without_entry(index, id) => "row with no entry: {index.tree.title} lacks row {id}"
+    :conflict(id, count) => "conflict: row {id} has {count} versions"
+  }
+}
+
+pub fn diagnosis_lines(found: Diagnosis) -> List<Text> {
+  if not found.is_healthy() {
+    return found.findings.map(one => finding_line(found.survey, one))
+  }
+
+  var waiting = 0
+  found.survey.each_entry(:review, (_, _) => waiting += 1)
+  rows = found.kept.size.with_noun("row", "rows")
+  pages = found.survey.pages.size.with_noun("page", "pages")
+  ["healthy: {rows}, {waiting} set aside, {pages}, {found.survey.free_list.size} free"]
+}
+
+// Gives each page's number, its owner, what it is and where it leads, with tabs between them.
+pub fn page_line(layout: Survey, number: Int) -> Text {
+  held = layout.pages[number]
+  details = match held {
+    :header(header) => "roots {header.roots}, first free {header.first_free}"
+    :free(next) => "next {next}"
+    :node(node) if node.level == 0 => node.keys.size.with_noun("entry", "entries")
+    :node(node) => "children {node.children}"
+    :unreadable(block) => page.salvage(block).size.with_noun("entry survives", "entries survive")
+  }
+
+  owner = if layout.owner(number) is some(holder) { title(holder) } else { "nobody" }
+  "{number}\t{owner}\t{stamp(held)}\t{details}"
+}
+
+test numbered {
+  "page", [4]                 => "page 4"
+  "page", [1, 2, 3, 7, 9, 10] => "pages 1-3, 7, 9-10"
+  "row", [0, Int.max_value()] => "rows 0, 9223372036854775807"
+}
