@@ -8,15 +8,14 @@ pub type Ledger { pub readonly is_owned: List<Bool>, pub readonly spare: List<Si
     @is_owned[number] or @spare.count(held => held == number) == 1
   }
 
-// Pages that are on the old free list keep their order and are used last, so that as few of them
-// as possible have to be rewritten.
-pub fn Ledger.new(take is_owned: List<Bool>, free_list: [Size]) -> Ledger {
-  require every number in free_list { number < is_owned.size }
+// The spare pages that are in `use_last` are used after all the others, in the order given.
+pub fn Ledger.new(take is_owned: List<Bool>, use_last: [Size]) -> Ledger {
+  require every number in use_last { number < is_owned.size }
 
   claim result.is_owned == old is_owned
 
   var is_placed = copy is_owned, spare = List<Size>()
-  for number in reverse free_list {
+  for number in reverse use_last {
     invariant is_placed.size == is_owned.size
     invariant every held in spare { held < is_owned.size and not is_owned[held] }
     invariant every other in 0..is_owned.size {
@@ -57,7 +56,7 @@ pub fn Ledger.allocate(edit self) -> Size {
   @is_owned.size - 1
 }
 
-test "loose pages are used first, then the free list in its order, and then new ones" {
-  var ledger = Ledger([true, false, false, true, false, false], free_list: [4, 1])
+test "spare pages are used in order, and then new ones" {
+  var ledger = Ledger([true, false, false, true, false, false], use_last: [4, 1])
   expect List.filled_by(5, _ => ledger.allocate()) == [2, 5, 4, 1, 6]
 }

@@ -10,7 +10,7 @@ import ./page { Block, Header, Node, Page, no_page, page_size }
 pub type Survey {
   pub readonly pages: List<Page>,
   pub readonly findings: List<Finding> = [],
-  pub readonly free_list: List<Int> = [],  // As far as it could be followed.
+  pub readonly free_list: List<Size> = [],  // As far as it could be followed.
   upheld: List<Link?>,
   rejected: List<Link> = [],
   broken: Set<Owner> = Set(),

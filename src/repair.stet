@@ -1,0 +1,110 @@
+// Plans a repair: works out every page of the repaired file, without writing anything.
+import ./diagnosis { Diagnosis }
+import ./entry { Aside, Index, Key, Reason, Tree }
+import ./ledger { Ledger }
+import ./page { Block, Header, no_page }
+import ./rebuild { Draft, Run }
+import ./row { Row }
+import ./survey { Survey }
+
+// A tree that has to be built again.
+pub data Rebuild { tree: Tree, keys: List<Key>, runs: List<Run> }
+
+pub data Plan {
+  blocks: List<Block>,  // The whole file, as the repair will leave it.
+  rebuilds: List<Rebuild> = [],
+  freed: List<Int> = [],  // The pages that join the free list.
+}
+
+// `found` is the diagnosis of `blocks`.
+pub fn plan(blocks: [Block], found: Diagnosis) -> Plan {
+  claim if found.is_healthy() { result.blocks == blocks }
+  claim found.is_healthy() or is_faithful(found, result.blocks)
+
+  if found.is_healthy() { return Plan { blocks } }
+  proposed = propose(found)
+  if not is_faithful(found, proposed.blocks) { panic("the repair failed its own check") }
+  proposed
+}
+
+// Whether the repaired file is healthy, and holds exactly the rows that could be read before.
+fn is_faithful(before: Diagnosis, repaired: [Block]) -> Bool {
+  after = diagnosis.examine(repaired) catch _ { return false }
+  after.is_healthy() and after.kept == before.kept and readable_rows(after) == readable_rows(before)
+}
+
+fn readable_rows(found: Diagnosis) -> Set<Key> {
+  var keys = Set<Key>()
+  found.survey.each_entry(:rows, (key, _) => keys.add(key))
+  found.survey.each_entry(:review, (key, _) => keys.add(entry.row_key(entry.to_aside(key).row)))
+  keys
+}
+
+// What earlier repairs set aside stays, and no row is listed twice.
+fn review_keys(found: Diagnosis) -> List<Key> {
+  var asides = List<Aside>()
+  found.survey.each_entry(:review, (key, _) => asides.push(entry.to_aside(key)))
+  for ruling in found.rulings { asides.extend(ruling.verdict.set_aside) }
+
+  var reasons = Map<Row, Reason>()
+  for aside in asides { _ = reasons.get_or_insert(aside.row, aside.reason) }
+  reasons.map((row, reason) => entry.aside_key(Aside { row, reason }))
+}
+
+fn wanted_keys(found: Diagnosis, tree: Tree) -> List<Key> {
+  var keys = match tree {
+    :rows => found.kept.map(row => entry.row_key(row))
+    :names => found.kept.map(row => entry.index_key(Index.name, row))
+    :cities => found.kept.map(row => entry.index_key(Index.city, row))
+    :review => review_keys(found)
+  }
+
+  keys.sort()
+  keys
+}
+
+// Leaves are placed before branches, so this order tends to put a branch back where it was. The
+// free list comes last and keeps its order. Both save writes.
+fn use_last(layout: Survey) -> List<Size> {
+  var branches = List<(u8, u8, Size)>()
+  for number, held in layout.pages {
+    if held is :node(node) and node.level > 0 { branches.push((node.tree.tag, node.level, number)) }
+  }
+
+  branches.sorted().map(branch => branch.2) + layout.free_list
+}
+
+fn propose(found: Diagnosis) -> Plan {
+  layout = found.survey
+
+  // Every page that stays has to be known before any is handed out.
+  var stays = List.filled_by(layout.pages.size, number => number == 0), rebuilds = List<Rebuild>()
+  for tree in Tree.all {
+    keys = wanted_keys(found, tree)
+    if rebuild.is_right(layout, tree, keys) {
+      for number in 0..stays.size {
+        if layout.owner(number) == :tree(tree) { stays[number] = true }
+      }
+    } else {
+      runs = rebuild.divide(layout, tree, keys)
+      for number in runs.filter_map(run => run.kept_page) { stays[number] = true }
+      rebuilds.push(Rebuild { tree, keys, runs })
+    }
+  }
+
+  var draft = Draft { pages: layout.pages, ledger: Ledger(stays, use_last(layout)) }
+  var roots = layout.header()?.roots else [no_page; 4]
+  for job in rebuilds {
+    roots[Int(job.tree)] = draft.build(job.tree, job.keys, job.runs)
+  }
+
+  var first_free = no_page, freed = List<Int>()
+  for number in draft.ledger.spare {
+    draft.pages[number] = :free(first_free)
+    first_free = number
+    if layout.owner(number) != :free_list { freed.push(number) }
+  }
+
+  draft.pages[0] = :header(Header { page_count: draft.pages.size, roots, first_free })
+  Plan { blocks: page.encode_all(draft.pages), rebuilds, freed: freed.sorted() }
+}

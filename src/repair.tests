@@ -1,0 +1,128 @@
+import random
+import ./audit
+import ./btree { Forest }
+import ./damage
+import ./engine
+import ./fixtures { Blows }
+import ./patch
+import ./sample
+
+fn repaired(file: [Block]) -> List<Block> { plan(file, diagnosis.examine(file)).blocks }
+
+// The rules of a repair, as the audit sees them.
+fn expect_good_repair(file: [Block]) {
+  after = repaired(file)
+  contents = audit.contents(after)
+  expect Set.of(contents.rows + contents.review) == audit.readable_rows(file)
+  expect audit.is_sound(file) == (after == file)
+  expect repaired(after) == after
+}
+
+test "after any damage, the file is sound and has every row that could be read" (
+  first: Blows,
+  second: Blows,
+) {
+  // The second round damages a file that has been repaired, and so may have a review list.
+  once = fixtures.battered(fixtures.healthy(), first)
+  expect_good_repair(once)
+  expect_good_repair(fixtures.battered(repaired(once), second))
+}
+
+test "a tree of three levels is repaired too" {
+  file = fixtures.healthy(700)
+  for kind in damage.Kind.all { expect_good_repair(damage.inflict(file, kind, 3).blocks) }
+}
+
+test "damage to the structure alone costs no row, and sets none aside" (seed: u16) {
+  file = fixtures.healthy()
+  kinds: List<damage.Kind> = [
+    :shared_page,
+    :freed_page,
+    :key_order,
+    :tree_loop,
+    :free_loop,
+    :orphan,
+    :lost_entry,
+    :header,
+  ]
+  for kind in kinds {
+    expect audit.contents(repaired(damage.inflict(file, kind, seed).blocks)) == audit.contents(file)
+  }
+}
+
+test "both sides of an unsettled conflict are kept for review, and neither is in the table" {
+  contents = audit.contents(repaired(fixtures.damaged(:conflict)))
+  expect contents.review == ["37\tChen\tAccra\t?", "37\tChen\tAccra\torder 37"]
+  expect contents.rows.size == 59 and not contents.rows.any(line => line.starts_with("37\t"))
+}
+
+test "a small fault takes a small repair" {
+  (kind, writes) = each((damage.Kind.free_loop, 1), (:freed_page, 1), (:orphan, 1), (:key_order, 1))
+  file = fixtures.damaged(kind)
+  expect patch.between(file, repaired(file)).writes.size == writes
+}
+
+// Makes a table's history from random changes to long rows. Returns the file at several times.
+fn history(edit rng: random.Rng) -> List<List<Block>> {
+  var forest = Forest.new(), files = List<List<Block>>()
+  for _ in 0..3 {
+    for _ in 0..25 {
+      id = rng.below(30)
+      label = ["a", "b".repeat(40)][rng.below(2)]
+      engine.put(edit forest, Row { id, name: label, city: label, note: "n".repeat(rng.below(65)) })
+      if rng.chance(0.3) { _ = engine.delete(edit forest, rng.below(30)) }
+    }
+
+    files.push(page.encode_all((copy forest).into_pages()))
+  }
+
+  files
+}
+
+test "lost and torn writes are repaired" (seed: u32) {
+  var rng = random.new(seed)
+  files = history(edit rng)
+  var file = copy files[2]
+  for number, edit block in file {
+    earlier = files[rng.below(2)].get(number) else continue
+    end = [0, 0, 512, rng.below(512)][rng.below(4)]
+    block[..end].copy_from(earlier[..end])
+  }
+
+  expect_good_repair(file)
+}
+
+test "wild links and levels are repaired, even with the right checksums" (seed: u32) {
+  var rng = random.new(seed), pages = sample.build(60).into_pages()
+  reach = pages.size + 2
+  for edit held in pages {
+    if not rng.chance(0.3) { continue }
+    match edit held {
+      :header(header) => header.roots[rng.below(4)] = rng.below(reach)
+      :free(next) => next = rng.below(reach)
+      :node(node) if node.level > 0 => {
+        node.level += u8(rng.below(2))
+        for edit child in node.children {
+          if rng.chance(0.4) { child = rng.below(reach) }
+        }
+      }
+      :node(node) => rng.shuffle(edit node.keys)
+      :unreadable(_) => {}
+    }
+  }
+
+  expect_good_repair(page.encode_all(pages))
+}
+
+test "a file that ends anywhere is repaired" (size: u16) {
+  bytes = fixtures.healthy().join([])
+  kept = bytes[..13 + Int(size) % (bytes.size - 13)]  // Any less isn't recognized as a table.
+  expect_good_repair(kept.chunks(512).map(part => copy part))
+}
+
+test "a repair's own check refuses a file that's damaged or has lost a row" {
+  found = diagnosis.examine(fixtures.damaged(:orphan))
+  expect is_faithful(found, fixtures.healthy())
+  expect not is_faithful(found, fixtures.damaged(:orphan))
+  expect not is_faithful(found, fixtures.healthy(59))
+}
