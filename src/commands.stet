@@ -2,10 +2,12 @@
 import io
 import ./btree { Forest }
 import ./damage
-import ./diagnosis
+import ./diagnosis { Diagnosis }
 import ./engine
 import ./entry { Index }
 import ./page { Block }
+import ./patch
+import ./repair { Plan }
 import ./report
 import ./row { Id, Label, Row }
 import ./sample
@@ -83,15 +85,49 @@ pub fn pages(path: Path) {
   print_lines(List.filled_by(layout.pages.size, number => report.page_line(layout, number)))
 }
 
-// Returns true if the file is healthy.
-pub fn check(path: Path) -> Bool {
+fn print_plan(blocks: [Block], found: Diagnosis, plan: Plan) {
+  print_lines(report.plan_lines(found, plan, patch.between(blocks, plan.blocks)))
+}
+
+// Returns true if the file is healthy. What's found is what will be left to repair once any
+// interrupted change has been finished.
+pub fn check(path: Path, shows_plan: Bool) -> Bool {
+  claim never uses files except [storage.read]
+
   snapshot = storage.read(path)
   found = diagnosis.examine(snapshot.blocks)
   if snapshot.has_unfinished_change {
     print_lines(["interrupted: the journal has a change that repair will finish"])
+    if found.is_healthy() { return false }
   }
 
-  if found.is_healthy() and snapshot.has_unfinished_change { return false }
   print_lines(report.diagnosis_lines(found))
+  if shows_plan and not found.is_healthy() {
+    print_plan(snapshot.blocks, found, repair.plan(snapshot.blocks, found))
+  }
+
   found.is_healthy()
+}
+
+pub fn apply_repair(path: Path, stop_after: Size?) {
+  // A file that's found healthy is never written.
+  claim before storage.Writer.commit(target, _) {
+    any diagnosis.examine(blocks) returned verdict {
+      blocks == target.blocks and not verdict.is_healthy()
+    }
+  }
+
+  claim never uses files except [storage.open, storage.Writer.commit]
+
+  writer = storage.open(path, stop_after)
+  if writer.has_resumed { print_lines(["finished the interrupted change"]) }
+  found = diagnosis.examine(writer.blocks)
+  print_lines(report.diagnosis_lines(found))
+  if found.is_healthy() { return }
+
+  // The report is the only record of what was lost, so nothing is written unless it was printed.
+  plan = repair.plan(writer.blocks, found)
+  print_plan(writer.blocks, found, plan)
+  writer.commit(plan.blocks)
+  print_lines(["repaired"])
 }

@@ -21,6 +21,8 @@ type Command =
   | damage(file: File, Damage)  // damage a table on purpose
   | pages(file: File)  // print each page's owner and links
   | check(file: File)  // print what's wrong
+  | plan(file: File)  // print what's wrong, and how repair would mend it
+  | repair(file: File, Repair)  // print the plan, and carry it out
 
 data Create {
   sample: u32 = 0,  // fill it with N sample rows
@@ -29,6 +31,10 @@ data Create {
 data Damage {
   kind: damage.Kind,
   seed: Int = 1,  // choose where the damage goes
+}
+
+data Repair {
+  stop_after: Size?,  // interrupt the repair once N pages are written
 }
 
 Command is cli.Cli
@@ -51,7 +57,9 @@ fn run(command: Command) -> u8 {
     :list(file) => commands.list(file.path())
     :damage(file, options) => commands.inflict(file.path(), options.kind, options.seed)
     :pages(file) => commands.pages(file.path())
-    :check(file) => if not commands.check(file.path()) { return exit_no }
+    :check(file) => if not commands.check(file.path(), shows_plan: false) { return exit_no }
+    :plan(file) => if not commands.check(file.path(), shows_plan: true) { return exit_no }
+    :repair(file, options) => commands.apply_repair(file.path(), options.stop_after)
   }
 
   0

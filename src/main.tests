@@ -2,7 +2,8 @@
 import server/scenarios {
   CommandResult, check_all_or_nothing, check_concurrent, read_file_bytes, run_command, write_file,
 }
-import ./fixtures
+import ./audit
+import ./fixtures { Blow }
 
 // The machine starts with a healthy table of 60 rows, named t.
 fn with_tool(scene: fn()) {
@@ -95,6 +96,120 @@ test "pages shows who owns each page" with scenarios {
     expect lines.contains("\n13\tnobody\ta leaf of the city index\t10 entries\n")
     expect lines.contains("\n22\tthe free list\ta free page\tnext 20\n")
   })
+}
+
+test "a healthy file is left unchanged, and isn't even written" with scenarios {
+  with_tool(() => {
+    before = read_file_bytes("t")
+    for command in ["check t", "plan t", "repair t", "repair t --stop-after 0"] {
+      expect run_command(command) == printed(["healthy: 60 rows, 0 set aside, 23 pages, 3 free"])
+    }
+
+    expect read_file_bytes("t") == before and read_file_bytes("t.journal") is none
+  })
+}
+
+test "repair carries out the plan that was printed" with scenarios {
+  with_tool(() => {
+    _ = run_command("damage t bit-flip")
+    _ = run_command("damage t stale-copy")
+    _ = run_command("damage t free-loop")
+    before = read_file_bytes("t")
+    planned = run_command("plan t")
+    expect planned == CommandResult { exit_code: 1, stdout: expected_plan }
+    expect read_file_bytes("t") == before
+
+    expect run_command("repair t") == CommandResult { stdout: "{expected_plan}repaired\n" }
+    expect run_command("check t") == printed(["healthy: 59 rows, 1 set aside, 24 pages, 3 free"])
+  })
+}
+
+const expected_plan = """
+  loop: the free list (from page 19) leads back to page 22
+  unreadable: page 14
+  orphaned: page 23, of the row tree
+  conflict: row 37 has 2 versions
+  entry with no row: the name index has "Ada" for row 49
+  entry with no row: the city index has "Perth" for row 49
+  plan:
+    recover rows 45-48, 50-53
+    set aside as outvoted: row 37 "Chen" "?" "order 37" (row tree: unsure, name index: yes, city index: no)
+    keep: row 37 "Chen" "Accra" "order 37" (row tree: yes, name index: yes, city index: yes)
+    give up on row 49: only index entries are left
+    rebuild the row tree: 59 entries, in 6 old and 1 new leaves
+    rebuild the name index: 59 entries, in 3 old and 1 new leaves
+    rebuild the city index: 59 entries, in 4 old and 1 new leaves
+    rebuild the review list: 1 entry, in 0 old and 1 new leaves
+    relink the free list
+    write pages 0, 2, 5, 8, 10, 14, 19, 21, 23
+
+  """
+
+test "a file that isn't a table is never written" with scenarios {
+  with_tool(() => {
+    write_file("t", "Dear Ada")
+    expect run_command("repair t") == refused(2, "this isn't a table file")
+    expect run_command("damage t header") == refused(2, "this isn't a table file")
+    expect read_file_bytes("t") == "Dear Ada".bytes
+  })
+}
+
+// This damage takes a repair that rewrites pages of every tree, and grows the file.
+fn with_damaged_table(scene: fn()) {
+  with_tool(() => {
+    file = fixtures.battered(fixtures.healthy(), [
+      Blow { kind: :conflict, seed: 1 },
+      Blow { kind: :bit_flip, seed: 2 },
+    ])
+    write_file("t", file.join([])[..22 * 512 + 7])
+    scene()
+  })
+}
+
+test "a repair that's stopped after any page ends with the same file" with scenarios {
+  with_damaged_table(() => {
+    damaged = read_file_bytes("t") else panic("it was just written")
+    expect run_command("repair t").exit_code == 0
+    repaired = read_file_bytes("t") else panic("it was just repaired")
+    expect audit.is_sound(storage.to_blocks(repaired))
+    rows = run_command("list t")
+
+    var stop_after = 0
+    loop {
+      write_file("t", damaged)
+      stopped = run_command("repair t --stop-after {stop_after}")
+      if stopped.exit_code == 0 { break }
+      expect stopped.exit_code == 3 and run_command("list t") == rows
+      expect run_command("check t").stdout.starts_with("interrupted")
+
+      // Finishing it can be interrupted too.
+      expect run_command("repair t --stop-after {stop_after / 2}").exit_code == 3
+      expect run_command("repair t").stdout.starts_with("finished the interrupted change\nhealthy")
+      expect read_file_bytes("t") == repaired and read_file_bytes("t.journal") is none
+      stop_after += 1
+    }
+
+    expect stop_after > 5
+  })
+}
+
+test "a backup that's restored over an interrupted repair isn't spoiled" with scenarios {
+  with_tool(() => {
+    _ = run_command("damage t wipe")
+    expect run_command("repair t --stop-after 1").exit_code == 3
+    write_file("t", fixtures.healthy().join([]))
+    expect run_command("repair t").stderr.ends_with("was made for another file; move it away\n")
+    expect read_file_bytes("t") == fixtures.healthy().join([])
+  })
+}
+
+test "whatever fails, a repair happens completely or not at all" with scenarios {
+  with_damaged_table(() => check_all_or_nothing("repair t", reads: ["pages t", "list t"]))
+}
+
+test "a repair can run beside another command" with scenarios {
+  other = each("repair t", "check t", "put t 5 Zed Quito")
+  with_damaged_table(() => check_concurrent("repair t", other))
 }
 
 table Concurrent | arguments: Str {

@@ -1,8 +1,12 @@
-// Puts findings into words.
-import ./diagnosis { Diagnosis }
+// Puts findings and plans into words.
+import ./diagnosis { Diagnosis, Ruling }
 import ./finding { Finding, Link, Owner }
 import ./page { Page, page_size }
+import ./patch { Patch }
+import ./repair { Plan, Rebuild }
+import ./row { Id }
 import ./survey { Survey }
+import ./verdict { Version }
 
 table title(owner: Owner) -> Str {
   :header     => "the header"
@@ -84,6 +88,57 @@ pub fn diagnosis_lines(found: Diagnosis) -> List<Text> {
   rows = found.kept.size.with_noun("row", "rows")
   pages = found.survey.pages.size.with_noun("page", "pages")
   ["healthy: {rows}, {waiting} set aside, {pages}, {found.survey.free_list.size} free"]
+}
+
+fn ruling_line(ruling: Ruling, version: Version) -> Text {
+  row = version.row
+  aside = ruling.verdict.set_aside.first_where(aside => aside.row == row)
+  action = if aside is some(doubted) { "set aside as {doubted.reason.name}" } else { "keep" }
+  [tree, names, cities] = version.witnesses
+  "{action}: row {row.id} \"{row.name}\" \"{row.city}\" \"{row.note}\""
+    + " (row tree: {tree.name}, name index: {names.name}, city index: {cities.name})"
+}
+
+fn rebuild_line(job: Rebuild) -> Text {
+  if job.keys.is_empty() { return "leave {job.tree.title} empty" }
+  kept = job.runs.count(run => run.kept_page is not none)
+  entries = job.keys.size.with_noun("entry", "entries")
+  "rebuild {job.tree.title}: {entries}, in {kept} old and {job.runs.size - kept} new leaves"
+}
+
+// Returns the ids that an index remembers, but that no readable row has.
+fn lost_ids(found: Diagnosis) -> List<Id> {
+  readable = Set.of(found.kept.map(row => row.id) + found.rulings.map(ruling => ruling.id))
+  var ids = Set<Id>()
+  for one in found.findings {
+    if one is :entry_without_row(_, listing) and not readable.has(listing.id) {
+      ids.add(listing.id)
+    }
+  }
+
+  ids.keys().sorted()
+}
+
+pub fn plan_lines(found: Diagnosis, plan: Plan, change: Patch) -> List<Text> {
+  var steps = List<Text>()
+  if not found.recovered.is_empty() { steps.push("recover {numbered("row", found.recovered)}") }
+  for ruling in found.rulings {
+    for version in ruling.versions { steps.push(ruling_line(ruling, version)) }
+  }
+
+  lost = lost_ids(found)
+  if not lost.is_empty() {
+    steps.push("give up on {numbered("row", lost)}: only index entries are left")
+  }
+
+  for job in plan.rebuilds { steps.push(rebuild_line(job)) }
+  if not plan.freed.is_empty() { steps.push("free {numbered("page", plan.freed)}") }
+  if not found.survey.is_free_list_whole() { steps.push("relink the free list") }
+  steps.push("write {numbered("page", change.writes.map(write => write.number))}")
+
+  var lines: List<Text> = ["plan:"]
+  for step in steps { lines.push("  {step}") }
+  lines
 }
 
 // Gives each page's number, its owner, what it is and where it leads, with tabs between them.

@@ -56,6 +56,10 @@ pub fn Survey.is_whole(self, tree: Tree) -> Bool {
   @header() is not none and not @broken.has(:tree(tree))
 }
 
+pub fn Survey.is_free_list_whole(self) -> Bool {
+  @header() is not none and not @broken.has(:free_list)
+}
+
 pub fn Survey.is_in_order(self, tree: Tree) -> Bool {
   not @findings.any(found => found is :out_of_order(_, disordered) and disordered == tree)
 }
