@@ -13,7 +13,12 @@ import ./row { Id, Label, Row }
 import ./sample
 import ./storage
 
-pub type Problem = damaged | no_such_row(Id) | bad_line(number: Int)
+pub type Problem =
+  | damaged
+  | no_such_row(Id)
+  | not_in_review(Id)
+  | no_such_version(Id, version: Int)
+  | bad_line(number: Int)
 
 fn print_lines(lines: [Text]) {
   io.with_stdout(add => for line in lines { add("{line}\n") })
@@ -69,6 +74,29 @@ pub fn find(path: Path, index: Index, label: Label) {
 
 pub fn list(path: Path) {
   print_lines(engine.rows(read_table(path)).map(found => found.line()))
+}
+
+pub fn review(path: Path) {
+  var lines = List<Text>()
+  for versions in engine.review_list(read_table(path)).chunks_by(aside => aside.row.id) {
+    for at, aside in versions {
+      lines.push("{aside.row.id}\t{at + 1}\t{aside.reason.name}\t{aside.row.fields()}")
+    }
+  }
+
+  print_lines(lines)
+}
+
+// Ends a row's review, and puts the version with this number in the table, if one is chosen.
+pub fn settle(path: Path, id: Id, chosen: u32?) {
+  change_table(path, (edit forest) => {
+    versions = engine.withdraw(edit forest, id)
+    if versions.is_empty() { fail Problem.not_in_review(id) }
+    if chosen is some(number) {
+      version = versions.get(Int(number) - 1) else fail Problem.no_such_version(id, number)
+      engine.put(edit forest, version)
+    }
+  })
 }
 
 // Unlike the commands above, this works on a file that's damaged already.

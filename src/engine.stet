@@ -1,6 +1,6 @@
 // Reads and changes the rows of a healthy table, and keeps its indexes in step with them.
 import ./btree { Forest }
-import ./entry { Index }
+import ./entry { Aside, Index }
 import ./row { Id, Label, Row }
 
 pub fn rows(forest: Forest) -> List<Row> { forest.scan(:rows).map(key => entry.to_row(key)) }
@@ -29,4 +29,16 @@ pub fn put(edit forest: Forest, row: Row) {
   _ = delete(edit forest, row.id)
   forest.insert(:rows, entry.row_key(row))
   for index in Index.all { forest.insert(index.tree, entry.index_key(index, row)) }
+}
+
+// Returns what's waiting for review, with each row's versions together.
+pub fn review_list(forest: Forest) -> List<Aside> {
+  forest.scan(:review).map(key => entry.to_aside(key))
+}
+
+// Takes every version of a row off the review list, and returns them in the list's order.
+pub fn withdraw(edit forest: Forest, id: Id) -> List<Row> {
+  keys = forest.scan(:review, entry.id_prefix(id))
+  for key in keys { forest.remove(:review, key) }
+  keys.map(key => entry.to_aside(key).row)
 }

@@ -23,6 +23,9 @@ type Command =
   | check(file: File)  // print what's wrong
   | plan(file: File)  // print what's wrong, and how repair would mend it
   | repair(file: File, Repair)  // print the plan, and carry it out
+  | review(file: File)  // print the rows that repairs have set aside
+  | accept(file: File, id: Id, version: u32)  // put one of them in the table, and drop its rivals
+  | discard(file: File, id: Id)  // drop every version of a row that was set aside
 
 data Create {
   sample: u32 = 0,  // fill it with N sample rows
@@ -60,15 +63,20 @@ fn run(command: Command) -> u8 {
     :check(file) => if not commands.check(file.path(), shows_plan: false) { return exit_no }
     :plan(file) => if not commands.check(file.path(), shows_plan: true) { return exit_no }
     :repair(file, options) => commands.apply_repair(file.path(), options.stop_after)
+    :review(file) => commands.review(file.path())
+    :accept(file, id, version) => commands.settle(file.path(), id, chosen: version)
+    :discard(file, id) => commands.settle(file.path(), id, chosen: none)
   }
 
   0
 }
 
 table explain_problem(problem: commands.Problem) -> (u8, Text) {
-  :damaged          => (exit_failed, "the file is damaged, and won't open until it's repaired")
-  :no_such_row(id)  => (exit_no, "there's no row {id}")
-  :bad_line(number) => (
+  :damaged                      => (exit_failed, "the file is damaged, and won't open until it's repaired")
+  :no_such_row(id)              => (exit_no, "there's no row {id}")
+  :not_in_review(id)            => (exit_no, "row {id} isn't set aside")
+  :no_such_version(id, version) => (exit_no, "row {id} has no version {version}")
+  :bad_line(number)             => (
     exit_failed,
     "line {number}: expected an id, a name and a city of up to 40 bytes, and a note of up to 64",
   )

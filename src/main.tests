@@ -154,6 +154,35 @@ test "a file that isn't a table is never written" with scenarios {
   })
 }
 
+test "both rows of a conflict wait for review, until one is accepted" with scenarios {
+  with_tool(() => {
+    _ = run_command("damage t conflict")
+    expect run_command("repair t").exit_code == 0
+    expect run_command("get t 37") == refused(1, "there's no row 37")
+    expect run_command("accept t 37 3") == refused(1, "row 37 has no version 3")
+    expect run_command("accept t 37 0") == refused(1, "row 37 has no version 0")
+    expect run_command("review t")
+      == printed(["37\t1\tconflict\tChen\tAccra\t?", "37\t2\tconflict\tChen\tAccra\torder 37"])
+
+    expect run_command("accept t 37 2") == printed([])
+    expect run_command("review t") == printed([])
+    expect audit.contents(storage.to_blocks(read_file_bytes("t") else []))
+      == audit.contents(fixtures.healthy())
+  })
+}
+
+test "discarding an outvoted row leaves the winner, and other rows' versions" with scenarios {
+  with_tool(() => {
+    _ = run_command("damage t stale-copy")
+    _ = run_command("damage t conflict --seed 2")
+    expect run_command("repair t").exit_code == 0
+    expect run_command("discard t 37") == printed([])
+    expect run_command("discard t 37") == refused(1, "row 37 isn't set aside")
+    expect run_command("get t 37") == printed(["37\tChen\tAccra\torder 37"])
+    expect run_command("review t").stdout.lines().size == 2
+  })
+}
+
 // This damage takes a repair that rewrites pages of every tree, and grows the file.
 fn with_damaged_table(scene: fn()) {
   with_tool(() => {
