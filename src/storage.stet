@@ -29,6 +29,12 @@ pub fn to_blocks(contents: [u8]) -> List<Block> {
   contents.chunks(page_size).map(part => copy part)
 }
 
+fn read_blocks(file: io.File) -> List<Block> {
+  // A pipe or a device might never end.
+  if file.stat().kind != :file { fail file.error(:not_file) }
+  to_blocks(file.read_all())
+}
+
 // The journal goes beside the file itself, so that it's found through any symbolic link.
 fn journal_path_for(path: Path) -> Path { system.any_path("{io.real_path(path)}.journal") }
 
@@ -51,7 +57,7 @@ pub fn read(path: Path) -> Snapshot {
 
   file = io.open(path)
   file.lock(shared: true)
-  var blocks = to_blocks(file.read_all())
+  var blocks = read_blocks(file)
   unfinished = read_journal(journal_path_for(path), blocks)
   if unfinished is some(change) { change.apply(edit blocks) }
   Snapshot { blocks, has_unfinished_change: unfinished is not none }
@@ -63,7 +69,7 @@ pub fn open(path: Path, stop_after: Size? = none) -> Writer {
   file = io.open_to_write(path, create: false)
   file.lock()
   journal_path = journal_path_for(path)
-  var blocks = to_blocks(file.read_all())
+  var blocks = read_blocks(file)
   unfinished = read_journal(journal_path, blocks)
   if unfinished is some(change) {
     // Whoever saved the journal may have been killed before its name was durable.

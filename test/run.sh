@@ -2,8 +2,50 @@
 # Tries the built program, $PROGRAM, on real files. It runs in an empty folder.
 set -eu
 
+# Runs the program, saves what it prints in the files out and err, and checks its exit code.
+expect_exit() {
+  expected=$1
+  shift
+  code=0
+  "$PROGRAM" "$@" > out 2> err || code=$?
+  [ "$code" = "$expected" ] || { echo "$*: exit code $code, not $expected: $(cat err)"; exit 1; }
+}
+
 mkdir tables
-"$PROGRAM" create tables/t --sample 100
-"$PROGRAM" put "$PWD/tables/t" 500 Zed Quito
-test "$("$PROGRAM" list tables/t | wc -l)" = 101
+expect_exit 0 create tables/t --sample 100
+expect_exit 0 put "$PWD/tables/t" 500 Zed Quito
+"$PROGRAM" list tables/t > rows
+test "$(wc -l < rows)" = 101
+
+# A healthy file is left unchanged.
+cp tables/t healthy
+expect_exit 0 repair tables/t
+cmp healthy tables/t
+
+# A repair that's interrupted through a link is finished under the file's own name.
+for kind in shared-page freed-page key-order tree-loop; do expect_exit 0 damage tables/t $kind; done
+expect_exit 1 check tables/t
+cp tables/t uninterrupted
+expect_exit 0 repair uninterrupted
+ln -s tables/t link
+expect_exit 3 repair link --stop-after 1
+test -f tables/t.journal
+expect_exit 0 repair tables/t
+cmp uninterrupted tables/t
 test "$(ls tables)" = t
+"$PROGRAM" list tables/t | cmp - rows
+
+# Nothing is repaired if the report can't be printed.
+expect_exit 0 damage tables/t wipe
+cp tables/t damaged
+if [ -w /dev/full ]; then
+  if "$PROGRAM" repair tables/t > /dev/full 2> err; then exit 1; fi
+  cmp damaged tables/t
+fi
+
+# What isn't a file is refused, and a pipe isn't waited for.
+mkfifo pipe
+for name in pipe tables missing; do
+  expect_exit 2 check $name
+  expect_exit 2 repair $name
+done
