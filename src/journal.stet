@@ -31,6 +31,12 @@ fn fingerprint(file: [Block], patch: Patch) -> u64? {
   sum
 }
 
+// Returns the first page that the old file lacked all or part of. The patch writes every page from
+// there on.
+pub fn Journal.first_added_page(self) -> Size? {
+  @patch.writes[try @replaced.find_where(block => block.size < page.page_size)].number
+}
+
 pub fn Journal.encode(self) -> List<u8> {
   var saved = bytes.encode(self)
   saved.put_be64(crc.crc64(0, saved))

@@ -35,3 +35,13 @@ test "a journal doesn't fit another file" {
   expect not example().fits(free_pages([0]))
   expect not example().fits(free_pages([0, 0, 7, 7, 0]))
 }
+
+test "a journal knows where its file started to grow" {
+  expect example().first_added_page() == 3
+
+  after = free_pages([0, 0, 0])
+  var before = free_pages([0, 5, 0])
+  expect Journal(before, patch.between(before, after)).first_added_page() is none
+  before[2].truncate(7)
+  expect Journal(before, patch.between(before, after)).first_added_page() == 2
+}

@@ -236,6 +236,11 @@ test "whatever fails, a repair happens completely or not at all" with scenarios 
   with_damaged_table(() => check_all_or_nothing("repair t", reads: ["pages t", "list t"]))
 }
 
+test "a repair that grew the file lasts, though its first sync failed" with scenarios {
+  faults = "error(Disk.sync_yielding, 3, failed(other)), late_power_loss(after_failed_sync, 1)"
+  with_damaged_table(() => check_all_or_nothing("repair t", reads: ["pages t"], replay: faults))
+}
+
 test "a repair can run beside another command" with scenarios {
   other = each("repair t", "check t", "put t 5 Zed Quito")
   with_damaged_table(() => check_concurrent("repair t", other))

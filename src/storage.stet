@@ -39,11 +39,11 @@ fn read_blocks(file: io.File) -> List<Block> {
 fn journal_path_for(path: Path) -> Path { system.any_path("{io.real_path(path)}.journal") }
 
 // Returns the change that was interrupted, if there was one.
-fn read_journal(journal_path: Path, blocks: [Block]) -> Patch? {
+fn read_journal(journal_path: Path, blocks: [Block]) -> Journal? {
   saved = io.read(journal_path) catch io.Error { reason: :missing, .. } { return none }
   found = journal.decode(saved) else fail Refusal.damaged_journal("{journal_path}")
   if not found.fits(blocks) { fail Refusal.foreign_journal("{journal_path}") }
-  found.patch
+  found
 }
 
 pub fn create(path: Path, blocks: [Block]) {
@@ -59,7 +59,7 @@ pub fn read(path: Path) -> Snapshot {
   file.lock(shared: true)
   var blocks = read_blocks(file)
   unfinished = read_journal(journal_path_for(path), blocks)
-  if unfinished is some(change) { change.apply(edit blocks) }
+  if unfinished is some(record) { record.patch.apply(edit blocks) }
   Snapshot { blocks, has_unfinished_change: unfinished is not none }
 }
 
@@ -71,11 +71,14 @@ pub fn open(path: Path, stop_after: Size? = none) -> Writer {
   journal_path = journal_path_for(path)
   var blocks = read_blocks(file)
   unfinished = read_journal(journal_path, blocks)
-  if unfinished is some(change) {
+  if unfinished is some(record) {
     // Whoever saved the journal may have been killed before its name was durable.
     io.sync_parent(journal_path)
-    carry_out(file, change, journal_path, stop_after)
-    change.apply(edit blocks)
+
+    // If a sync failed, the space that the file had just gained stays lost until it's cut off.
+    if record.first_added_page() is some(number) { file.resize(number * page_size) }
+    carry_out(file, record.patch, journal_path, stop_after)
+    record.patch.apply(edit blocks)
   }
 
   Writer { file, journal_path, stop_after, blocks, has_resumed: unfinished is not none }
