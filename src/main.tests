@@ -1,4 +1,5 @@
 // These tests run the real main on a simulated machine.
+import crc
 import server/scenarios {
   CommandResult, check_all_or_nothing, check_concurrent, read_file_bytes, run_command, write_file,
 }
@@ -151,6 +152,17 @@ test "a file that isn't a table is never written" with scenarios {
     expect run_command("repair t") == refused(2, "this isn't a table file")
     expect run_command("damage t header") == refused(2, "this isn't a table file")
     expect read_file_bytes("t") == "Dear Ada".bytes
+  })
+}
+
+test "another version's table isn't repaired" with scenarios {
+  var file = fixtures.healthy().join([])
+  file[13] = 2
+  file.store_be32(0, crc.crc32c(0, file[4..512]))
+  with_tool(() => {
+    write_file("t", file)
+    expect run_command("repair t") == refused(2, "this is another version's table")
+    expect read_file_bytes("t") == file
   })
 }
 

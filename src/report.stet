@@ -155,9 +155,3 @@ pub fn page_line(layout: Survey, number: Int) -> Text {
   owner = if layout.owner(number) is some(holder) { title(holder) } else { "nobody" }
   "{number}\t{owner}\t{stamp(held)}\t{details}"
 }
-
-test numbered {
-  "page", [4]                 => "page 4"
-  "page", [1, 2, 3, 7, 9, 10] => "pages 1-3, 7, 9-10"
-  "row", [0, Int.max_value()] => "rows 0, 9223372036854775807"
-}

@@ -1,0 +1,37 @@
+import ./fixtures { Blows }
+
+test numbered {
+  "page", [4]                 => "page 4"
+  "page", [1, 2, 3, 7, 9, 10] => "pages 1-3, 7, 9-10"
+  "row", [0, Int.max_value()] => "rows 0, 9223372036854775807"
+}
+
+test "a dispute says which claim is right, and why" {
+  first = Link { owner: :tree(:rows), from: 5, to: 9 }
+  second = Link { ..first, from: 6 }
+  free = Link { owner: :free_list, from: 0, to: 9 }
+  leaf: Page = :node(page.Node { tree: :rows, keys: [] })
+
+  expect dispute(leaf, first, [second]).ends_with("since its level and keys fit best there")
+  expect dispute(:unreadable([]), first, [free])
+    == "by the row tree (from page 5) and the free list (from the header); "
+      + "the first is right, since its surviving entries belong there"
+  expect dispute(:free(0), none, [first, second])
+    .ends_with("no claim holds, since it's a free page")
+}
+
+test "any damage can be put into words, and its plan writes something" (blows: Blows) {
+  file = fixtures.battered(fixtures.healthy(), blows)
+  found = diagnosis.examine(file)
+  for number in 0..file.size {
+    expect page_line(found.survey, number).starts_with("{number}\t")
+  }
+
+  expect diagnosis_lines(found)[0].starts_with("healthy") == found.is_healthy()
+  if found.is_healthy() { return }
+
+  plan = repair.plan(file, found)
+  change = patch.between(file, plan.blocks)
+  expect not change.writes.is_empty()
+  expect plan_lines(found, plan, change).last() is some(line) and line.starts_with("  write page")
+}
