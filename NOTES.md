@@ -12,3 +12,16 @@
 4. After a repair, every page has exactly one owner or is free, and the indexes match the rows.
 5. Wherever a repair or any other change is interrupted, running it again ends with the same file as if it hadn't been.
 6. No damage makes the tool crash or hang, and a damaged file never answers a query.
+
+## Other rules
+- A file is refused, and never written, if it has neither the header's magic word nor one undamaged page in its right place, or if its header is a later version's.
+- While a journal is waiting, readers see the file as if the change were finished, `check` exits with 1, and the next command that writes finishes it.
+- A journal that's damaged, or was made for another file, such as one that a backup has replaced, stops every command until someone moves it away.
+- The journal goes beside the file that a symbolic link leads to, and only its owner can read it. A second hard link to the file doesn't find it.
+- `repair` writes nothing if it can't print its plan. It needs permission to write even a healthy file.
+- `--stop-after` counts from a change's first page, even when it's finishing an interrupted one.
+- A repair never shrinks a file, and grows it only if there's no free page. It wipes the pages that it frees, as a delete does.
+- An index entry in a page that its index doesn't link to counts as a yes only if that index is broken. Otherwise it may be an old copy, and counts for neither side.
+- Rows that were set aside stay through later repairs, and don't make a file unhealthy.
+- Text can't have ASCII control characters, and `find` matches it byte for byte.
+- Commands on one file wait for each other.
