@@ -16,18 +16,11 @@ pub fn Ledger.new(take is_owned: List<Bool>, use_last: [Size]) -> Ledger {
 
   var is_placed = copy is_owned, spare = List<Size>()
   for number in reverse use_last {
-    invariant is_placed.size == is_owned.size
-    invariant every held in spare { held < is_owned.size and not is_owned[held] }
-    invariant every other in 0..is_owned.size {
-      spare.count(held => held == other) + Int(is_owned[other]) == Int(is_placed[other])
-    }
-
     if not is_placed[number] { spare.push(number) }
     is_placed[number] = true
   }
 
   for number in reverse 0..is_owned.size {
-    invariant every held in spare { held < is_owned.size and not is_owned[held] }
     invariant every other in 0..is_owned.size {
       spare.count(held => held == other) + Int(is_owned[other])
         == Int(is_placed[other] or other >= number)

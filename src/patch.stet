@@ -42,7 +42,6 @@ pub fn Patch.apply(self, edit file: List<Block>) {
   file.grow_to(@page_count, [])
   spec resized = file
   for at, write in @writes {
-    invariant file.size == @page_count
     invariant every number in 0..file.size {
       (any done in @writes[..at] { done.number == number and file[number] == done.block })
         or (file[number] == resized[number]
