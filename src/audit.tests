@@ -9,12 +9,21 @@ pub data Contents { rows: List<Text>, review: List<Text> }
 
 fn word(bytes: [u8], at: Int) -> Int { bytes.load_be32(at) }
 
+// The rest of a page that's cut short reads as zeros.
+fn padded(file: [List<u8>]) -> List<List<u8>> {
+  file.map(bytes => concat([bytes, List.filled(512 - bytes.size, u8(0))]))
+}
+
+fn has_right_checksum(file: [List<u8>], number: Int) -> Bool {
+  file[number].size == 512
+    and file[number].load_be32(0) == crc.crc32c(u32(number), file[number][4..])
+}
+
 fn claim_page(file: [List<u8>], number: Int, edit seen: Set<Int>) {
   if number >= file.size { fail Unsound { why: "page {number} is past the end" } }
   if seen.has(number) { fail Unsound { why: "page {number} has two owners" } }
   seen.add(number)
-  bytes = file[number]
-  if bytes.size != 512 or bytes.load_be32(0) != crc.crc32c(u32(number), bytes[4..]) {
+  if not has_right_checksum(file, number) {
     fail Unsound { why: "page {number} has the wrong checksum" }
   }
 }
@@ -99,16 +108,22 @@ pub fn is_sound(file: [List<u8>]) -> Bool {
   true
 }
 
-// Returns each row that has a whole cell anywhere in the file, whether it's set aside or not.
+// Whether the file has the header's magic word, or a page with the right checksum for its place.
+pub fn is_table(file: [List<u8>]) -> Bool {
+  file.join([]).slice(4, 13) == "Htablefix".bytes
+    or any number in 0..file.size { has_right_checksum(padded(file), number) }
+}
+
+// Returns each row that has a whole cell anywhere in the file, whether it's set aside or not. It
+// takes no notice of where pages start and end.
 pub fn readable_rows(file: [List<u8>]) -> Set<Text> {
+  bytes = padded(file).join([])
   var found = Set<Text>()
-  for bytes in file {
-    for at in 0..bytes.size - 1 {
-      if bytes[at] != 1 and bytes[at] != 4 { continue }
-      end = at + 2 + bytes[at + 1]
-      if end + 4 <= bytes.size and bytes.load_be32(end) == crc.crc32(0, bytes[at..end]) {
-        found.add(line(bytes[at + 2..end], bytes[at]))
-      }
+  for at in 0..bytes.size - 1 {
+    if bytes[at] != 1 and bytes[at] != 4 { continue }
+    end = at + 2 + bytes[at + 1]
+    if end + 4 <= bytes.size and bytes.load_be32(end) == crc.crc32(0, bytes[at..end]) {
+      found.add(line(bytes[at + 2..end], bytes[at]))
     }
   }
 

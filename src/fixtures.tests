@@ -1,4 +1,5 @@
 // Files that the tests of several modules start from.
+import random { Rng }
 import ./damage
 import ./page { Block }
 import ./sample
@@ -21,4 +22,36 @@ pub fn battered(take file: List<Block>, blows: [Blow]) -> List<Block> {
   }
 
   file
+}
+
+pub fn to_blocks(bytes: [u8]) -> List<Block> { bytes.chunks(512).map(part => copy part) }
+
+// Puts in zeros at an offset, or takes out bytes there if `count` is negative.
+pub fn shifted(file: [Block], at: Int, count: Int) -> List<Block> {
+  bytes = file.join([])
+  to_blocks(concat([
+    bytes[..at],
+    List.filled(max(count, 0), u8(0)),
+    bytes[min(at + max(-count, 0), bytes.size)..],
+  ]))
+}
+
+// Does damage that takes no notice of pages: bytes are put in, taken out, scribbled on, or copied
+// over others.
+pub fn mangled(file: [Block], edit rng: Rng) -> List<Block> {
+  var bytes = file.join([])
+  if bytes.is_empty() { return [] }
+  at = rng.below(bytes.size)
+  count = min([1 + rng.below(8), 1 + rng.below(1200), 512][rng.below(3)], bytes.size - at)
+  match rng.below(4) {
+    0 => return shifted(file, at, count)
+    1 => return shifted(file, at, -count)
+    2 => for edit byte in bytes[at..at + count] { byte = u8(rng.below(256)) }
+    else => {
+      source = rng.below(bytes.size - count + 1)
+      bytes[at..at + count].copy_from(file.join([])[source..source + count])
+    }
+  }
+
+  to_blocks(bytes)
 }

@@ -34,6 +34,8 @@ pub data Header { page_count: Int, roots: [Int; 4] = [no_page; 4], first_free: I
 // holds what's at least keys[i - 1] and below keys[i].
 pub data Node { tree: Tree, level: u8 = 0, keys: List<Key>, children: List<Int> = [] }
 
+pub data Cell { tree: Tree, key: Key }
+
 pub type Page = header(Header) | node(Node) | free(next: Int) | unreadable(Block)
 
 pub fn Header.root(self, tree: Tree) -> Int { @roots[Int(tree)] }
@@ -104,11 +106,11 @@ pub fn encode(number: Int, page: Page) -> Block {
 type Malformed {}
 
 // Reads the cell that these bytes start with, if there is one.
-fn read_cell(bytes: [u8]) -> (Tree, Key)? {
+pub fn read_cell(bytes: [u8]) -> Cell? {
   tree = try entry.tree_with_tag(try bytes.get(0))
   end = 2 + Int(try bytes.get(1))
   if bytes.be32(end) != crc.crc32(0, try bytes.slice(0, end)) { return none }
-  if tree.accepts(bytes[2..end]) { (tree, copy bytes[2..end]) } else { none }
+  if tree.accepts(bytes[2..end]) { Cell { tree, key: bytes[2..end] } } else { none }
 }
 
 fn read_node(edit input: Cursor) -> Node {
@@ -118,10 +120,10 @@ fn read_node(edit input: Cursor) -> Node {
   if node.level > 0 { node.children.push(input.be32()) } else if count == 0 { fail Malformed {} }
   for _ in 0..count {
     if node.level == 0 {
-      (cell_tree, key) = read_cell(input.rest) else fail Malformed {}
-      if cell_tree != tree { fail Malformed {} }
-      _ = input.bytes(space_for(key, 0))
-      node.keys.push(key)
+      cell = read_cell(input.rest) else fail Malformed {}
+      if cell.tree != tree { fail Malformed {} }
+      _ = input.bytes(space_for(cell.key, 0))
+      node.keys.push(cell.key)
     } else {
       size = input.u8()
       if size > max_key_size { fail Malformed {} }
@@ -175,16 +177,6 @@ pub fn decode_all(blocks: [Block]) -> List<Page> {
     block.grow_to(page_size, 0)
     decode(number, block)
   })
-}
-
-// Returns every cell that's still whole, wherever in the page it is.
-pub fn salvage(block: [u8]) -> List<(Tree, Key)> {
-  var cells = List<(Tree, Key)>()
-  for at in 0..block.size {
-    if read_cell(block[at..]) is some(cell) { cells.push(cell) }
-  }
-
-  cells
 }
 
 // Whether a first page starts as a header does, even if the rest of it is damaged.

@@ -26,14 +26,11 @@ test "each kind of page reads back, but only at its own number" {
   }
 }
 
-test "any flipped bit is noticed, and costs at most one cell" {
-  :node(node) = leaf() else panic("it's a node")
+test "any flipped bit is noticed" {
   for at in 0..page_size {
     var block = encode(4, leaf())
     block[at] ^= u8(1) << (at % 8)
-    cells = salvage(block)
     expect decode(4, block) == :unreadable(block)
-    expect cells.size >= 2 and cells.all(((tree, key)) => tree == :rows and node.keys.has(key))
   }
 }
 

@@ -11,6 +11,11 @@ fn repaired(file: [Block]) -> List<Block> { plan(file, diagnosis.examine(file)).
 
 // The rules of a repair, as the audit sees them.
 fn expect_good_repair(file: [Block]) {
+  if not audit.is_table(file) {
+    expect diagnosis.examine(file) fails diagnosis.Unrecognized.not_a_table
+    return
+  }
+
   after = repaired(file)
   contents = audit.contents(after)
   expect Set.of(contents.rows + contents.review) == audit.readable_rows(file)
@@ -117,7 +122,31 @@ test "wild links and levels are repaired, even with the right checksums" (seed: 
 test "a file that ends anywhere is repaired" (size: u16) {
   bytes = fixtures.healthy().join([])
   kept = bytes[..13 + Int(size) % (bytes.size - 13)]  // Any less isn't recognized as a table.
-  expect_good_repair(kept.chunks(512).map(part => copy part))
+  expect_good_repair(fixtures.to_blocks(kept))
+}
+
+test "rows that have slid across the edges of pages are all found" {
+  file = fixtures.healthy(1000)
+  contents = audit.contents(repaired(fixtures.shifted(file, file.size / 2 * 512, 300)))
+  expect (contents.rows + contents.review).sorted() == audit.contents(file).rows.sorted()
+}
+
+test "a row is found wherever the edge of a page cuts it" {
+  file = fixtures.healthy(3)
+  rows = Set.of(audit.contents(file).rows)
+  for count in 1..=512 {
+    contents = audit.contents(repaired(fixtures.shifted(file, 512, count)))
+    expect Set.of(contents.rows + contents.review) == rows
+  }
+}
+
+test "damage that takes no notice of pages is repaired" (blows: Blows, seed: u32) {
+  // The first repair may leave a review list for the damage to reach.
+  var rng = random.new(seed), file = repaired(fixtures.battered(fixtures.healthy(), blows))
+  for _ in 0..3 {
+    file = fixtures.mangled(file, edit rng)
+    expect_good_repair(file)
+  }
 }
 
 test "a repair's own check refuses a file that's damaged or has lost a row" {

@@ -149,7 +149,7 @@ pub fn page_line(layout: Survey, number: Int) -> Text {
     :free(next) => "next {next}"
     :node(node) if node.level == 0 => node.keys.size.with_noun("entry", "entries")
     :node(node) => "children {node.children}"
-    :unreadable(block) => page.salvage(block).size.with_noun("entry survives", "entries survive")
+    :unreadable(_) => layout.salvaged[number].size.with_noun("entry survives", "entries survive")
   }
 
   owner = if layout.owner(number) is some(holder) { title(holder) } else { "nobody" }

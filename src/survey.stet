@@ -5,10 +5,12 @@
 // page is entered twice, so a loop can't trap the walk.
 import ./entry { Key, Tree }
 import ./finding { Finding, Link, Owner }
-import ./page { Block, Header, Node, Page, no_page, page_size }
+import ./page { Block, Cell, Header, Node, Page, no_page, page_size }
+import ./salvage
 
 pub type Survey {
   pub readonly pages: List<Page>,
+  pub readonly salvaged: List<List<Cell>>,  // What survives of each page that's unreadable.
   pub readonly findings: List<Finding> = [],
   pub readonly free_list: List<Size> = [],  // As far as it could be followed.
   upheld: List<Link?>,
@@ -22,7 +24,9 @@ data Lead { link: Link, level: u8?, low: Key, high: Key? }
 pub fn survey(blocks: [Block]) -> Survey {
   require not blocks.is_empty()
 
-  var found = Survey { pages: page.decode_all(blocks), upheld: List.filled(blocks.size, none) }
+  pages = page.decode_all(blocks)
+  salvaged = salvage.cells_by_page(blocks, pages)
+  var found = Survey { pages, salvaged, upheld: List.filled(blocks.size, none) }
   if found.header() is some(header) {
     size = blocks.sum(block => block.size)
     if size != header.page_count * page_size {
@@ -69,10 +73,10 @@ pub fn Survey.each_entry(self, tree: Tree, visit: fn([u8], Int)) {
   for number, held in @pages {
     if held is :node(node) and node.tree == tree and node.level == 0 {
       for key in node.keys { visit(key, number) }
-    } else if held is :unreadable(block) {
-      for (cell_tree, key) in page.salvage(block) {
-        if cell_tree == tree { visit(key, number) }
-      }
+    }
+
+    for cell in @salvaged[number] {
+      if cell.tree == tree { visit(cell.key, number) }
     }
   }
 }
@@ -110,8 +114,8 @@ fn Survey.best_lead(self, tree: Tree, rivals: [Lead]) -> Int? {
       rivals.find_max_by(lead => node.keys.count(key => lead.covers(key)))
     }
     // With its stamp gone, a page's surviving cells say whose leaf it was.
-    :unreadable(block) if (level else 0) == 0 => {
-      if page.salvage(block).any(cell => cell.0 == tree) { 0 } else { none }
+    :unreadable(_) if (level else 0) == 0 => {
+      if @salvaged[number].any(cell => cell.tree == tree) { 0 } else { none }
     }
     else => none
   }
