@@ -21,6 +21,7 @@
 - `repair` writes nothing if it can't print its plan. It needs permission to write even a healthy file.
 - `--stop-after` counts from a change's first page, even when it's finishing an interrupted one.
 - A repair never shrinks a file, and grows it only if there's no free page. It wipes the pages that it frees, as a delete does.
+- A row can be read if its bytes are whole, at any offset in the file, unless they lie inside another whole entry. If that entry is damaged too, a row that was crafted to hide in it can't be told from a real one.
 - An index entry in a page that its index doesn't link to counts as a yes only if that index is broken. Otherwise it may be an old copy, and counts for neither side.
 - Rows that were set aside stay through later repairs, and don't make a file unhealthy.
 - Text can't have ASCII control characters, and `find` matches it byte for byte.

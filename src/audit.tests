@@ -115,16 +115,16 @@ pub fn is_table(file: [List<u8>]) -> Bool {
 }
 
 // Returns each row that has a whole cell anywhere in the file, whether it's set aside or not. It
-// takes no notice of where pages start and end.
+// takes no notice of where pages start and end. A cell that's only a part of another doesn't count.
 pub fn readable_rows(file: [List<u8>]) -> Set<Text> {
   bytes = padded(file).join([])
-  var found = Set<Text>()
+  var found = Set<Text>(), reach = 0
   for at in 0..bytes.size - 1 {
-    if bytes[at] != 1 and bytes[at] != 4 { continue }
     end = at + 2 + bytes[at + 1]
-    if end + 4 <= bytes.size and bytes.load_be32(end) == crc.crc32(0, bytes[at..end]) {
-      found.add(line(bytes[at + 2..end], bytes[at]))
-    }
+    if bytes[at] is not 1..=4 or end + 4 > bytes.size or end <= reach { continue }
+    if bytes.load_be32(end) != crc.crc32(0, bytes[at..end]) { continue }
+    reach = end
+    if bytes[at] is 1 | 4 { found.add(line(bytes[at + 2..end], bytes[at])) }
   }
 
   found

@@ -4,24 +4,27 @@
 // on into the next page. It's listed under the page that it starts in.
 import ./page { Block, Cell, Page, page_size }
 
-// `pages` is what `blocks` decode to. Returns a list for each page, which is empty if it's
-// readable.
+// `pages` is what `blocks` decode to. The list for a readable page is empty.
 pub fn cells_by_page(blocks: [Block], pages: [Page]) -> List<List<Cell>> {
-  if not pages.any(held => held is :unreadable(_)) { return List.filled(pages.size, []) }
+  var found = List.filled(pages.size, List<Cell>())
+  if not pages.any(held => held is :unreadable(_)) { return found }
 
   // As when it's decoded, the rest of a page that's cut short reads as zeros.
   var file = blocks.join([])
   file.grow_to(pages.size * page_size, 0)
-  List.filled_by(pages.size, number => {
-    if pages[number] is :unreadable(_) { cells_starting_in(file, number) } else { [] }
-  })
-}
+  var reach = 0
+  for number, held in pages {
+    if held is not :unreadable(_) { continue }
+    for at in number * page_size..(number + 1) * page_size {
+      cell = page.read_cell(file[at..]) else continue
 
-fn cells_starting_in(file: [u8], number: Int) -> List<Cell> {
-  var cells = List<Cell>()
-  for at in number * page_size..(number + 1) * page_size {
-    if page.read_cell(file[at..]) is some(cell) { cells.push(cell) }
+      // An id can hold any bytes, so a part of a row can look like a cell of its own.
+      end = at + page.space_for(cell.key, 0)
+      if end <= reach { continue }
+      reach = end
+      found[number].push(cell)
+    }
   }
 
-  cells
+  found
 }
