@@ -23,6 +23,7 @@
 - A repair never shrinks a file, and grows it only if there's no free page. It wipes the pages that it frees, as a delete does.
 - A row can be read if its bytes are whole, at any offset in the file, unless they lie inside another whole entry. If that entry is damaged too, a row that was crafted to hide in it can't be told from a real one.
 - An index entry in a page that its index doesn't link to counts as a yes only if that index is broken. Otherwise it may be an old copy, and counts for neither side.
+- If the row tree links to a ruined page that has a version of a row, it says yes to that row's versions in every ruined page, since bytes may have slid from one to another.
 - Rows that were set aside stay through later repairs, and don't make a file unhealthy.
 - Text can't have ASCII control characters, and `find` matches it byte for byte.
 - Commands on one file wait for each other.

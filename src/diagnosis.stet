@@ -88,8 +88,19 @@ fn Diagnosis.is_linked(self, sighting: Sighting) -> Bool {
   @survey.owner(sighting.number) == :tree(:rows)
 }
 
-fn Diagnosis.tree_testimony(self, copies: [Sighting]) -> Testimony {
+fn Diagnosis.is_salvaged(self, sighting: Sighting) -> Bool {
+  @survey.pages[sighting.number] is :unreadable(_)
+}
+
+// `copies` are those of the row's sightings that have one version. Bytes may have slid from one
+// ruined page into another, so the tree can't prefer a version for the ruined page that it's in.
+fn Diagnosis.tree_testimony(self, copies: [Sighting], sightings: [Sighting]) -> Testimony {
   if copies.any(sighting => @is_linked(sighting)) { return :yes }
+  if copies.any(sighting => @is_salvaged(sighting))
+      and sightings.any(sighting => @is_salvaged(sighting) and @is_linked(sighting)) {
+    return :yes
+  }
+
   if @survey.is_whole(:rows) { :no } else { :unsure }
 }
 
@@ -98,7 +109,11 @@ fn Diagnosis.try_row(edit self, sightings: [Sighting], edit witnesses: [Witness;
   var versions = List<Version>()
   for copies in sightings.chunks_by(sighting => sighting.key[..]) {
     row = entry.to_row(copies[0].key)
-    testimony = [@tree_testimony(copies), witnesses[0].testify(row), witnesses[1].testify(row)]
+    testimony = [
+      @tree_testimony(copies, sightings),
+      witnesses[0].testify(row),
+      witnesses[1].testify(row),
+    ]
     versions.push(Version { row, witnesses: testimony })
   }
 

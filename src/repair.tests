@@ -61,6 +61,19 @@ test "both sides of an unsettled conflict are kept for review, and neither is in
   expect contents.rows.size == 59 and not contents.rows.any(line => line.starts_with("37\t"))
 }
 
+test "moving bytes along the file doesn't settle a conflict" {
+  file = fixtures.damaged(:conflict)
+  rivals: List<Text> = ["37\tChen\tAccra\t?", "37\tChen\tAccra\torder 37"]
+
+  // They're in page 12, which the tree still links to. Each takes more than 16 bytes, so one of
+  // these shifts leaves the first there, and pushes the second into a page of the city index.
+  for count in 0..=1024 by 16 {
+    contents = audit.contents(repaired(fixtures.shifted(file, 12 * 512, count)))
+    expect contents.review.filter(line => line.starts_with("37\t")) == rivals
+    expect not contents.rows.any(line => line.starts_with("37\t"))
+  }
+}
+
 test "a small fault takes a small repair" {
   (kind, writes) = each((damage.Kind.free_loop, 1), (:freed_page, 1), (:orphan, 1), (:key_order, 1))
   file = fixtures.damaged(kind)
