@@ -7,14 +7,17 @@ pub type Unsound { why: Text }
 // Each row is a line of text, as `list` prints it.
 pub data Contents { rows: List<Text>, review: List<Text> }
 
+// `number` is the page that it starts in.
+pub data Cell { tag: u8, key: List<u8>, number: Int }
+
 fn word(bytes: [u8], at: Int) -> Int { bytes.load_be32(at) }
 
 // The rest of a page that's cut short reads as zeros.
-fn padded(file: [List<u8>]) -> List<List<u8>> {
+pub fn padded(file: [List<u8>]) -> List<List<u8>> {
   file.map(bytes => concat([bytes, List.filled(512 - bytes.size, u8(0))]))
 }
 
-fn has_right_checksum(file: [List<u8>], number: Int) -> Bool {
+pub fn has_right_checksum(file: [List<u8>], number: Int) -> Bool {
   file[number].size == 512
     and file[number].load_be32(0) == crc.crc32c(u32(number), file[number][4..])
 }
@@ -73,6 +76,13 @@ fn line(key: [u8], tag: u8) -> Text {
   "{key.load_be64(0)}\t{key[if tag == 4 { 9 } else { 8 }..].utf8_lossy()}"
 }
 
+pub fn Cell.line(self) -> Text { line(@key, @tag) }
+
+// Field 0 is the name, and 1 is the city.
+pub fn index_key(row_key: [u8], field: Int) -> List<u8> {
+  concat([row_key[8..].split('\t').list()[field], [0], row_key[..8]])
+}
+
 // Fails unless each page has just one owner or is free, and the trees are in order and agree.
 pub fn contents(file: [List<u8>]) -> Contents {
   var seen = Set<Int>()
@@ -85,7 +95,7 @@ pub fn contents(file: [List<u8>]) -> Contents {
   }
 
   for field in 0..2 {
-    wanted = rows.map(key => concat([key[8..].split('\t').list()[field], [0], key[..8]]))
+    wanted = rows.map(key => index_key(key, field))
     if tree_keys(file, u8(2 + field), edit seen) != wanted.sorted() {
       fail Unsound { why: "index {field} doesn't match the rows" }
     }
@@ -114,18 +124,23 @@ pub fn is_table(file: [List<u8>]) -> Bool {
     or any number in 0..file.size { has_right_checksum(padded(file), number) }
 }
 
-// Returns each row that has a whole cell anywhere in the file, whether it's set aside or not. It
-// takes no notice of where pages start and end. A cell that's only a part of another doesn't count.
-pub fn readable_rows(file: [List<u8>]) -> Set<Text> {
+// Returns each whole cell, and takes no notice of where pages start and end. A cell that's only a
+// part of another doesn't count.
+pub fn cells(file: [List<u8>]) -> List<Cell> {
   bytes = padded(file).join([])
-  var found = Set<Text>(), reach = 0
+  var found = List<Cell>(), reach = 0
   for at in 0..bytes.size - 1 {
     end = at + 2 + bytes[at + 1]
     if bytes[at] is not 1..=4 or end + 4 > bytes.size or end <= reach { continue }
     if bytes.load_be32(end) != crc.crc32(0, bytes[at..end]) { continue }
     reach = end
-    if bytes[at] is 1 | 4 { found.add(line(bytes[at + 2..end], bytes[at])) }
+    found.push(Cell { tag: bytes[at], key: bytes[at + 2..end], number: at / 512 })
   }
 
   found
+}
+
+// Returns each row that can be read anywhere in the file, whether it's set aside or not.
+pub fn readable_rows(file: [List<u8>]) -> Set<Text> {
+  Set.of(cells(file).filter(cell => cell.tag is 1 | 4).map(cell => cell.line()))
 }

@@ -5,11 +5,12 @@ import ./damage
 import ./engine
 import ./fixtures { Blows }
 import ./patch
+import ./referee
 import ./sample
 
 fn repaired(file: [Block]) -> List<Block> { plan(file, diagnosis.examine(file)).blocks }
 
-// The rules of a repair, as the audit sees them.
+// The rules of a repair, as the audit and the referee see them.
 fn expect_good_repair(file: [Block]) {
   if not audit.is_table(file) {
     expect diagnosis.examine(file) fails diagnosis.Unrecognized.not_a_table
@@ -19,6 +20,12 @@ fn expect_good_repair(file: [Block]) {
   after = repaired(file)
   contents = audit.contents(after)
   expect Set.of(contents.rows + contents.review) == audit.readable_rows(file)
+
+  ruling = referee.ruling(file)
+  expect contents.rows.sorted() == ruling.rows
+  expect contents.review.sorted() == ruling.review
+
+  expect diagnosis.examine(file).is_healthy() == audit.is_sound(file)
   expect audit.is_sound(file) == (after == file)
   expect repaired(after) == after
 }
@@ -97,17 +104,52 @@ fn history(edit rng: random.Rng) -> List<List<Block>> {
   files
 }
 
-test "lost and torn writes are repaired" (seed: u32) {
-  var rng = random.new(seed)
-  files = history(edit rng)
-  var file = copy files[2]
+// Some pages of the last file go back to what they were earlier, wholly or in part.
+fn with_lost_writes(files: [List<Block>], edit rng: random.Rng) -> List<Block> {
+  var file = copy files[files.size - 1]
   for number, edit block in file {
-    earlier = files[rng.below(2)].get(number) else continue
+    earlier = files[rng.below(files.size - 1)].get(number) else continue
     end = [0, 0, 512, rng.below(512)][rng.below(4)]
     block[..end].copy_from(earlier[..end])
   }
 
+  file
+}
+
+test "lost and torn writes are repaired" (seed: u32) {
+  var rng = random.new(seed)
+  files = history(edit rng)
+  expect_good_repair(with_lost_writes(files, edit rng))
+}
+
+test "old versions of rows are weighed rightly when there's other damage too" (
+  seed: u32,
+  blows: Blows,
+) {
+  var rng = random.new(seed)
+  files = history(edit rng)
+  file = fixtures.battered(with_lost_writes(files, edit rng), blows)
   expect_good_repair(file)
+  expect_good_repair(fixtures.mangled(file, edit rng))
+}
+
+test "a repair that was left half done, and has lost its journal, is repaired" (
+  seed: u32,
+  blows: Blows,
+) {
+  var rng = random.new(seed)
+  file = fixtures.battered(fixtures.healthy(), blows)
+  expect_good_repair(with_lost_writes([file, repaired(file)], edit rng))
+}
+
+// This takes the right answer from how the file was made, and not from the rule of evidence.
+test "an old, unlinked copy of any page changes nothing in the table" (seed: u32) {
+  var rng = random.new(seed)
+  files = history(edit rng)
+  for old_page in page.decode_all(files[0])[1..] {
+    file = files[2] + [page.encode(files[2].size, old_page)]
+    expect audit.contents(repaired(file)).rows == audit.contents(files[2]).rows
+  }
 }
 
 test "wild links and levels are repaired, even with the right checksums" (seed: u32) {
