@@ -45,3 +45,20 @@ test "a journal knows where its file started to grow" {
   before[2].truncate(7)
   expect Journal(before, patch.between(before, after)).first_added_page() == 2
 }
+
+// It has the same bytes as a Journal, without its claims.
+data Forged { patch: Patch, replaced: List<Block>, old_page_count: Size = 0, untouched: u64 = 0 }
+Forged is Bytes { is_saved = true }
+
+fn forged(number: Size, replaced: List<Block>) -> Journal? {
+  change = Patch { page_count: 1, writes: [patch.Write { number, block: [7] }] }
+  var saved = bytes.encode(Forged { patch: change, replaced })
+  saved.put_be64(crc.crc64(0, saved))
+  decode(saved)
+}
+
+test "a journal that makes no sense isn't read, even with the right checksum" {
+  expect forged(0, [[]]) is not none
+  expect forged(1, [[]]) is none
+  expect forged(0, []) is none
+}

@@ -6,7 +6,7 @@ pub data Write { number: Size, block: Block }
 pub data Patch { page_count: Size, writes: List<Write> }
 
 // Whether the patch has only pages of `after`, and has each one that `file` doesn't hold yet.
-spec fn leads_to(patch: Patch, file: [Block], after: [Block]) -> Bool {
+pub spec fn leads_to(patch: Patch, file: [Block], after: [Block]) -> Bool {
   patch.page_count == after.size
     and (every write in patch.writes {
       write.number < after.size and write.block == after[write.number]

@@ -73,7 +73,10 @@ fn Evidence.ask_index(self, key: [u8], field: Int) -> Bool? {
   index = @trees[1 + field]
   wanted = audit.index_key(key, field)
   copies = @cells.filter(cell => cell.tag == 2 + field and cell.key == wanted)
-  if not index.is_whole { return if copies.is_empty() { none } else { true } }
+  if not index.is_whole {
+    return if copies.is_empty() { none } else { true }
+  }
+
   if copies.is_empty() { return false }
   if copies.any(cell => index.pages.has(cell.number)) { true } else { none }
 }
@@ -85,10 +88,16 @@ pub fn ruling(file: [List<u8>]) -> Contents {
   evidence = gather(audit.padded(file))
   var rows = List<Text>()
   var review = Set.of(evidence.cells.filter(cell => cell.tag == 4).map(cell => cell.line()))
-  for _, of_row in evidence.cells.filter(cell => cell.tag == 1).group_by(cell => cell.key.load_be64(0)) {
+  for _, of_row in evidence.cells
+      .filter(cell => cell.tag == 1)
+      .group_by(cell => cell.key.load_be64(0)) {
     versions = Map.of(of_row, cell => {
       key = cell.key
-      answers: Answers = [evidence.ask_tree(key, of_row), evidence.ask_index(key, 0), evidence.ask_index(key, 1)]
+      answers: Answers = [
+        evidence.ask_tree(key, of_row),
+        evidence.ask_index(key, 0),
+        evidence.ask_index(key, 1),
+      ]
       (cell.line(), answers)
     })
 

@@ -40,6 +40,15 @@ fn journal_path_for(path: Path) -> Path { system.any_path("{io.real_path(path)}.
 
 // Returns the change that was interrupted, if there was one.
 fn read_journal(journal_path: Path, blocks: [Block]) -> Journal? {
+  claim if succeeds and result is some(record) {
+    record.fits(blocks) and any io.read(path, _) returned saved {
+      path == journal_path and journal.decode(saved) == record
+    }
+  }
+
+  // A journal is overlooked only if it isn't there.
+  claim if succeeds and result is none { io.read failed io.Error { reason: :missing, .. } }
+
   saved = io.read(journal_path) catch io.Error { reason: :missing, .. } { return none }
   found = journal.decode(saved) else fail Refusal.damaged_journal("{journal_path}")
   if not found.fits(blocks) { fail Refusal.foreign_journal("{journal_path}") }
@@ -52,7 +61,20 @@ pub fn create(path: Path, blocks: [Block]) {
   io.save_new(path, blocks.join([]))
 }
 
+// Whether `seen` is what was read from the file, with any interrupted change finished.
+spec fn is_up_to_date(seen: [Block]) -> Bool {
+  any read_journal(_, blocks) returned unfinished {
+    read_blocks returned blocks and match unfinished {
+      none => seen == blocks
+      some(record) => every after: [Block] {
+        if patch.leads_to(record.patch, blocks, after) { seen == after }
+      }
+    }
+  }
+}
+
 pub fn read(path: Path) -> Snapshot {
+  claim if succeeds { is_up_to_date(result.blocks) }
   claim never uses files except [files.read, io.File.lock]
 
   file = io.open(path)
@@ -66,6 +88,38 @@ pub fn read(path: Path) -> Snapshot {
 // Finishes any interrupted change. `stop_after` interrupts a change on purpose, once that many of
 // its pages have been written.
 pub fn open(path: Path, stop_after: Size? = none) -> Writer {
+  // What's finished is the change that the journal records, and only on the file that it fits.
+  claim before carry_out(_, change, journal_path, _) {
+    any read_journal(found_at, blocks) returned some(record) {
+      found_at == journal_path and record.patch == change and read_blocks returned blocks
+    }
+  }
+
+  // The file is only cut where the change added pages, or at the size that it ends with.
+  claim before io.File.resize(_, size) {
+    any read_journal(_, _) returned some(record) {
+      size == record.patch.page_count * page_size
+        or (record.first_added_page() is some(number) and size == number * page_size)
+    }
+  }
+
+  claim if succeeds { is_up_to_date(result.blocks) }
+
+  // No new change can start until that one is finished.
+  claim if succeeds {
+    last read_journal(result.journal_path, _) returned unfinished
+      and (unfinished is none or carry_out returned _)
+  }
+
+  claim never uses files except [
+    files.read,
+    io.open_to_write,
+    io.File.lock,
+    io.sync_parent,
+    io.File.resize,
+    carry_out,
+  ]
+
   file = io.open_to_write(path, create: false)
   file.lock()
   journal_path = journal_path_for(path)
@@ -86,7 +140,17 @@ pub fn open(path: Path, stop_after: Size? = none) -> Writer {
 
 pub fn Writer.commit(take self, after: [Block]) {
   claim if old @blocks == after { io.save_private never called and carry_out never called }
-  claim before carry_out(_, _, _, _) { io.save_private returned _ }
+
+  // No page is written until the file's journal has been saved, and reads back as this very change.
+  claim before carry_out(_, change, journal_path, _) {
+    journal_path == old @journal_path
+      and patch.leads_to(change, old @blocks, after)
+      and any io.save_private(path, saved) returned _ {
+        path == journal_path and journal.decode(saved) is some(record) and record.patch == change
+      }
+  }
+
+  claim if succeeds and old @blocks != after { carry_out returned _ }
   claim never uses files except [io.save_private, carry_out]
 
   if @blocks == after { return }
@@ -98,9 +162,26 @@ pub fn Writer.commit(take self, after: [Block]) {
 // This writes even the pages that look right already, since after a failed sync a page can read
 // back without being on the disk.
 fn carry_out(file: io.File, change: Patch, journal_path: Path, stop_after: Size?) {
+  // Each write is the change's next page, in its own place.
+  claim before io.File.write_at(_, at, block) {
+    change.writes.get(io.File.write_at.calls.size) is some(write)
+      and at == write.number * page_size
+      and block == write.block
+  }
+
+  claim before io.File.resize(_, size) { size == change.page_count * page_size }
+
   // The journal stays until every write has been made, and then synced.
-  claim before io.File.sync(_) { io.File.write_at.calls.size == change.writes.size }
-  claim before io.remove(_, _) { io.File.sync returned _ and io.File.write_at never failed }
+  claim before io.File.sync(_) {
+    io.File.write_at.calls.size == change.writes.size and io.File.resize returned _
+  }
+
+  claim before io.remove(path, _) {
+    path == journal_path and io.File.sync returned _ and io.File.write_at never failed
+  }
+
+  claim if succeeds { io.remove returned _ }
+  claim never uses files except [io.File.write_at, io.File.resize, io.File.sync, io.remove]
 
   for written, write in change.writes {
     if written == stop_after { fail Refusal.stopped(written, change.writes.size) }
