@@ -20,8 +20,16 @@ pub type Problem =
   | no_such_version(Id, version: Int)
   | bad_line(number: Int)
 
+spec fn listing(lines: [Text]) -> [u8] { lines.flat_map(line => "{line}\n".bytes) }
+
 fn print_lines(lines: [Text]) {
+  claim if succeeds { io.printed() == listing(lines) }
+
   io.with_stdout(add => for line in lines { add("{line}\n") })
+}
+
+pub spec fn was_found_healthy(blocks: [Block]) -> Bool {
+  any diagnosis.examine(examined) returned found { examined == blocks and found.is_healthy() }
 }
 
 // Only a healthy file opens, so damage can't give a wrong answer, or spread.
@@ -114,6 +122,12 @@ pub fn pages(path: Path) {
 }
 
 fn print_plan(blocks: [Block], found: Diagnosis, plan: Plan) {
+  claim if succeeds {
+    any print_lines(lines) returned _ {
+      lines == report.plan_lines(found, plan, patch.between(blocks, plan.blocks))
+    }
+  }
+
   print_lines(report.plan_lines(found, plan, patch.between(blocks, plan.blocks)))
 }
 
@@ -143,6 +157,23 @@ pub fn apply_repair(path: Path, stop_after: Size?) {
     any diagnosis.examine(blocks) returned verdict {
       blocks == target.blocks and not verdict.is_healthy()
     }
+  }
+
+  // What's written is the plan that was made for this file's own diagnosis, and then printed.
+  claim before storage.Writer.commit(target, after) {
+    last diagnosis.examine(target.blocks) returned found
+      and last repair.plan(target.blocks, planned_for) returned plan
+      and last print_plan(target.blocks, printed_for, printed) returned _
+      and identical(planned_for, found)
+      and identical(printed_for, found)
+      and printed == plan
+      and after == plan.blocks
+  }
+
+  // It doesn't report success on a damaged file without having written that.
+  claim if succeeds {
+    storage.Writer.commit returned _
+      or any storage.open(_, _) returned opened { was_found_healthy(opened.blocks) }
   }
 
   claim never uses files except [storage.open, storage.Writer.commit]
