@@ -34,6 +34,8 @@ pub spec fn was_found_healthy(blocks: [Block]) -> Bool {
 
 // Only a healthy file opens, so damage can't give a wrong answer, or spread.
 fn open_forest(blocks: [Block]) -> Forest {
+  claim if succeeds { was_found_healthy(blocks) }
+
   found = diagnosis.examine(blocks)
   if not found.is_healthy() { fail Problem.damaged }
   Forest.of_healthy(found.into_pages())

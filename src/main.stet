@@ -47,7 +47,44 @@ const exit_no: u8 = 1
 const exit_failed: u8 = 2
 const exit_stopped: u8 = 3
 
+// Every change goes through the journal, and every answer through `print_lines`.
+claim never uses files except [storage.create, storage.read, storage.open, storage.Writer.commit]
+claim never uses storage.carry_out except [storage.open, storage.Writer.commit]
+claim never uses Stdout except [commands.print_lines, cli.read, cli.report]
+
+// Only these take a damaged file. A command that's added later has to find its file healthy.
+spec fn is_about_damage(command: Command) -> Bool {
+  command is :damage(..) | :pages(_) | :check(_) | :plan(_) | :repair(..)
+}
+
+spec fn has_healthy_file() -> Bool {
+  (any storage.read(_) returned snapshot { commands.was_found_healthy(snapshot.blocks) })
+    or any storage.open(_, _) returned writer { commands.was_found_healthy(writer.blocks) }
+}
+
 fn run(command: Command) -> u8 {
+  // A damaged file never answers a query, not even by an exit code, and never takes a change.
+  claim before commands.print_lines(_) { is_about_damage(command) or has_healthy_file() }
+  claim if succeeds
+      or (fails commands.Problem(problem) and problem is not :damaged | :bad_line(_)) {
+    command is :create(..) or is_about_damage(command) or has_healthy_file()
+  }
+
+  claim before storage.Writer.commit(writer, _) {
+    command is :damage(..) | :repair(..) or commands.was_found_healthy(writer.blocks)
+  }
+
+  // The commands that only look never open a file to write.
+  claim if command is :get(..)
+      | :find(..)
+      | :list(_)
+      | :review(_)
+      | :pages(_)
+      | :check(_)
+      | :plan(_) {
+    storage.open never called and storage.create never called
+  }
+
   match command {
     :create(file, options) => commands.create(file.path(), options.sample)
     :put(file, id, name, city, note) => {

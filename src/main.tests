@@ -49,13 +49,18 @@ test "a refused command changes nothing" with scenarios {
   })
 }
 
-test "a damaged file doesn't open" with scenarios {
+test "a damaged file doesn't open, and isn't changed" with scenarios {
+  file = fixtures.damaged(each(damage.Kind.all)).join([])
   with_tool(() => {
-    write_file("t", fixtures.damaged(:lost_entry).join([]))
-    for command in ["get t 1", "find t name Ada", "list t", "put t 1 a b", "delete t 1"] {
+    write_file("t", file)
+    queries = ["get t 1", "get t 99", "find t name Ada", "list t", "review t"]
+    changes = ["put t 1 a b", "load t", "delete t 1", "accept t 37 1", "discard t 37"]
+    for command in queries[..] + changes {
       expect run_command(command)
         == refused(2, "the file is damaged, and won't open until it's repaired")
     }
+
+    expect read_file_bytes("t") == file and read_file_bytes("t.journal") is none
   })
 }
 
