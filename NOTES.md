@@ -4,6 +4,7 @@
 - **Whose files?** The spec names no format, and has the tool build its own tables. So it repairs only its own format: one table to a file, with fixed columns and two indexes.
 - **What happens to the loser when the evidence does settle a conflict?** The spec doesn't say. It's set aside too, marked `outvoted`, since a vote can be wrong and a deleted row can't be brought back.
 - **Where do doubtful rows go?** Into a review list inside the table file, so that one journal covers both the repair and the rows that it sets aside.
+- **Should `damage` keep rule 5?** It doesn't today. An interrupted `damage` is finished from its journal like any change, but running it again does more damage, since nothing tells that from a second, intended blow.
 
 ## Rules that must always hold
 1. A healthy file is left unchanged, byte for byte. Checking and planning never change any file.
@@ -25,5 +26,6 @@
 - An index entry in a page that its index doesn't link to counts as a yes only if that index is broken. Otherwise it may be an old copy, and counts for neither side.
 - If the row tree links to a ruined page that has a version of a row, it says yes to that row's versions in every ruined page, since bytes may have slid from one to another.
 - Rows that were set aside stay through later repairs, and don't make a file unhealthy.
+- If `load` is given an id more than once, the last row counts.
 - Text can't have ASCII control characters, and `find` matches it byte for byte.
 - Commands on one file wait for each other.

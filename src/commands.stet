@@ -54,8 +54,15 @@ pub fn create(path: Path, sample_rows: u32) {
   storage.create(path, page.encode_all(sample.build(sample_rows).into_pages()))
 }
 
+// Only an id's last row is put. The earlier ones could split and free pages, and would do so anew
+// if the command were run again after an interruption.
 pub fn put(path: Path, rows: [Row]) {
-  change_table(path, (edit forest) => for each_row in rows { engine.put(edit forest, each_row) })
+  var last_position = Map<Id, Int>()
+  for at, each_row in rows { last_position[each_row.id] = at }
+  change_table(
+    path,
+    (edit forest) => for _, at in last_position { engine.put(edit forest, rows[at]) },
+  )
 }
 
 // All the input is read first, so that the file isn't locked while this waits for it.

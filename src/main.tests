@@ -5,6 +5,8 @@ import server/scenarios {
 }
 import ./audit
 import ./fixtures { Blow }
+import ./journal { Journal }
+import ./patch { Patch }
 
 // The machine starts with a healthy table of 60 rows, named t.
 fn with_tool(scene: fn()) {
@@ -32,6 +34,14 @@ test "rows can be put, found and deleted" with scenarios {
     expect run_command("find new name Ada") == printed(["3\tAda\tLima\tlate"])
     expect run_command("find new city Oslo") == printed(["1\tBo\tOslo\t"])
     expect run_command("list new") == printed(["1\tBo\tOslo\t", "3\tAda\tLima\tlate"])
+  })
+}
+
+test "the last of an id's rows is the one that's loaded" with scenarios {
+  with_tool(() => {
+    expect run_command("load t", input: "7\ta\tb\n8\tc\td\n7\te\tf\n") == printed([])
+    expect run_command("get t 7") == printed(["7\te\tf\t"])
+    expect run_command("get t 8") == printed(["8\tc\td\t"])
   })
 }
 
@@ -236,6 +246,34 @@ test "a repair that's stopped after any page ends with the same file" with scena
     }
 
     expect stop_after > 5
+  })
+}
+
+// It gives each of eight ids a long row and then a short one.
+fn repeating_input() -> Text {
+  long = "{"n".repeat(40)}\t{"c".repeat(40)}\t{"x".repeat(64)}"
+  [long, "a\tb"].map(fields => List.filled_by(8, id => "{id}\t{fields}\n").join("")).join("")
+}
+
+test "a change that's run again after an interruption ends with the same file" with scenarios {
+  command = each("put t 5 Zed Quito", "load t", "delete t 5", "accept t 37 2", "discard t 37")
+  with_tool(() => {
+    _ = run_command("damage t conflict")
+    _ = run_command("repair t")
+    before = read_file_bytes("t") else panic("it was just repaired")
+    expect run_command(command, input: repeating_input()).exit_code == 0
+    after = read_file_bytes("t") else panic("it was just changed")
+
+    // The change may have been interrupted at any page, or just after it was finished.
+    change = patch.between(storage.to_blocks(before), storage.to_blocks(after))
+    for stop_after in 0..=change.writes.size {
+      var file = storage.to_blocks(before)
+      if stop_after < change.writes.size { write_file("t.journal", Journal(file, change).encode()) }
+      Patch { ..change, writes: change.writes[..stop_after] }.apply(edit file)
+      write_file("t", file.join([]))
+      _ = run_command(command, input: repeating_input())
+      expect read_file_bytes("t") == after and read_file_bytes("t.journal") is none
+    }
   })
 }
 
