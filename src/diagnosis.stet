@@ -40,8 +40,8 @@ pub fn examine(blocks: [Block]) -> Diagnosis {
     fail Unrecognized.not_a_table
   }
 
-  var sightings = List<Sighting>()
-  layout.each_entry(:rows, (key, number) => sightings.push(Sighting { key, number }))
+  var sightings =
+    layout.entries(:rows).map(found => Sighting { key: found.key, number: found.number })
   sightings.sort_by(sighting => sighting.key[..])
 
   var witnesses = [call_witness(layout, :name), call_witness(layout, :city)]
@@ -63,10 +63,10 @@ pub fn examine(blocks: [Block]) -> Diagnosis {
 
 fn call_witness(layout: Survey, index: Index) -> Witness {
   var entries = Map<Key, Mention>()
-  layout.each_entry(index.tree, (key, number) => {
-    edit mention = entries.get_or_insert(key, Mention {})
-    if layout.owner(number) == :tree(index.tree) { mention.is_linked = true }
-  })
+  for found in layout.entries(index.tree) {
+    edit mention = entries.get_or_insert(found.key, Mention {})
+    if layout.owner(found.number) == :tree(index.tree) { mention.is_linked = true }
+  }
 
   Witness { index, is_whole: layout.is_whole(index.tree), entries }
 }

@@ -17,13 +17,8 @@ data Child { low: Key, number: Int }
 // Whether the tree can stay just as it is.
 pub fn is_right(layout: Survey, tree: Tree, keys: [Key]) -> Bool {
   if not layout.is_whole(tree) or not layout.is_in_order(tree) { return false }
-  var linked = List<Key>()
-  layout.each_entry(tree, (key, number) => {
-    if layout.owner(number) == :tree(tree) { linked.push(copy key) }
-  })
-
-  linked.sort()
-  linked == keys
+  linked = layout.entries(tree).filter(found => layout.owner(found.number) == :tree(tree))
+  linked.map(found => found.key).sorted() == keys.map(key => key[..])
 }
 
 // Finds the leaves whose keys are all wanted, with none missing between them. They're listed by the

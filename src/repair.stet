@@ -35,15 +35,17 @@ fn is_faithful(before: Diagnosis, repaired: [Block]) -> Bool {
 
 fn readable_rows(found: Diagnosis) -> Set<Key> {
   var keys = Set<Key>()
-  found.survey.each_entry(:rows, (key, _) => keys.add(key))
-  found.survey.each_entry(:review, (key, _) => keys.add(entry.row_key(entry.to_aside(key).row)))
+  for held in found.survey.entries(:rows) { keys.add(held.key) }
+  for held in found.survey.entries(:review) {
+    keys.add(entry.row_key(entry.to_aside(held.key).row))
+  }
+
   keys
 }
 
 // What earlier repairs set aside stays, and no row is listed twice.
 fn review_keys(found: Diagnosis) -> List<Key> {
-  var asides = List<Aside>()
-  found.survey.each_entry(:review, (key, _) => asides.push(entry.to_aside(key)))
+  var asides = found.survey.entries(:review).map(held => entry.to_aside(held.key))
   for ruling in found.rulings { asides.extend(ruling.verdict.set_aside) }
 
   var reasons = Map<Row, Reason>()

@@ -83,8 +83,7 @@ pub fn diagnosis_lines(found: Diagnosis) -> List<Text> {
     return found.findings.map(one => finding_line(found.survey, one))
   }
 
-  var waiting = 0
-  found.survey.each_entry(:review, (_, _) => waiting += 1)
+  waiting = found.survey.entries(:review).size
   rows = found.kept.size.with_noun("row", "rows")
   pages = found.survey.pages.size.with_noun("page", "pages")
   ["healthy: {rows}, {waiting} set aside, {pages}, {found.survey.free_list.size} free"]

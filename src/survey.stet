@@ -18,11 +18,17 @@ pub type Survey {
   broken: Set<Owner> = Set(),
 }
 
+// A key, and the page that it was read from.
+pub data Entry { key: [u8], number: Int }
+
 // A link that's still to be followed, and what its parent expects there. A root may have any level.
 data Lead { link: Link, level: u8?, low: Key, high: Key? }
 
 pub fn survey(blocks: [Block]) -> Survey {
   require not blocks.is_empty()
+
+  claim result.pages == page.decode_all(blocks)
+  claim result.salvaged == salvage.cells_by_page(blocks, result.pages)
 
   pages = page.decode_all(blocks)
   salvaged = salvage.cells_by_page(blocks, pages)
@@ -68,17 +74,64 @@ pub fn Survey.is_in_order(self, tree: Tree) -> Bool {
   not @findings.any(found => found is :out_of_order(_, disordered) and disordered == tree)
 }
 
-// Passes on each of the tree's entries that can be read anywhere in the file, with its page.
-pub fn Survey.each_entry(self, tree: Tree, visit: fn([u8], Int)) {
-  for number, held in @pages {
-    if held is :node(node) and node.tree == tree and node.level == 0 {
-      for key in node.keys { visit(key, number) }
-    }
+// Whether this entry of the tree can be read in this page, whoever owns it.
+pub spec fn Survey.holds(self, tree: Tree, key: [u8], number: Int) -> Bool {
+  (@pages.get(number) is some(:node(node))
+      and node.tree == tree
+      and node.level == 0
+      and any held in node.keys { held == key })
+    or (@salvaged.get(number) is some(cells)
+      and any cell in cells { cell.tree == tree and cell.key == key })
+}
 
-    for cell in @salvaged[number] {
-      if cell.tree == tree { visit(cell.key, number) }
+fn Survey.entries_in(self, tree: Tree, number: Int) -> List<Entry> {
+  claim every found in result { found.number == number and @holds(tree, found.key, number) }
+  claim every key: Key {
+    if @holds(tree, key, number) {
+      any found in result { found.key == key }
     }
   }
+
+  var entries = @salvaged[number].filter_map(cell => if cell.tree == tree {
+    Entry { key: cell.key, number }
+  } else {
+    none
+  })
+
+  if @pages[number] is :node(node) and node.tree == tree and node.level == 0 {
+    entries.append(node.keys.map(key => Entry { key, number }))
+  }
+
+  entries
+}
+
+// Returns each of the tree's entries that can be read anywhere in the file.
+pub fn Survey.entries(self, tree: Tree) -> List<Entry> {
+  require @salvaged.size == @pages.size
+
+  claim every found in result { @holds(tree, found.key, found.number) }
+  claim every key: Key {
+    every number: Int {
+      if @holds(tree, key, number) {
+        any found in result { found.key == key and found.number == number }
+      }
+    }
+  }
+
+  var entries = List<Entry>()
+  for number in 0..@pages.size {
+    invariant every key: Key {
+      every done in 0..number {
+        if @holds(tree, key, done) {
+          any found in entries { found.key == key and found.number == done }
+        }
+      }
+    }
+
+    entries.append(@entries_in(tree, number))
+  }
+
+  entries
 }
 
 fn Survey.reject(edit self, link: Link) {
