@@ -1,5 +1,8 @@
 // Cross-examines the row tree and the indexes, and gets a verdict on every row that can be read.
+part proofs/diagnosis
+
 import ./entry { Index, Key }
+import ./evidence
 import ./finding { Finding }
 import ./page { Block }
 import ./row { Id, Row }
@@ -19,8 +22,9 @@ pub type Diagnosis {
   pub readonly rulings: List<Ruling> = [],  // Each verdict that sets something aside.
 }
 
-// A row's key, and the page that it was read from.
-data Sighting { key: Key, number: Int }
+// A row's id and key, and the page that it was read from.
+type Sighting { id: Id, key: Key, number: Int }
+  claim entry.read_id(@key) == @id
 
 // An entry is linked if it's in a page that its index owns.
 data Mention { is_linked: Bool = false, has_row: Bool = false }
@@ -32,7 +36,61 @@ pub fn Diagnosis.is_healthy(self) -> Bool { @findings.is_empty() }
 
 pub fn Diagnosis.into_pages(take self) -> List<page.Page> { @survey.into_pages() }
 
+spec fn is_set_aside(rulings: [Ruling], row: Row) -> Bool {
+  any ruling in rulings {
+    any aside in ruling.verdict.set_aside { aside.row == row }
+  }
+}
+
+// Whether this version of a row is on the side that the evidence puts it on.
+spec fn is_placed(layout: Survey, kept: [Row], rulings: [Ruling], key: Key) -> Bool {
+  entry.read_row(key) is some(row)
+    and if evidence.deserves_to_stay(layout, key) {
+      kept.has(row)
+    } else {
+      is_set_aside(rulings, row)
+    }
+}
+
+// Whether the row was read from the file, and the evidence is for it, or else against it.
+spec fn was_read(layout: Survey, row: Row, stays: Bool) -> Bool {
+  any key: Key {
+    evidence.is_readable(layout, :rows, key)
+      and entry.read_row(key) == row
+      and evidence.deserves_to_stay(layout, key) == stays
+  }
+}
+
+spec fn are_justified(layout: Survey, kept: [Row], rulings: [Ruling]) -> Bool {
+  (every row in kept { was_read(layout, row, stays: true) }) and every ruling in rulings {
+    every aside in ruling.verdict.set_aside { was_read(layout, aside.row, stays: false) }
+  }
+}
+
 pub fn examine(blocks: [Block]) -> Diagnosis {
+  claim if succeeds { identical(result.survey, survey.survey(blocks)) }
+
+  // Each version of a row that can be read is kept if the evidence is for it, and else set aside.
+  claim if succeeds {
+    every key: Key {
+      if evidence.is_readable(result.survey, :rows, key) {
+        is_placed(result.survey, result.kept, result.rulings, key)
+      }
+    }
+  }
+
+  // If two versions tie, and none has more evidence, then the table gets no row with their id.
+  claim if succeeds {
+    every key: Key {
+      if evidence.is_tied(result.survey, key) {
+        every row in result.kept { entry.read_id(key) != row.id }
+      }
+    }
+  }
+
+  // Nothing else is kept, or set aside.
+  claim if succeeds { are_justified(result.survey, result.kept, result.rulings) }
+
   if blocks.is_empty() { fail Unrecognized.not_a_table }
   if page.is_other_version(blocks[0]) { fail Unrecognized.other_version }
   layout = survey.survey(blocks)
@@ -40,16 +98,9 @@ pub fn examine(blocks: [Block]) -> Diagnosis {
     fail Unrecognized.not_a_table
   }
 
-  var sightings =
-    layout.entries(:rows).map(found => Sighting { key: found.key, number: found.number })
-  sightings.sort_by(sighting => sighting.key[..])
-
   var witnesses = [call_witness(layout, :name), call_witness(layout, :city)]
   var diagnosis = Diagnosis { findings: layout.findings, survey: layout }
-  for of_one_id in sightings.chunks_by(sighting => entry.id_in(sighting.key)) {
-    diagnosis.try_row(of_one_id, edit witnesses)
-  }
-
+  diagnosis.try_rows(edit witnesses)
   for witness in witnesses {
     for key, mention in witness.entries {
       if not mention.has_row and witness.stands_by(mention) {
@@ -62,10 +113,22 @@ pub fn examine(blocks: [Block]) -> Diagnosis {
 }
 
 fn call_witness(layout: Survey, index: Index) -> Witness {
+  claim result.speaks_for(layout, index)
+
   var entries = Map<Key, Mention>()
-  for found in layout.entries(index.tree) {
+  listed = layout.entries(index.tree)
+  for at, found in listed {
+    invariant every key: Key {
+      entries.has(key) == any done in listed[..at] { done.key == key }
+    }
+
+    invariant every key, mention in entries {
+      mention.is_linked
+        == any done in listed[..at] { done.key == key and layout.owns(index.tree, done.number) }
+    }
+
     edit mention = entries.get_or_insert(found.key, Mention {})
-    if layout.owner(found.number) == :tree(index.tree) { mention.is_linked = true }
+    if layout.owns(index.tree, found.number) { mention.is_linked = true }
   }
 
   Witness { index, is_whole: layout.is_whole(index.tree), entries }
@@ -76,6 +139,9 @@ fn call_witness(layout: Survey, index: Index) -> Witness {
 fn Witness.stands_by(self, mention: Mention) -> Bool { mention.is_linked or not @is_whole }
 
 fn Witness.testify(edit self, row: Row) -> Testimony {
+  claim result == (old self).answer(entry.index_key(@index, row))
+  claim @index == old @index and every key: Key { @answer(key) == (old self).answer(key) }
+
   edit mention = @entries.get(entry.index_key(@index, row)) else {
     return if @is_whole { :no } else { :unsure }
   }
@@ -84,55 +150,144 @@ fn Witness.testify(edit self, row: Row) -> Testimony {
   if @stands_by(copy mention) { :yes } else { :unsure }
 }
 
-fn Diagnosis.is_linked(self, sighting: Sighting) -> Bool {
-  @survey.owner(sighting.number) == :tree(:rows)
-}
-
-fn Diagnosis.is_salvaged(self, sighting: Sighting) -> Bool {
-  @survey.pages[sighting.number] is :unreadable(_)
-}
-
 // `copies` are those of the row's sightings that have one version. Bytes may have slid from one
 // ruined page into another, so the tree can't prefer a version for the ruined page that it's in.
-fn Diagnosis.tree_testimony(self, copies: [Sighting], sightings: [Sighting]) -> Testimony {
-  if copies.any(sighting => @is_linked(sighting)) { return :yes }
-  if copies.any(sighting => @is_salvaged(sighting))
-      and sightings.any(sighting => @is_salvaged(sighting) and @is_linked(sighting)) {
+fn tree_testimony(layout: Survey, copies: [Sighting], sightings: [Sighting]) -> Testimony {
+  claim if are_copies(layout, copies)
+      and are_of_one_row(layout, sightings)
+      and evidence.are_rivals(sightings[0].key, copies[0].key) {
+    result == evidence.tree_says(layout, copies[0].key)
+  }
+
+  if copies.any(seen => layout.owns(:rows, seen.number)) { return :yes }
+  if copies.any(seen => layout.is_ruined(seen.number))
+      and sightings.any(seen => layout.is_ruined(seen.number) and layout.owns(:rows, seen.number)) {
     return :yes
   }
 
-  if @survey.is_whole(:rows) { :no } else { :unsure }
+  if layout.is_whole(:rows) { :no } else { :unsure }
 }
 
-fn Diagnosis.try_row(edit self, sightings: [Sighting], edit witnesses: [Witness; 2]) {
-  id = entry.id_in(sightings[0].key)
+// Asks the three witnesses about one version of a row.
+fn hear(
+  layout: Survey,
+  copies: [Sighting],
+  sightings: [Sighting],
+  edit witnesses: [Witness; 2],
+) -> Version {
+  proved require are_sworn(layout, witnesses)
+  proved require are_copies(layout, copies)
+    and are_of_one_row(layout, sightings)
+    and evidence.are_rivals(sightings[0].key, copies[0].key)
+
+  claim are_sworn(layout, witnesses) and is_version_of(layout, copies[0].key, result)
+
+  row = entry.to_row(copies[0].key)
+  testimony = [
+    tree_testimony(layout, copies, sightings),
+    witnesses[0].testify(row),
+    witnesses[1].testify(row),
+  ]
+  Version { row, witnesses: testimony }
+}
+
+fn hear_all(layout: Survey, sightings: [Sighting], edit witnesses: [Witness; 2]) -> List<Version> {
+  proved require are_sworn(layout, witnesses)
+    and are_of_one_row(layout, sightings)
+    and is_in_order(sightings)
+
+  claim are_sworn(layout, witnesses) and are_versions_of(layout, distinct_keys(sightings), result)
+
+  proof runs_are_versions(layout, sightings)
   var versions = List<Version>()
-  for copies in sightings.chunks_by(sighting => sighting.key[..]) {
-    row = entry.to_row(copies[0].key)
-    testimony = [
-      @tree_testimony(copies, sightings),
-      witnesses[0].testify(row),
-      witnesses[1].testify(row),
-    ]
-    versions.push(Version { row, witnesses: testimony })
+  for at, copies in sightings.chunks_by(seen => seen.key[..]) {
+    invariant are_sworn(layout, witnesses)
+      and are_versions_of(layout, distinct_keys(sightings)[..at], versions)
+
+    versions.push(hear(layout, copies, sightings, edit witnesses))
   }
 
+  versions
+}
+
+// `sightings` are those of one row.
+fn try_row(layout: Survey, sightings: [Sighting], edit witnesses: [Witness; 2]) -> Ruling {
+  proved require are_sworn(layout, witnesses)
+    and are_of_one_row(layout, sightings)
+    and is_in_order(sightings)
+
+  claim are_sworn(layout, witnesses)
+  claim follows_evidence(layout, sightings[0].id, result.verdict)
+
+  id = sightings[0].id
+  versions = hear_all(layout, sightings, edit witnesses)
+  proof runs_are_versions(layout, sightings)
+  proof verdict_follows_evidence(layout, id, distinct_keys(sightings), versions)
+  Ruling { id, verdict: verdict.judge(versions), versions }
+}
+
+fn find_rows(layout: Survey) -> List<Sighting> {
+  claim are_all_sightings(layout, result) and is_in_order(result)
+
+  var sightings = layout.entries(:rows)
+    .map(found => Sighting { id: entry.id_in(found.key), key: found.key, number: found.number })
+  sightings.sort_by(seen => (seen.id, seen.key[..]))
+  sightings
+}
+
+fn Diagnosis.try_rows(edit self, edit witnesses: [Witness; 2]) {
+  proved require are_sworn(@survey, witnesses) and @kept.is_empty() and @rulings.is_empty()
+
+  claim identical(@survey, old @survey)
+  claim are_justified(@survey, @kept, @rulings)
+  claim every key: Key {
+    if evidence.is_readable(@survey, :rows, key) { is_placed(@survey, @kept, @rulings, key) }
+  }
+
+  sightings = find_rows(@survey)
+  proof runs_are_rows(@survey, sightings)
+  rows = sightings.chunks_by(seen => seen.id)
+  for at, of_one_id in rows {
+    invariant identical(@survey, old @survey) and are_sworn(@survey, witnesses)
+    invariant are_justified(@survey, @kept, @rulings)
+    invariant every key: Key {
+      every done in 0..at {
+        if evidence.is_readable(@survey, :rows, key) and entry.read_id(key) == rows[done][0].id {
+          is_placed(@survey, @kept, @rulings, key)
+        }
+      }
+    }
+
+    @record(try_row(@survey, of_one_id, edit witnesses), of_one_id)
+  }
+}
+
+fn Diagnosis.record(edit self, take ruling: Ruling, sightings: [Sighting]) {
+  claim identical(@survey, old @survey)
+  claim @kept == if (old ruling).verdict.kept is some(row) { old @kept + [row] } else { old @kept }
+  claim @rulings
+    == if (old ruling).verdict.set_aside.is_empty() {
+      old @rulings
+    } else {
+      old @rulings + [old ruling]
+    }
+
+  (id, versions) = (ruling.id, ruling.versions[..])
   if versions.size > 1 { @findings.push(:conflict(id, versions.size)) }
-  for at, witness in witnesses {
+  for at, index in Index.all {
     if versions.any(version => version.witnesses[0] == :yes and version.witnesses[at + 1] == :no) {
-      @findings.push(:row_without_entry(witness.index, id))
+      @findings.push(:row_without_entry(index, id))
     }
   }
 
-  decided = verdict.judge(versions)
-  if decided.kept is some(row) {
+  if ruling.verdict.kept is some(row) {
     @kept.push(row)
-    is_in_place = sightings.any(sighting => {
-      @is_linked(sighting) and @survey.pages[sighting.number] is :node(_)
+    is_in_place = sightings.any(seen => {
+      @survey.owns(:rows, seen.number) and not @survey.is_ruined(seen.number)
     })
 
     if not is_in_place { @recovered.push(id) }
   }
 
-  if not decided.set_aside.is_empty() { @rulings.push(Ruling { id, versions, verdict: decided }) }
+  if not ruling.verdict.set_aside.is_empty() { @rulings.push(ruling) }
 }

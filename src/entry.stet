@@ -59,9 +59,13 @@ pub fn aside_key(aside: Aside) -> Key {
   concat([id_prefix(aside.row.id), [aside.reason.code], aside.row.fields()])
 }
 
-fn read_id(bytes: [u8]) -> Id? { Id.of(try Int.of(try bytes.be64(0))) }
+pub fn read_id(bytes: [u8]) -> Id? { Id.of(try Int.of(try bytes.be64(0))) }
 
-fn read_row(key: [u8]) -> Row? { row.from_fields(try read_id(key), key[id_size..]) }
+pub fn read_row(key: [u8]) -> Row? {
+  claim if result is some(found) { read_id(key) == found.id }
+
+  row.from_fields(try read_id(key), key[id_size..])
+}
 
 fn read_listing(key: [u8]) -> Listing? {
   (label, some(id)) = key.cut(0) else return none

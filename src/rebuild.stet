@@ -17,7 +17,7 @@ data Child { low: Key, number: Int }
 // Whether the tree can stay just as it is.
 pub fn is_right(layout: Survey, tree: Tree, keys: [Key]) -> Bool {
   if not layout.is_whole(tree) or not layout.is_in_order(tree) { return false }
-  linked = layout.entries(tree).filter(found => layout.owner(found.number) == :tree(tree))
+  linked = layout.entries(tree).filter(found => layout.owns(tree, found.number))
   linked.map(found => found.key).sorted() == keys.map(key => key[..])
 }
 

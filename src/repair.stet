@@ -85,7 +85,7 @@ fn propose(found: Diagnosis) -> Plan {
     keys = wanted_keys(found, tree)
     if rebuild.is_right(layout, tree, keys) {
       for number in 0..stays.size {
-        if layout.owner(number) == :tree(tree) { stays[number] = true }
+        if layout.owns(tree, number) { stays[number] = true }
       }
     } else {
       runs = rebuild.divide(layout, tree, keys)

@@ -204,6 +204,14 @@ test "damage that takes no notice of pages is repaired" (blows: Blows, seed: u32
   }
 }
 
+test "a repair's own check refuses a row that's on the wrong side" {
+  file = fixtures.damaged(:conflict)
+  var forest = Forest.of_healthy(page.decode_all(repaired(file)))
+  expect is_faithful(diagnosis.examine(file), page.encode_all((copy forest).into_pages()))
+  engine.put(edit forest, sample.sample_row(37))
+  expect not is_faithful(diagnosis.examine(file), page.encode_all(forest.into_pages()))
+}
+
 test "a repair's own check refuses a file that's damaged or has lost a row" {
   found = diagnosis.examine(fixtures.damaged(:orphan))
   expect is_faithful(found, fixtures.healthy())

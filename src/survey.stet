@@ -53,12 +53,18 @@ pub fn survey(blocks: [Block]) -> Survey {
 pub fn Survey.into_pages(take self) -> List<Page> { take @pages }
 
 pub fn Survey.header(self) -> Header? {
-  if @pages[0] is :header(header) { header } else { none }
+  if @pages.first() is some(:header(header)) { header } else { none }
 }
 
 pub fn Survey.owner(self, number: Int) -> Owner? {
   if number == 0 { :header } else { @upheld[number]?.owner }
 }
+
+pub fn Survey.owns(self, tree: Tree, number: Int) -> Bool {
+  @upheld.get(number) is some(some(link)) and number != 0 and link.owner == :tree(tree)
+}
+
+pub fn Survey.is_ruined(self, number: Int) -> Bool { @pages.get(number) is some(:unreadable(_)) }
 
 // Whether each of the tree's links led to a readable page of its own. If so, then what wasn't found
 // in the tree isn't in it.

@@ -17,7 +17,7 @@ pub fn Version.votes(self, answer: Testimony) -> Int {
   @witnesses.count(witness => witness == answer)
 }
 
-spec fn deserves_to_stay(versions: [Version], at: Int) -> Bool {
+pub spec fn deserves_to_stay(versions: [Version], at: Int) -> Bool {
   versions[at].votes(:yes) >= 1
     and versions[at].votes(:yes) >= versions[at].votes(:no)
     and every other in 0..versions.size {
@@ -51,13 +51,16 @@ pub fn judge(versions: [Version]) -> Verdict {
     any at in 0..versions.size { deserves_to_stay(versions, at) and versions[at].row == kept }
   }
 
-  // No version is lost, and none is made up.
-  claim every version in versions {
-    result.kept == version.row or any aside in result.set_aside { aside.row == version.row }
+  // Each of the others is set aside, and nothing else is.
+  claim every at in 0..versions.size {
+    deserves_to_stay(versions, at)
+      or any aside in result.set_aside { aside.row == versions[at].row }
   }
 
   claim every aside in result.set_aside {
-    any version in versions { version.row == aside.row }
+    any at in 0..versions.size {
+      not deserves_to_stay(versions, at) and versions[at].row == aside.row
+    }
   }
 
   // If two versions have as much evidence, and none has more, then none of them is chosen.
