@@ -69,6 +69,7 @@ spec fn are_justified(layout: Survey, kept: [Row], rulings: [Ruling]) -> Bool {
 
 pub fn examine(blocks: [Block]) -> Diagnosis {
   claim if succeeds { identical(result.survey, survey.survey(blocks)) }
+  claim if succeeds and result.is_healthy() { result.survey.is_undisputed() }
 
   // Each version of a row that can be read is kept if the evidence is for it, and else set aside.
   claim if succeeds {
@@ -239,6 +240,7 @@ fn Diagnosis.try_rows(edit self, edit witnesses: [Witness; 2]) {
   proved require are_sworn(@survey, witnesses) and @kept.is_empty() and @rulings.is_empty()
 
   claim identical(@survey, old @survey)
+  claim @findings.size >= (old @findings).size
   claim are_justified(@survey, @kept, @rulings)
   claim every key: Key {
     if evidence.is_readable(@survey, :rows, key) { is_placed(@survey, @kept, @rulings, key) }

@@ -24,11 +24,19 @@ pub data Entry { key: [u8], number: Int }
 // A link that's still to be followed, and what its parent expects there. A root may have any level.
 data Lead { link: Link, level: u8?, low: Key, high: Key? }
 
+// Whether each page is readable and has an owner, and no other link that was followed led to it.
+pub spec fn Survey.is_undisputed(self) -> Bool {
+  @header() is not none and @rejected.is_empty() and every number in 1..@pages.size {
+    not @is_ruined(number) and @upheld.get(number) is some(some(_))
+  }
+}
+
 pub fn survey(blocks: [Block]) -> Survey {
   require not blocks.is_empty()
 
   claim result.pages == page.decode_all(blocks)
   claim result.salvaged == salvage.cells_by_page(blocks, result.pages)
+  claim if result.findings.is_empty() { result.is_undisputed() }
 
   pages = page.decode_all(blocks)
   salvaged = salvage.cells_by_page(blocks, pages)
@@ -231,8 +239,18 @@ fn Survey.is_loop(self, link: Link) -> Bool {
 }
 
 fn Survey.report_rejected_links(edit self) {
+  // A lone link to an unreadable page is left out, since that page is reported itself.
+  claim if @findings.is_empty() {
+    (old @findings).is_empty() and every link in @rejected { link.to != 0 and @is_ruined(link.to) }
+  }
+
   var disputes = Map<Int, List<Link>>()
-  for link in @rejected {
+  for at, link in @rejected {
+    invariant if @findings.is_empty() {
+      (old @findings).is_empty()
+        and every done in @rejected[..at] { done.to != 0 and disputes.has(done.to) }
+    }
+
     if link.to == 0 or link.to >= @pages.size {
       @findings.push(:bad_link(link))
     } else if @is_loop(link) {
@@ -242,7 +260,12 @@ fn Survey.report_rejected_links(edit self) {
     }
   }
 
+  spec had_none = @findings.is_empty()
   for number, links in disputes {
+    invariant if @findings.is_empty() {
+      had_none and every done, _ in disputes { _rest.has(done) or @is_ruined(done) }
+    }
+
     if links.size > 1 or @upheld[number] is not none {
       @findings.push(:claimed_twice(number, @upheld[number], links))
     } else if @pages[number] is not :unreadable(_) {
@@ -252,6 +275,12 @@ fn Survey.report_rejected_links(edit self) {
 }
 
 fn Survey.report_loose_pages(edit self) {
+  claim if @findings.is_empty() {
+    (old @findings).is_empty() and every number in 1..@pages.size {
+      not @is_ruined(number) and @upheld.get(number) is some(some(_))
+    }
+  }
+
   var orphans = Map<Owner, List<Int>>()
   for number in 1..@pages.size {
     stamp: Owner = match @pages[number] {
