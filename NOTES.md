@@ -22,7 +22,7 @@
 - `repair` writes nothing if it can't print its plan. It needs permission to write even a healthy file.
 - `--stop-after` counts from a change's first page, even when it's finishing an interrupted one.
 - A repair never shrinks a file, and grows it only if there's no free page. It wipes the pages that it frees, as a delete does.
-- A row can be read if its bytes are whole, at any offset in the file, unless they lie inside another whole entry. If that entry is damaged too, a row that was crafted to hide in it can't be told from a real one.
+- A row can be read if its bytes are whole, at any offset in the file, unless they lie inside another whole entry, or in a readable branch whose links all stay within the file. If that entry or branch is damaged too, a row that was crafted to hide in it can't be told from a real one.
 - An index entry in a page that its index doesn't link to counts as a yes only if that index is broken. Otherwise it may be an old copy, and counts for neither side.
 - If the row tree links to a ruined page that has a version of a row, it says yes to that row's versions in every ruined page, since bytes may have slid from one to another.
 - Rows that were set aside stay through later repairs, and don't make a file unhealthy.

@@ -285,7 +285,7 @@ fn Diagnosis.record(edit self, take ruling: Ruling, sightings: [Sighting]) {
   if ruling.verdict.kept is some(row) {
     @kept.push(row)
     is_in_place = sightings.any(seen => {
-      @survey.owns(:rows, seen.number) and not @survey.is_ruined(seen.number)
+      @survey.owns(:rows, seen.number) and @survey.salvaged[seen.number].is_empty()
     })
 
     if not is_in_place { @recovered.push(id) }

@@ -1,4 +1,5 @@
 // Files that the tests of several modules start from.
+import crc
 import random { Rng }
 import ./damage
 import ./page { Block }
@@ -54,4 +55,18 @@ pub fn mangled(file: [Block], edit rng: Rng) -> List<Block> {
   }
 
   to_blocks(bytes)
+}
+
+// Changes a few bytes near the start of some pages, and gives those pages the right checksums, as
+// a bug in an engine would. The header keeps its version, since another version's file is refused.
+pub fn resealed(take file: List<Block>, edit rng: Rng) -> List<Block> {
+  for _ in 0..=rng.below(3) {
+    number = rng.below(file.size)
+    edit block = file[number]
+    at = if number == 0 { 14 + rng.below(30) } else { 4 + rng.below([4, 40, 508][rng.below(3)]) }
+    block[at] = u8(rng.below([5, 256][rng.below(2)]))
+    block.store_be32(0, crc.crc32c(u32(number), block[4..]))
+  }
+
+  file
 }

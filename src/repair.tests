@@ -1,3 +1,4 @@
+import crc
 import random
 import ./audit
 import ./btree { Forest }
@@ -172,6 +173,25 @@ test "wild links and levels are repaired, even with the right checksums" (seed: 
   }
 
   expect_good_repair(page.encode_all(pages))
+}
+
+// The referee takes a page with the right checksum to be well formed, so it can't judge these.
+test "a page that's malformed under the right checksum loses no row" (seed: u32) {
+  var rng = random.new(seed)
+  file = fixtures.resealed(fixtures.healthy(), edit rng)
+  contents = audit.contents(repaired(file))
+  expect Set.of(contents.rows + contents.review) == audit.readable_rows(file)
+}
+
+test "a leaf that's stamped as a branch loses no row" {
+  file = fixtures.healthy(each(3, 60))
+  for number, held in page.decode_all(file) {
+    if held is not :node(page.Node { level: 0, .. }) { continue }
+    var damaged = copy file
+    damaged[number][6] = 1
+    damaged[number].store_be32(0, crc.crc32c(u32(number), damaged[number][4..]))
+    expect audit.contents(repaired(damaged)) == audit.contents(file)
+  }
 }
 
 test "a file that ends anywhere is repaired" (size: u16) {

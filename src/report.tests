@@ -1,3 +1,5 @@
+import random
+import ./audit
 import ./fixtures { Blows }
 
 test numbered {
@@ -20,8 +22,17 @@ test "a dispute says which claim is right, and why" {
     .ends_with("no claim holds, since it's a free page")
 }
 
-test "any damage can be put into words, and its plan writes something" (blows: Blows) {
-  file = fixtures.battered(fixtures.healthy(), blows)
+test "any damage can be put into words, and its plan writes something" (blows: Blows, seed: u32) {
+  var rng = random.new(seed)
+  battered = fixtures.battered(fixtures.healthy(), blows)
+  expect_report(battered)
+  expect_report(fixtures.resealed(battered, edit rng))
+
+  mangled = fixtures.mangled(battered, edit rng)
+  if audit.is_table(mangled) { expect_report(mangled) }
+}
+
+fn expect_report(file: [page.Block]) {
   found = diagnosis.examine(file)
   for number in 0..file.size {
     expect page_line(found.survey, number).starts_with("{number}\t")

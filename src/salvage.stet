@@ -1,8 +1,20 @@
-// Finds the cells that are still whole in a file's ruined pages.
+// Finds the cells that are still whole in a file's ruined pages, and in its suspect branches.
 //
 // Damage may have moved bytes along the file, so a cell is looked for at every offset, and may run
 // on into the next page. It's listed under the page that it starts in.
 import ./page { Block, Cell, Page, page_size }
+
+// A leaf that's stamped with the wrong level can read as a branch, whose links are then made of its
+// cells' bytes, and lead out of the file.
+fn is_suspect(held: Page, page_count: Int) -> Bool {
+  claim if held is :unreadable(_) { result }
+
+  match held {
+    :unreadable(_) => true
+    :node(node) => node.children.any(child => child == page.no_page or child >= page_count)
+    :header(_) | :free(_) => false
+  }
+}
 
 // As when it's decoded, the rest of a page that's cut short reads as zeros.
 fn joined(blocks: [Block]) -> List<u8> {
@@ -26,13 +38,8 @@ spec fn is_inside_another(file: [u8], at: Int) -> Bool {
 
 spec fn is_accounted_for(file: [u8], pages: [Page], found: [List<Cell>], at: Int) -> Bool {
   number = at / page_size
-  if at < 0
-      or at > file.size
-      or number >= found.size
-      or pages.get(number) is not some(:unreadable(_)) {
-    return true
-  }
-
+  if at < 0 or at > file.size or number >= min(found.size, pages.size) { return true }
+  if not is_suspect(pages[number], pages.size) { return true }
   cell = page.read_cell(file[at..]) else return true
   found[number].has(cell) or is_inside_another(file, at)
 }
@@ -43,7 +50,7 @@ pub fn cells_by_page(blocks: [Block], pages: [Page]) -> List<List<Cell>> {
 
   claim result.size == pages.size
 
-  // No whole cell that starts in a ruined page is missed, wherever it ends.
+  // No whole cell that starts in a suspect page is missed, wherever it ends.
   claim if joined(blocks) returns file {
     every at in 0..pages.size * page_size { is_accounted_for(file, pages, result, at) }
   }
@@ -60,7 +67,7 @@ pub fn cells_by_page(blocks: [Block], pages: [Page]) -> List<List<Cell>> {
   }
 
   var found = List.filled(pages.size, List<Cell>())
-  if not pages.any(held => held is :unreadable(_)) { return found }
+  if not pages.any(held => is_suspect(held, pages.size)) { return found }
 
   file = joined(blocks)
   var reach = 0
@@ -69,7 +76,7 @@ pub fn cells_by_page(blocks: [Block], pages: [Page]) -> List<List<Cell>> {
     invariant reach == 0 or any start in 0..number * page_size { cell_end(file, start) == reach }
     invariant every done in 0..number * page_size { is_accounted_for(file, pages, found, done) }
 
-    if held is not :unreadable(_) { continue }
+    if not is_suspect(held, pages.size) { continue }
     for at in number * page_size..(number + 1) * page_size {
       invariant found.size == pages.size
       invariant reach == 0 or any start in 0..at { cell_end(file, start) == reach }

@@ -10,7 +10,7 @@ import ./salvage
 
 pub type Survey {
   pub readonly pages: List<Page>,
-  pub readonly salvaged: List<List<Cell>>,  // What survives of each page that's unreadable.
+  pub readonly salvaged: List<List<Cell>>,  // The cells that survive in each page that's suspect.
   pub readonly findings: List<Finding> = [],
   pub readonly free_list: List<Size> = [],  // As far as it could be followed.
   upheld: List<Link?>,
