@@ -66,6 +66,20 @@ test "a link can't lead to the header, out of the file or to the wrong level" {
   expect findings_with([(5, :free(9))]) == [:bad_link(free_link(5, 9))]
 }
 
+test "a ruined page goes to the tree whose cells it has, and only where a leaf belongs" {
+  (tree, level, is_upheld) =
+    each((Tree.rows, 1, true), (Tree.rows, 2, false), (Tree.names, 1, false))
+  var header = Header { page_count: 3 }
+  header.roots[Int(tree)] = 1
+  var file = page.encode_all([
+    :header(header),
+    :node(Node { tree, level: u8(level), keys: [], children: [2] }),
+    leaf([1, 2]),
+  ])
+  file[2][0] ^= 1
+  expect survey(file).owns(tree, 2) == is_upheld
+}
+
 test "unreadable pages and a wrong size are found" {
   zeros: Page = :unreadable(List.filled(page_size, 0))
   expect findings_with([(2, zeros)]) == [:unreadable(2)]
