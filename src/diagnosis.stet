@@ -250,8 +250,6 @@ fn Diagnosis.try_rows(edit self, edit witnesses: [Witness; 2]) {
   proof runs_are_rows(@survey, sightings)
   rows = sightings.chunks_by(seen => seen.id)
   for at, of_one_id in rows {
-    invariant identical(@survey, old @survey) and are_sworn(@survey, witnesses)
-    invariant are_justified(@survey, @kept, @rulings)
     invariant every key: Key {
       every done in 0..at {
         if evidence.is_readable(@survey, :rows, key) and entry.read_id(key) == rows[done][0].id {
