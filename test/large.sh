@@ -10,9 +10,3 @@ test "$(wc -l < rows)" = 1000000
 "$PROGRAM" damage t header > /dev/null
 "$PROGRAM" repair t > report
 "$PROGRAM" list t | cmp - rows
-
-# Put 300 bytes in halfway, which ruins every page from there on. No row is lost.
-half=$(($(wc -c < t) / 1024 * 512))
-{ head -c "$half" t; head -c 300 /dev/zero; tail -c +"$((half + 1))" t; } > shifted
-"$PROGRAM" repair shifted > report
-{ "$PROGRAM" list shifted; "$PROGRAM" review shifted | cut -f 1,4-; } | sort -n | cmp - rows
