@@ -42,12 +42,24 @@ Every command reads and checks the whole file, which suits small tables. A milli
 A row that can't be read anywhere is lost. The report gives what the indexes knew of it, and the repair then erases that, so keep a copy of a file that matters.
 
 ## What's proved
-- `check` and `plan` write nothing, and `repair` starts no change to a file that it has found healthy.
-- Given what the witnesses say, a version stays exactly when the rule above says so. Each version is kept or set aside, and if the best two tie, none is chosen.
-- The allocator that a repair uses never hands out a page that has an owner, and lists every other page as spare exactly once.
-- A new change writes no page until a journal has been saved, and the journal is removed only after all its writes have been made and synced.
-- Applying a change's pages again gives the intended file, whatever an interruption left in those pages. This is about the pages in memory. Reading them back from the journal is only tested.
+The numbers are those of the rules in NOTES.md.
 
-**Checked on every repair, before it writes:** the repaired file is diagnosed again, and has to be healthy, with exactly one owner for each page that isn't free. It also has to hold exactly the rows that could be read before, in the table or the review list.
+**Leaving a file alone (1).** `check`, `plan`, `pages` and the queries write nothing, and `repair` starts no change to a file that it has found healthy.
 
-**Only tested:** the page format, the B+trees, finding the damage and gathering the testimony. Repairs of random damage, and of lost and torn writes, are judged by a separate audit of the file's bytes. A repair and a put are tried with a kill, a power cut and a failing disk at each file operation, and beside other commands.
+**Finding the rows (2).** Every whole entry that starts in an unreadable page is found, at any offset and wherever it ends, unless it lies inside another whole one. So is every entry of a readable leaf, and nothing is found that isn't there. Each row that's found among the row tree's entries is then either kept or set aside, and no other row is. Reading one page or one entry from its bytes is only tested. So are leaving out an entry that lies inside another, and choosing which readable branches to search too.
+
+**Choosing between them (3).** Each witness answers as src/evidence.stet says, a version is kept exactly when the rule above says so, and if the best two tie, no row with their id is kept. This starts from the survey's account of which pages a tree owns and whether it's whole, which is only tested, as is the form of an index's keys. It ends at the lists of rows to keep and to set aside.
+
+**Owning pages (4).** A file is called healthy only if its header and every page are readable, each page has an owner, and no link that was followed was turned down. That every link is followed is only tested. The allocator that a repair uses never hands out a page that has an owner, and lists every other page as spare exactly once.
+
+**Being interrupted (5).**
+- `repair` writes only the plan that it made from this file's diagnosis, checked and printed, and it doesn't succeed on a damaged file without writing it. The wording of the plan is only tested.
+- No page is written until a journal has been saved that reads back as that very change. Exactly its pages are then written, each in its place, and the journal is removed only after they're synced.
+- A writer finishes any journal that it finds before it starts a change, and only if that journal fits the file. Readers see the file as if it were finished.
+- A journal fits whatever its own interruption leaves, if each page that was being written is missing, unreadable, or a mix of its old and new bytes. Applying it again gives the intended pages. These two are about pages in memory. What a disk keeps after a crash, that another file's journal is refused, and that a finished command changes nothing when it's run again are only tested.
+
+**Refusing a damaged file (6).** A query or a change prints, succeeds, says that a row is missing, or starts to write only after it has found its file healthy. Only `create`, `damage`, `pages`, `check`, `plan` and `repair` are let off. That the answers are right, that a healthy file is accepted, and that no damage makes the tool crash or hang are only tested.
+
+**Checked on every repair, before it writes:** the repaired file is diagnosed again, and has to be healthy. Its table has to hold exactly the rows that were to be kept, and the table and the review list together exactly the rows that were found before. Building the new pages isn't proved.
+
+**Only tested,** besides the above: the page format, the B+trees, and finding keys out of order and indexes that don't match. Repairs are tried on the 15 kinds of damage, on lost and torn writes, on wild links, and on bytes that were put in, taken out or overwritten anywhere. An audit and a referee that share no code with the program then say, from the bytes alone, whether the result is sound and which side each row belongs on. Pages that are malformed under a right checksum get just the audit. A repair and a put are tried with a kill, a power cut and a failing disk at each file operation, and beside other commands.
