@@ -287,6 +287,20 @@ test "a backup that's restored over an interrupted repair isn't spoiled" with sc
   })
 }
 
+test "an interrupted repair isn't finished on another file that has no readable page"
+    with scenarios {
+  // This repair rewrites every page, so it leaves none to tell its file by.
+  first = fixtures.shifted(fixtures.healthy(30), 100, 7).join([])
+  second = each(fixtures.shifted(fixtures.healthy(40), 20, -1500).join([]), copy "Dear Ada".bytes)
+  with_tool(() => {
+    write_file("t", first)
+    expect run_command("repair t --stop-after 1").exit_code == 3
+    write_file("t", second)
+    expect run_command(each("get t 1", "repair t")).exit_code == 2
+    expect read_file_bytes("t") == second
+  })
+}
+
 test "whatever fails, a repair happens completely or not at all" with scenarios {
   with_damaged_table(() => check_all_or_nothing("repair t", reads: ["pages t", "list t"]))
 }
