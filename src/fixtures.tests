@@ -12,6 +12,14 @@ pub fn healthy(row_count: u32 = 60) -> List<Block> {
   page.encode_all(sample.build(row_count).into_pages())
 }
 
+// The first page of a later version's table.
+pub fn later_header() -> Block {
+  var block = copy healthy(0)[0]
+  block[13] = 2
+  block.store_be32(0, crc.crc32c(0, block[4..]))
+  block
+}
+
 pub fn damaged(kind: damage.Kind, seed: Int = 1) -> List<Block> {
   damage.inflict(healthy(), kind, seed).blocks
 }

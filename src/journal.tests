@@ -1,3 +1,9 @@
+import random { Rng }
+import ./audit
+import ./diagnosis
+import ./fixtures { Blows }
+import ./repair
+
 fn free_pages(links: [Int]) -> List<Block> {
   List.filled_by(links.size, number => page.encode(number, :free(links[number])))
 }
@@ -34,6 +40,65 @@ test "a journal doesn't fit another file" {
   expect not example().fits(free_pages([0, 0, 5]))
   expect not example().fits(free_pages([0]))
   expect not example().fits(free_pages([0, 0, 7, 7, 0]))
+}
+
+// A damaged table, and what a repair makes of it. After an early shift, that rewrites every page.
+fn a_repair(blows: Blows, edit rng: Rng) -> (List<Block>, List<Block>) {
+  battered = fixtures.battered(fixtures.healthy(20), blows)
+  shifted = fixtures.shifted(battered, [100, 3000][rng.below(2)], rng.below(3))
+  before = if audit.is_table(shifted) { shifted } else { battered }
+  (before, repair.plan(before, diagnosis.examine(before)).blocks)
+}
+
+fn noise(size: Size, edit rng: Rng) -> List<u8> { List.filled_by(size, _ => u8(rng.below(256))) }
+
+// Another table that's damaged, a later version's, or something else altogether.
+fn a_stranger(edit rng: Rng) -> List<Block> {
+  match rng.below(3) {
+    0 => fixtures.shifted(fixtures.healthy(60), 20, -1 - rng.below(9000))
+    1 => [fixtures.later_header()] + fixtures.to_blocks(noise(rng.below(5000), edit rng))
+    else => fixtures.to_blocks(noise(1 + rng.below(5000), edit rng))
+  }
+}
+
+test "whatever file a journal fits, finishing it loses nothing that the change didn't know of" (
+  blows: Blows,
+  seed: u32,
+) {
+  var rng = random.new(seed)
+  (before, after) = a_repair(blows, edit rng)
+  record = Journal(before, patch.between(before, after))
+
+  // The stranger replaces the whole file, or just the pages that the change writes.
+  stranger = a_stranger(edit rng)
+  var blend = copy before
+  for write in record.patch.writes {
+    if write.number < min(blend.size, stranger.size - 1) {
+      blend[write.number] = stranger[write.number]
+    }
+  }
+
+  for file in [stranger, blend] {
+    if not record.fits(file) { continue }
+    expect audit.is_table(file) and file[0] != fixtures.later_header()
+    expect audit.readable_rows(before).has_all(audit.readable_rows(file))
+  }
+}
+
+test "a journal fits its own file when the pages after the header are garbled" (
+  blows: Blows,
+  seed: u32,
+) {
+  var rng = random.new(seed)
+  (before, after) = a_repair(blows, edit rng)
+  record = Journal(before, patch.between(before, after))
+  var file = copy after
+  for write in record.patch.writes.filter(write => write.number > 0) {
+    size = rng.below(513)
+    file[write.number] = concat([write.block[..size], noise(512 - size, edit rng)])
+  }
+
+  expect record.fits(file)
 }
 
 test "a journal knows where its file started to grow" {
