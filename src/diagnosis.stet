@@ -92,13 +92,9 @@ pub fn examine(blocks: [Block]) -> Diagnosis {
   // Nothing else is kept, or set aside.
   claim if succeeds { are_justified(result.survey, result.kept, result.rulings) }
 
-  if blocks.is_empty() { fail Unrecognized.not_a_table }
+  if not page.is_table(blocks) { fail Unrecognized.not_a_table }
   if page.is_other_version(blocks[0]) { fail Unrecognized.other_version }
   layout = survey.survey(blocks)
-  if not page.has_magic(blocks[0]) and layout.pages.all(held => held is :unreadable(_)) {
-    fail Unrecognized.not_a_table
-  }
-
   var witnesses = [call_witness(layout, :name), call_witness(layout, :city)]
   var diagnosis = Diagnosis { findings: layout.findings, survey: layout }
   diagnosis.try_rows(edit witnesses)

@@ -2,7 +2,7 @@
 // to finish the change, and to tell whether the file is still the one that it was made for.
 import bytes { Bytes }
 import crc
-import ./page { Block }
+import ./page { Block, Cell }
 import ./patch { Patch }
 
 pub type Journal {
@@ -21,7 +21,7 @@ pub fn Journal.new(before: [Block], take patch: Patch) -> Journal {
 
   claim result.patch == old patch
 
-  replaced = patch.writes.map(write => copy before.get(write.number) else [])
+  replaced = patch.writes.map(write => copy page_at(before, write.number))
   untouched = fingerprint(before, patch) else panic("a patch writes each page that it adds")
   Journal { patch, replaced, old_page_count: before.size, untouched }
 }
@@ -79,17 +79,46 @@ pub fn decode(saved: [u8]) -> Journal? {
 pub fn Journal.fits(self, file: [Block]) -> Bool {
   if file.size > max(@old_page_count, @patch.page_count) { return false }
   if fingerprint(file, @patch) != @untouched { return false }
-  for at, write in @patch.writes {
-    block = file.get(write.number) else continue
-    is_torn = page.decode(write.number, block) is :unreadable(_)
-    if not is_torn and not is_mix_of(block, @replaced[at], write.block) { return false }
-  }
-
-  true
+  is_clean = every at in 0..@patch.writes.size { @is_explained(file, at) }
+  is_clean
+    or (not @is_stranger(file) and every at, write in @patch.writes {
+      @is_explained(file, at)
+        or page.decode(write.number, page_at(file, write.number)) is :unreadable(_)
+    })
 }
 
-fn is_mix_of(block: [u8], first: [u8], second: [u8]) -> Bool {
-  every at in 0..block.size { first.get(at) == block[at] or second.get(at) == block[at] }
+// Whether the change alone explains what the file holds in the place of this one of its writes.
+fn Journal.is_explained(self, file: [Block], at: Int) -> Bool {
+  write = @patch.writes[at]
+  is_between(page_at(file, write.number), @replaced[at], write.block)
+}
+
+fn page_at(file: [Block], number: Int) -> [u8] { file.get(number) else [] }
+
+// Whether a page is made of its old bytes, its new bytes and zeros, and is whole if it was before.
+fn is_between(block: [u8], old_block: [u8], new_block: [u8]) -> Bool {
+  (block.size == page.page_size or old_block.size < page.page_size) and every at in 0..block.size {
+    block[at] == 0 or old_block.get(at) == block[at] or new_block.get(at) == block[at]
+  }
+}
+
+// A power cut can garble the pages that are being written, so they say nothing about whose file it
+// is. But it doesn't make a later version's header, or a whole entry that was never there.
+fn Journal.is_stranger(self, file: [Block]) -> Bool {
+  if not page.is_table(file) or page.is_other_version(file[0]) { return true }
+  known = cells_in(@replaced).union(cells_in(@patch.writes.map(write => write.block)))
+  not known.has_all(cells_in(@patch.writes.map(write => copy page_at(file, write.number))))
+}
+
+// Returns the whole cells that start at any offset in these pages.
+fn cells_in(blocks: [Block]) -> Set<Cell> {
+  joined = blocks.join([])
+  var cells = Set<Cell>()
+  for at in 0..joined.size {
+    if page.read_cell(joined[at..]) is some(cell) { cells.add(cell) }
+  }
+
+  cells
 }
 
 proof fn same_fingerprint(first: [Block], second: [Block], patch: Patch, end: Int) {
@@ -102,21 +131,32 @@ proof fn same_fingerprint(first: [Block], second: [Block], patch: Patch, end: In
   if end > 0 { same_fingerprint(first, second, patch, end - 1) }
 }
 
+spec fn is_page_between(before: [Block], after: [Block], file: [Block], number: Int) -> Bool {
+  before.get(number) == after[number]
+    or is_between(page_at(file, number), page_at(before, number), after[number])
+}
+
 // A journal is never refused on the file that its own change left behind, so long as each page that
-// was being written is missing, unreadable, or made of its old and new bytes.
+// was being written is between its old and new bytes. Such a page may even be missing or
+// unreadable, unless that makes the file look like a stranger.
 pub proof fn fits_after_interruption(before: [Block], after: [Block], interrupted: [Block]) {
   require interrupted.size <= max(before.size, after.size)
   require every number in 0..after.size {
     if before.get(number) == after[number] {
       interrupted.get(number) == after[number]
-    } else if interrupted.get(number) is some(block) {
-      page.decode(number, block) is :unreadable(_)
-        or is_mix_of(block, before.get(number) else [], after[number])
+    } else {
+      is_page_between(before, after, interrupted, number)
+        or page.decode(number, page_at(interrupted, number)) is :unreadable(_)
     }
   }
 
   claim if Journal(before, patch.between(before, after)) returns record {
-    if record.fits(interrupted) returns is_accepted { is_accepted }
+    if record.fits(interrupted) returns is_accepted {
+      is_accepted
+        or (record.is_stranger(interrupted) and any number in 0..after.size {
+          not is_page_between(before, after, interrupted, number)
+        })
+    }
   }
 
   same_fingerprint(before, interrupted, patch.between(before, after), after.size)

@@ -40,12 +40,18 @@ test "a journal doesn't fit another file" {
   expect not example().fits(free_pages([0, 0, 5]))
   expect not example().fits(free_pages([0]))
   expect not example().fits(free_pages([0, 0, 7, 7, 0]))
+
+  // A change that writes every page still can't have left less than the old file had.
+  before = free_pages([0, 0])
+  whole = Journal(before, patch.between(before, free_pages([7, 7])))
+  expect not whole.fits([]) and not whole.fits([[0]])
 }
 
 // A damaged table, and what a repair makes of it. After an early shift, that rewrites every page.
 fn a_repair(blows: Blows, edit rng: Rng) -> (List<Block>, List<Block>) {
   battered = fixtures.battered(fixtures.healthy(20), blows)
-  shifted = fixtures.shifted(battered, [100, 3000][rng.below(2)], rng.below(3))
+  at = [100, battered.size * 256][rng.below(2)]
+  shifted = fixtures.shifted(battered, at, rng.below(3))
   before = if audit.is_table(shifted) { shifted } else { battered }
   (before, repair.plan(before, diagnosis.examine(before)).blocks)
 }

@@ -1,5 +1,4 @@
 // These tests run the real main on a simulated machine.
-import crc
 import server/scenarios {
   CommandResult, check_all_or_nothing, check_concurrent, read_file_bytes, run_command, write_file,
 }
@@ -171,9 +170,7 @@ test "a file that isn't a table is never written" with scenarios {
 }
 
 test "another version's table isn't repaired" with scenarios {
-  var file = fixtures.healthy().join([])
-  file[13] = 2
-  file.store_be32(0, crc.crc32c(0, file[4..512]))
+  file = concat([fixtures.later_header(), fixtures.healthy()[1..].join([])])
   with_tool(() => {
     write_file("t", file)
     expect run_command("repair t") == refused(2, "this is another version's table")

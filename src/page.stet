@@ -171,17 +171,26 @@ pub fn encode_all(pages: [Page]) -> List<Block> {
 }
 
 // If the file ends inside its last page, the rest of that page reads as zeros.
+fn decode_padded(number: Int, take block: Block) -> Page {
+  block.grow_to(page_size, 0)
+  decode(number, block)
+}
+
 pub fn decode_all(blocks: [Block]) -> List<Page> {
-  List.filled_by(blocks.size, number => {
-    var block = copy blocks[number]
-    block.grow_to(page_size, 0)
-    decode(number, block)
-  })
+  List.filled_by(blocks.size, number => decode_padded(number, blocks[number]))
 }
 
 // Whether a first page starts as a header does, even if the rest of it is damaged.
-pub fn has_magic(block: [u8]) -> Bool {
+fn has_magic(block: [u8]) -> Bool {
   block.size >= checksum_size and block[checksum_size..].starts_with(magic)
+}
+
+// Whether a file has the header's magic word, or an undamaged page in its right place.
+pub fn is_table(blocks: [Block]) -> Bool {
+  claim if result { not blocks.is_empty() }
+
+  (blocks.first() is some(first) and has_magic(first))
+    or any number in 0..blocks.size { decode_padded(number, blocks[number]) is not :unreadable(_) }
 }
 
 // Whether a first page is the undamaged header of a format that this program doesn't know.
