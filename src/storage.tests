@@ -1,4 +1,5 @@
 import system { FakeDisk }
+import tasks
 
 with Fs, Disk, FileInfo, FileControl = FakeDisk.new()
 
@@ -37,4 +38,36 @@ test "a journal isn't applied to another file, or when it's damaged" {
   io.save("t.journal", "junk")
   expect open("t") fails Refusal.damaged_journal(_)
   expect io.read("t") == blocks_of([5, 2]).join([])
+}
+
+test "a backup that's restored while a change is being worked out isn't spoiled" {
+  backup = blocks_of([5, 6]).join([])
+  create("t", blocks_of([1, 2]))
+  writer = open("t")
+
+  // These do what cp and mv do, and neither waits for the lock.
+  if each(true, false) { io.open_to_write("t").write_at(0, backup) } else { io.save("t", backup) }
+  _ = writer.commit(blocks_of([1, 9])) catch _ {}
+  expect io.read("t") == backup and not io.exists("t.journal")
+}
+
+test "a writer that waited for a file doesn't use up the journal of the one that replaced it" {
+  after = blocks_of([7, 8])
+  create("t", blocks_of([1, 2]))
+  holder = io.open_to_write("t")
+  holder.lock()
+  _ = tasks.all(
+    () => {
+      _ = tasks.sleep(1s)
+      io.rename("t", "original")
+      io.copy_file("original", "t")
+      expect open("t", stop_after: 1).commit(after) fails Refusal.stopped(1, 2)
+      holder.unlock()
+    },
+    () => {
+      _ = open("t") catch _ { return }
+    },
+  )
+
+  expect read("t").blocks == after
 }
