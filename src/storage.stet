@@ -61,6 +61,12 @@ pub fn create(path: Path, blocks: [Block]) {
   io.save_new(path, blocks.join([]))
 }
 
+// Whether a name was last seen to lead to the file that's open.
+spec fn was_found_in_place() -> Bool {
+  last io.stat(_) returned some(named)
+    and any io.File.stat(_) returned opened { named.is_same_file(opened) }
+}
+
 // Whether `seen` is what was read from the file, with any interrupted change finished.
 spec fn is_up_to_date(seen: [Block]) -> Bool {
   any read_journal(_, blocks) returned unfinished {
@@ -94,6 +100,8 @@ pub fn open(path: Path, stop_after: Size? = none) -> Writer {
       found_at == journal_path and record.patch == change and read_blocks returned blocks
     }
   }
+
+  claim before carry_out(_, _, _, _) { was_found_in_place() }
 
   // The file is only cut where the change added pages, or at the size that it ends with.
   claim before io.File.resize(_, size) {
@@ -148,6 +156,11 @@ pub fn Writer.commit(take self, after: [Block]) {
       and any io.save_private(path, saved) returned _ {
         path == journal_path and journal.decode(saved) is some(record) and record.patch == change
       }
+  }
+
+  // A change starts only if the file is still in its place, and is still what it was made from.
+  claim before io.save_private(_, _) {
+    was_found_in_place() and last read_blocks(_) returned current and current == old @blocks
   }
 
   claim if succeeds and old @blocks != after { carry_out returned _ }
