@@ -29,4 +29,4 @@
 - Rows that were set aside stay through later repairs, and don't make a file unhealthy.
 - If `load` is given an id more than once, the last row counts.
 - Text can't have ASCII control characters, and `find` matches it byte for byte.
-- Commands on one file wait for each other.
+- Commands on one file wait for each other. Other programs don't, so a change is refused if its file has been changed, moved or replaced since it was read. That isn't noticed once the change has started to write.

@@ -55,6 +55,7 @@ The numbers are those of the rules in NOTES.md.
 **Being interrupted (5).**
 - `repair` writes only the plan that it made from this file's diagnosis, checked and printed, and it doesn't succeed on a damaged file without writing it. The wording of the plan is only tested.
 - No page is written until a journal has been saved that reads back as that very change. Exactly its pages are then written, each in its place, and the journal is removed only after they're synced.
+- A change starts only if the file is still in its place, and still holds what the change was made from.
 - A writer finishes any journal that it finds before it starts a change, and only if that journal fits the file. Readers see the file as if it were finished.
 - A journal fits whatever its own interruption leaves, if each page that was being written is a mix of its old bytes, its new bytes and zeros. Such a page may also be missing or garbled, unless that makes the file look like another (NOTES.md). Applying it again gives the intended pages. These two are about pages in memory. What a disk keeps after a crash, that another file's journal is refused, and that a finished command changes nothing when it's run again are only tested.
 

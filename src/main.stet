@@ -122,6 +122,7 @@ table explain_problem(problem: commands.Problem) -> (u8, Text) {
 table explain_refusal(refusal: storage.Refusal) -> (u8, Text) {
   :damaged_journal(name)   => (exit_failed, "{name} is damaged; move it away, then run repair")
   :foreign_journal(name)   => (exit_failed, "{name} was made for another file; move it away")
+  :replaced                => (exit_failed, "another program has changed or moved the file; try again")
   :stopped(written, total) =>
     (exit_stopped, "stopped after writing {written} of {total} pages; run repair again to finish")
 }

@@ -11,12 +11,14 @@ import ./patch { Patch }
 pub type Refusal =
   | damaged_journal(name: Text)
   | foreign_journal(name: Text)
+  | replaced
   | stopped(written: Int, total: Int)
 
 pub data Snapshot { blocks: List<Block>, has_unfinished_change: Bool }
 
 // The file is locked for as long as this is held.
 pub type Writer {
+  path: Path,
   file: io.File,
   journal_path: Path,
   stop_after: Size?,
@@ -33,6 +35,12 @@ fn read_blocks(file: io.File) -> List<Block> {
   // A pipe or a device might never end.
   if file.stat().kind != :file { fail file.error(:not_file) }
   to_blocks(file.read_all())
+}
+
+// Programs such as mv don't wait for the lock, so the name may have passed to another file.
+fn check_in_place(file: io.File, path: Path) {
+  named = io.stat(path) else fail Refusal.replaced
+  if not named.is_same_file(file.stat()) { fail Refusal.replaced }
 }
 
 // The journal goes beside the file itself, so that it's found through any symbolic link.
@@ -61,9 +69,9 @@ pub fn create(path: Path, blocks: [Block]) {
   io.save_new(path, blocks.join([]))
 }
 
-// Whether a name was last seen to lead to the file that's open.
-spec fn was_found_in_place() -> Bool {
-  last io.stat(_) returned some(named)
+// Whether this name was last seen to lead to the file that's open.
+spec fn was_found_in_place(path: Path) -> Bool {
+  last io.stat(path) returned some(named)
     and any io.File.stat(_) returned opened { named.is_same_file(opened) }
 }
 
@@ -101,7 +109,7 @@ pub fn open(path: Path, stop_after: Size? = none) -> Writer {
     }
   }
 
-  claim before carry_out(_, _, _, _) { was_found_in_place() }
+  claim before carry_out(_, _, _, _) { was_found_in_place(path) }
 
   // The file is only cut where the change added pages, or at the size that it ends with.
   claim before io.File.resize(_, size) {
@@ -130,6 +138,7 @@ pub fn open(path: Path, stop_after: Size? = none) -> Writer {
 
   file = io.open_to_write(path, create: false)
   file.lock()
+  check_in_place(file, path)
   journal_path = journal_path_for(path)
   var blocks = read_blocks(file)
   unfinished = read_journal(journal_path, blocks)
@@ -143,7 +152,7 @@ pub fn open(path: Path, stop_after: Size? = none) -> Writer {
     record.patch.apply(edit blocks)
   }
 
-  Writer { file, journal_path, stop_after, blocks, has_resumed: unfinished is not none }
+  Writer { path, file, journal_path, stop_after, blocks, has_resumed: unfinished is not none }
 }
 
 pub fn Writer.commit(take self, after: [Block]) {
@@ -160,15 +169,22 @@ pub fn Writer.commit(take self, after: [Block]) {
 
   // A change starts only if the file is still in its place, and is still what it was made from.
   claim before io.save_private(_, _) {
-    was_found_in_place() and last read_blocks(_) returned current and current == old @blocks
+    was_found_in_place(old @path)
+      and last read_blocks(_) returned current
+      and current == old @blocks
   }
 
   claim if succeeds and old @blocks != after { carry_out returned _ }
-  claim never uses files except [io.save_private, carry_out]
+  claim never uses files except [files.read, io.save_private, carry_out]
 
   if @blocks == after { return }
   record = Journal(@blocks, patch.between(@blocks, after))
-  io.save_private(@journal_path, record.encode())
+  saved = record.encode()
+
+  // A repair may have waited a long time for its plan to be read.
+  check_in_place(@file, @path)
+  if read_blocks(@file) != @blocks { fail Refusal.replaced }
+  io.save_private(@journal_path, saved)
   carry_out(@file, record.patch, @journal_path, @stop_after)
 }
 

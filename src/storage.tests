@@ -47,7 +47,7 @@ test "a backup that's restored while a change is being worked out isn't spoiled"
 
   // These do what cp and mv do, and neither waits for the lock.
   if each(true, false) { io.open_to_write("t").write_at(0, backup) } else { io.save("t", backup) }
-  _ = writer.commit(blocks_of([1, 9])) catch _ {}
+  expect writer.commit(blocks_of([1, 9])) fails Refusal.replaced
   expect io.read("t") == backup and not io.exists("t.journal")
 }
 
@@ -64,9 +64,7 @@ test "a writer that waited for a file doesn't use up the journal of the one that
       expect open("t", stop_after: 1).commit(after) fails Refusal.stopped(1, 2)
       holder.unlock()
     },
-    () => {
-      _ = open("t") catch _ { return }
-    },
+    () => { expect open("t") fails Refusal.replaced },
   )
 
   expect read("t").blocks == after
