@@ -7,7 +7,7 @@ expect_exit() {
   expected=$1
   shift
   code=0
-  "$PROGRAM" "$@" > out 2> err || code=$?
+  timeout 20 "$PROGRAM" "$@" > out 2> err || code=$?
   [ "$code" = "$expected" ] || { echo "$*: exit code $code, not $expected: $(cat err)"; exit 1; }
 }
 
@@ -49,3 +49,14 @@ for name in pipe tables missing; do
   expect_exit 2 check $name
   expect_exit 2 repair $name
 done
+
+# The same goes for what's in the journal's place, and nothing is written through a link there.
+cp healthy t
+for make in mkfifo mkdir 'ln -s elsewhere'; do
+  $make t.journal
+  expect_exit 2 check t
+  expect_exit 2 put t 1 a b
+  rm -r t.journal
+done
+test ! -e elsewhere
+cmp healthy t
