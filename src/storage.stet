@@ -54,6 +54,11 @@ fn read_journal(journal_path: Path, blocks: [Block]) -> Journal? {
     }
   }
 
+  // Only a plain file is read, since a pipe might never end, and a link could lead anywhere.
+  claim before io.read(path, _) {
+    last io.stat_no_follow(path) returned entry and (entry is not some(held) or held.kind == :file)
+  }
+
   // A journal is overlooked only if it isn't there.
   claim if succeeds and result is none { io.read failed io.Error { reason: :missing, .. } }
 
