@@ -17,7 +17,7 @@
 ## Other rules
 - A file is refused, and never written, if it has neither the header's magic word nor one undamaged page in its right place, or if its header is a later version's. A waiting journal is still finished if its own change left the file that way.
 - While a journal is waiting, readers see the file as if the change were finished, `check` exits with 1, and the next command that writes finishes it.
-- A journal that's damaged, or was made for another file, such as one that a backup has replaced, stops every command until someone moves it away.
+- A journal that's damaged, isn't a plain file, or was made for another file, such as one that a backup has replaced, stops every command until someone moves it away.
 - If a page that a journal writes is missing or garbled, the journal is taken for another file's unless this is still a table of this version, and those pages have no whole entry that the change didn't know of.
 - The journal goes beside the file that a symbolic link leads to, and only its owner can read it. A second hard link to the file doesn't find it.
 - `repair` writes nothing if it can't print its plan. It needs permission to write even a healthy file.

@@ -62,6 +62,10 @@ fn read_journal(journal_path: Path, blocks: [Block]) -> Journal? {
   // A journal is overlooked only if it isn't there.
   claim if succeeds and result is none { io.read failed io.Error { reason: :missing, .. } }
 
+  if io.stat_no_follow(journal_path) is some(found) and found.kind != :file {
+    fail Refusal.damaged_journal("{journal_path}")
+  }
+
   saved = io.read(journal_path) catch io.Error { reason: :missing, .. } { return none }
   found = journal.decode(saved) else fail Refusal.damaged_journal("{journal_path}")
   if not found.fits(blocks) { fail Refusal.foreign_journal("{journal_path}") }
