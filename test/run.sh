@@ -60,3 +60,16 @@ for make in mkfifo mkdir 'ln -s elsewhere'; do
 done
 test ! -e elsewhere
 cmp healthy t
+
+# Text that isn't UTF-8 is refused, as load refuses it, and any other is kept just as it was typed.
+latin1=$(printf 'M\374ller')
+expect_exit 2 put t 1 "$latin1" b
+expect_exit 2 put t 1 a "$latin1"
+expect_exit 2 put t 1 a b "$latin1"
+expect_exit 2 find t name "$latin1"
+cmp healthy t
+for text in Müller "$(printf '\364\217\273\274')"; do
+  expect_exit 0 put t 1 "$text" "$text" "$text"
+  expect_exit 0 find t name "$text"
+  printf '1\t%s\t%s\t%s\n' "$text" "$text" "$text" | cmp - out
+done
