@@ -28,5 +28,5 @@
 - If the row tree links to a ruined page that has a version of a row, it says yes to that row's versions in every ruined page, since bytes may have slid from one to another.
 - Rows that were set aside stay through later repairs, and don't make a file unhealthy.
 - If `load` is given an id more than once, the last row counts.
-- Text can't have ASCII control characters, and `find` matches it byte for byte.
+- Text has to be UTF-8, can't have ASCII control characters, and `find` matches it byte for byte.
 - Commands on one file wait for each other. Other programs don't, so a change is refused if its file has been changed, moved or replaced since it was read. That isn't noticed once the change has started to write.

@@ -62,6 +62,13 @@ spec fn has_healthy_file() -> Bool {
     or any storage.open(_, _) returned writer { commands.was_found_healthy(writer.blocks) }
 }
 
+type NotUtf8 {}
+
+// An argument comes with escapes in place of any bytes that aren't UTF-8.
+fn as_typed(argument: Str) -> Text {
+  system.raw_name_bytes(argument).into_text() else fail NotUtf8 {}
+}
+
 fn run(command: Command) -> u8 {
   // A damaged file never answers a query, not even by an exit code, and never takes a change.
   claim before commands.print_lines(_) { is_about_damage(command) or has_healthy_file() }
@@ -88,12 +95,13 @@ fn run(command: Command) -> u8 {
   match command {
     :create(file, options) => commands.create(file.path(), options.sample)
     :put(file, id, name, city, note) => {
-      commands.put(file.path(), [Row { id, name, city, note: note else "" }])
+      typed = Row { id, name: as_typed(name), city: as_typed(city), note: as_typed(note else "") }
+      commands.put(file.path(), [typed])
     }
     :load(file) => commands.load(file.path())
     :delete(file, id) => commands.delete(file.path(), id)
     :get(file, id) => commands.get(file.path(), id)
-    :find(file, index, value) => commands.find(file.path(), index, value)
+    :find(file, index, value) => commands.find(file.path(), index, as_typed(value))
     :list(file) => commands.list(file.path())
     :damage(file, options) => commands.inflict(file.path(), options.kind, options.seed)
     :pages(file) => commands.pages(file.path())
@@ -136,6 +144,7 @@ fn main() -> u8 {
       diagnosis.Unrecognized(:not_a_table) => (exit_failed, "this isn't a table file")
       diagnosis.Unrecognized(:other_version) => (exit_failed, "this is another version's table")
       damage.NoTarget(_) => (exit_failed, "the file has no page that this damage applies to")
+      NotUtf8(_) => (exit_failed, "text has to be UTF-8")
       io.Error(e) => (exit_failed, e.unquoted())
     }
 
