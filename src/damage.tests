@@ -22,3 +22,9 @@ test "an empty table has only its header to damage" {
     expect inflict(fixtures.healthy(0), kind, 1) fails NoTarget {}
   }
 }
+
+test "a file whose header claims the most pages possible can be damaged further" {
+  var file = fixtures.healthy()
+  file[0] = page.encode(0, :header(page.Header { page_count: u32.max_value() }))
+  expect inflict(file, :stale_copy, 1).blocks.size == file.size + 1
+}
