@@ -1,3 +1,5 @@
+import crc
+import random
 import ./audit
 import ./fixtures
 
@@ -27,4 +29,18 @@ test "a file whose header claims the most pages possible can be damaged further"
   var file = fixtures.healthy()
   file[0] = page.encode(0, :header(page.Header { page_count: u32.max_value() }))
   expect inflict(file, :stale_copy, 1).blocks.size == file.size + 1
+}
+
+test "any kind of damage can be done to a file with wild numbers under right checksums" (
+  seed: u32,
+) {
+  var rng = random.new(seed), file = fixtures.resealed(fixtures.healthy(), edit rng)
+
+  // The header's count or one of its links is at an end of its range.
+  file[0].store_be32(14 + 4 * rng.below(6), [0, u32.max_value()][rng.below(2)])
+  file[0].store_be32(0, crc.crc32c(0, file[0][4..]))
+  for kind in Kind.all {
+    damaged = inflict(file, kind, seed) catch NoTarget(_) { continue }
+    expect damaged.blocks.all(block => block.size == page_size)
+  }
 }
