@@ -159,7 +159,10 @@ fn Vandal.add_stale_copy(edit self) -> Text {
   original = entry.to_row(stale.keys[0])
   stale.keys[0] = entry.row_key(Row { ..original, city: altered(original.city) })
   @pages.push(:node(stale))
-  if edit @pages[0] is :header(header) { header.page_count += 1 }
+  if edit @pages[0] is :header(header) and header.page_count < u32.max_value() {
+    header.page_count += 1
+  }
+
   "page {@pages.size - 1} is now a copy of page {number}, with another city for row {original.id}"
 }
 
