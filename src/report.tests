@@ -1,6 +1,8 @@
 import random
 import ./audit
+import ./entry { Key, Tree }
 import ./fixtures { Blows }
+import ./row { Row }
 
 test numbered {
   "page", [4]                 => "page 4"
@@ -45,4 +47,23 @@ fn expect_report(file: [page.Block]) {
   change = patch.between(file, plan.blocks)
   expect not change.writes.is_empty()
   expect plan_lines(found, plan, change).last() is some(line) and line.starts_with("  write page")
+}
+
+// Adds a leaf that nothing links to for every ten of these keys.
+fn with_orphans(tree: Tree, keys: [Key]) -> List<page.Block> {
+  var file = fixtures.healthy()
+  for part in keys.chunks(10) {
+    file.push(page.encode(file.size, :node(page.Node { tree, keys: copy part })))
+  }
+
+  file
+}
+
+// Work that grew with the square of this would be far over a test's time limit.
+const crowd = 100_000
+
+test "a row with very many versions is repaired in good time" {
+  keys =
+    List.filled_by(crowd, at => entry.row_key(Row { id: 7, name: "a", city: "b", note: "{at}" }))
+  expect_report(with_orphans(:rows, keys))
 }
