@@ -62,8 +62,25 @@ fn with_orphans(tree: Tree, keys: [Key]) -> List<page.Block> {
 // Work that grew with the square of this would be far over a test's time limit.
 const crowd = 100_000
 
-test "a row with very many versions is repaired in good time" {
-  keys =
-    List.filled_by(crowd, at => entry.row_key(Row { id: 7, name: "a", city: "b", note: "{at}" }))
-  expect_report(with_orphans(:rows, keys))
+type Crowd = versions | copies | strays | listings | asides
+
+// Returns one of very many entries that a repair has to weigh.
+fn one_of(kind: Crowd, at: Size) -> page.Cell {
+  row = Row { id: 700, name: "{at}", city: "b", note: "" }
+  match kind {
+    :versions => page.Cell { tree: :rows, key: entry.row_key(row) }
+    :copies => page.Cell { tree: :rows, key: entry.row_key(Row { ..row, name: "a" }) }
+    :strays => page.Cell { tree: :rows, key: entry.row_key(Row { ..row, id: at }) }
+    :listings => page.Cell { tree: :names, key: entry.index_key(:name, row) }
+    :asides => page.Cell {
+      tree: :review,
+      key: entry.aside_key(entry.Aside { row, reason: :conflict }),
+    }
+  }
+}
+
+test "very many of any one thing are repaired in good time, in readable or ruined pages" {
+  kind = each(Crowd.all)
+  file = with_orphans(one_of(kind, 0).tree, List.filled_by(crowd, at => one_of(kind, at).key))
+  expect_report(fixtures.shifted(file, fixtures.healthy().size * 512, each(0, 1)))
 }
