@@ -147,21 +147,29 @@ fn Witness.testify(edit self, row: Row) -> Testimony {
   if @stands_by(copy mention) { :yes } else { :unsure }
 }
 
+// Whether the tree links to a ruined page with any of one row's sightings.
+fn links_to_ruin(layout: Survey, sightings: [Sighting]) -> Bool {
+  proved require are_of_one_row(layout, sightings)
+
+  claim every key: Key {
+    if evidence.are_rivals(sightings[0].key, key) {
+      result == evidence.has_linked_ruin(layout, key)
+    }
+  }
+
+  sightings.any(seen => layout.is_ruined(seen.number) and layout.owns(:rows, seen.number))
+}
+
 // `copies` are those of the row's sightings that have one version. Bytes may have slid from one
 // ruined page into another, so the tree can't prefer a version for the ruined page that it's in.
-fn tree_testimony(layout: Survey, copies: [Sighting], sightings: [Sighting]) -> Testimony {
+fn tree_testimony(layout: Survey, copies: [Sighting], has_linked_ruin: Bool) -> Testimony {
   claim if are_copies(layout, copies)
-      and are_of_one_row(layout, sightings)
-      and evidence.are_rivals(sightings[0].key, copies[0].key) {
+      and has_linked_ruin == evidence.has_linked_ruin(layout, copies[0].key) {
     result == evidence.tree_says(layout, copies[0].key)
   }
 
   if copies.any(seen => layout.owns(:rows, seen.number)) { return :yes }
-  if copies.any(seen => layout.is_ruined(seen.number))
-      and sightings.any(seen => layout.is_ruined(seen.number) and layout.owns(:rows, seen.number)) {
-    return :yes
-  }
-
+  if has_linked_ruin and copies.any(seen => layout.is_ruined(seen.number)) { return :yes }
   if layout.is_whole(:rows) { :no } else { :unsure }
 }
 
@@ -169,19 +177,18 @@ fn tree_testimony(layout: Survey, copies: [Sighting], sightings: [Sighting]) -> 
 fn hear(
   layout: Survey,
   copies: [Sighting],
-  sightings: [Sighting],
+  has_linked_ruin: Bool,
   edit witnesses: [Witness; 2],
 ) -> Version {
   proved require are_sworn(layout, witnesses)
   proved require are_copies(layout, copies)
-    and are_of_one_row(layout, sightings)
-    and evidence.are_rivals(sightings[0].key, copies[0].key)
+    and has_linked_ruin == evidence.has_linked_ruin(layout, copies[0].key)
 
   claim are_sworn(layout, witnesses) and is_version_of(layout, copies[0].key, result)
 
   row = entry.to_row(copies[0].key)
   testimony = [
-    tree_testimony(layout, copies, sightings),
+    tree_testimony(layout, copies, has_linked_ruin),
     witnesses[0].testify(row),
     witnesses[1].testify(row),
   ]
@@ -196,12 +203,13 @@ fn hear_all(layout: Survey, sightings: [Sighting], edit witnesses: [Witness; 2])
   claim are_sworn(layout, witnesses) and are_versions_of(layout, distinct_keys(sightings), result)
 
   proof runs_are_versions(layout, sightings)
+  has_linked_ruin = links_to_ruin(layout, sightings)
   var versions = List<Version>()
   for at, copies in sightings.chunks_by(seen => seen.key[..]) {
     invariant are_sworn(layout, witnesses)
       and are_versions_of(layout, distinct_keys(sightings)[..at], versions)
 
-    versions.push(hear(layout, copies, sightings, edit witnesses))
+    versions.push(hear(layout, copies, has_linked_ruin, edit witnesses))
   }
 
   versions

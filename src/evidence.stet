@@ -19,18 +19,20 @@ pub spec fn are_rivals(first: Key, second: Key) -> Bool {
   entry.read_id(first) == entry.read_id(second)
 }
 
-// Whether a version was salvaged, and the tree links to a ruined page with some version of its row.
-pub spec fn may_have_slid(layout: Survey, key: Key) -> Bool {
-  (any number: Int {
-    layout.holds(:rows, key, number) and layout.is_ruined(number)
-  })
-    and any rival: Key {
-      are_rivals(key, rival) and any number: Int {
-        layout.holds(:rows, rival, number)
-          and layout.is_ruined(number)
-          and layout.owns(:rows, number)
-      }
+// Whether the tree links to a ruined page with some version of this key's row.
+pub spec fn has_linked_ruin(layout: Survey, key: Key) -> Bool {
+  any rival: Key {
+    are_rivals(key, rival) and any number: Int {
+      layout.holds(:rows, rival, number) and layout.is_ruined(number) and layout.owns(:rows, number)
     }
+  }
+}
+
+// Whether a version was salvaged, and so may have come from such a page.
+pub spec fn may_have_slid(layout: Survey, key: Key) -> Bool {
+  has_linked_ruin(layout, key) and any number: Int {
+    layout.holds(:rows, key, number) and layout.is_ruined(number)
+  }
 }
 
 pub spec fn tree_says(layout: Survey, key: Key) -> Testimony {

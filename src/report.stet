@@ -1,5 +1,6 @@
 // Puts findings and plans into words.
 import ./diagnosis { Diagnosis, Ruling }
+import ./entry { Reason }
 import ./finding { Finding, Link, Owner }
 import ./page { Page, page_size }
 import ./patch { Patch }
@@ -89,10 +90,14 @@ pub fn diagnosis_lines(found: Diagnosis) -> List<Text> {
   ["healthy: {rows}, {waiting} set aside, {pages}, {found.survey.free_list.size} free"]
 }
 
-fn ruling_line(ruling: Ruling, version: Version) -> Text {
+fn ruling_lines(ruling: Ruling) -> List<Text> {
+  reasons = Map.of(ruling.verdict.set_aside, aside => (aside.row, aside.reason))
+  ruling.versions.map(version => version_line(version, reasons.get(version.row)))
+}
+
+fn version_line(version: Version, doubt: Reason?) -> Text {
   row = version.row
-  aside = ruling.verdict.set_aside.first_where(aside => aside.row == row)
-  action = if aside is some(doubted) { "set aside as {doubted.reason.name}" } else { "keep" }
+  action = if doubt is some(reason) { "set aside as {reason.name}" } else { "keep" }
   [tree, names, cities] = version.witnesses
   "{action}: row {row.id} \"{row.name}\" \"{row.city}\" \"{row.note}\""
     + " (row tree: {tree.name}, name index: {names.name}, city index: {cities.name})"
@@ -121,9 +126,7 @@ fn lost_ids(found: Diagnosis) -> List<Id> {
 pub fn plan_lines(found: Diagnosis, plan: Plan, change: Patch) -> List<Text> {
   var steps = List<Text>()
   if not found.recovered.is_empty() { steps.push("recover {numbered("row", found.recovered)}") }
-  for ruling in found.rulings {
-    for version in ruling.versions { steps.push(ruling_line(ruling, version)) }
-  }
+  for ruling in found.rulings { steps.append(ruling_lines(ruling)) }
 
   lost = lost_ids(found)
   if not lost.is_empty() {

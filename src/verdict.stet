@@ -25,19 +25,24 @@ pub spec fn deserves_to_stay(versions: [Version], at: Int) -> Bool {
     }
 }
 
-// Returns none for the version that stays.
-fn doubt_about(versions: [Version], at: Int) -> Reason? {
-  require 0 <= at < versions.size
+// Returns none for the version that stays. No version has more yeses than the leader.
+fn doubt_about(versions: [Version], at: Int, leader: Int, is_tied: Bool) -> Reason? {
+  require 0 <= at < versions.size, 0 <= leader < versions.size
+  proved require every rival in versions { rival.votes(:yes) <= versions[leader].votes(:yes) }
+  proved require is_tied == has_equal(versions, leader)
 
   claim (result is none) == deserves_to_stay(versions, at)
 
   support = versions[at].votes(:yes)
-  if versions.any(rival => rival.votes(:yes) > support) { return :outvoted }
-  if any other in 0..versions.size { other != at and versions[other].votes(:yes) == support } {
-    return :conflict
-  }
-
+  if support < versions[leader].votes(:yes) { return :outvoted }
+  if is_tied { return :conflict }
   if support == 0 or support < versions[at].votes(:no) { :unconfirmed } else { none }
+}
+
+fn has_equal(versions: [Version], at: Int) -> Bool {
+  any other in 0..versions.size {
+    other != at and versions[other].votes(:yes) == versions[at].votes(:yes)
+  }
 }
 
 // Weighs the different versions that were found of one row.
@@ -75,8 +80,10 @@ pub fn judge(versions: [Version]) -> Verdict {
   }
 
   var verdict = Verdict { kept: none, set_aside: [] }
+  leader = versions.find_max_by(version => version.votes(:yes)) else return verdict
+  is_tied = has_equal(versions, leader)
   for at, version in versions {
-    if doubt_about(versions, at) is some(reason) {
+    if doubt_about(versions, at, leader, is_tied) is some(reason) {
       verdict.set_aside.push(Aside { row: version.row, reason })
     } else {
       verdict.kept = version.row
