@@ -284,6 +284,22 @@ test "a backup that's restored over an interrupted repair isn't spoiled" with sc
   })
 }
 
+test "if a file is damaged again in mid-repair, the refusal says that its journal matters"
+    with scenarios {
+  with_tool(() => {
+    _ = run_command("damage t bit-flip --seed 2")
+    _ = run_command("damage t conflict")
+    expect run_command("repair t --stop-after 7").exit_code == 3
+    var file = read_file_bytes("t") else panic("it was just written")
+    file[1023] ^= 1
+    write_file("t", file)
+
+    refusal = run_command("repair t")
+    expect refusal.exit_code == 2 and refusal.stderr.contains("may have rows that the file lacks")
+    expect read_file_bytes("t") == file and read_file_bytes("t.journal") is not none
+  })
+}
+
 test "an interrupted repair isn't finished on another file that has no readable page"
     with scenarios {
   // This repair rewrites every page, so it leaves none to tell its file by.
