@@ -5,6 +5,7 @@
 - **What happens to the loser when the evidence does settle a conflict?** The spec doesn't say. It's set aside too, marked `outvoted`, since a vote can be wrong and a deleted row can't be brought back.
 - **Where do doubtful rows go?** Into a review list inside the table file, so that one journal covers both the repair and the rows that it sets aside.
 - **Should `damage` keep rule 5?** It doesn't today. An interrupted `damage` is finished from its journal like any change, but running it again does more damage, since nothing tells that from a second, intended blow.
+- **Should a repair be finished if another page is damaged while its journal waits?** It isn't today, since the journal can't tell that from a restored backup. The tool stops and warns, and once the journal is moved away, rows that only it held are lost. A checksum for each page in the journal would let it go on.
 
 ## Rules that must always hold
 1. A healthy file is left unchanged, byte for byte. Checking and planning never change any file.
@@ -17,7 +18,7 @@
 ## Other rules
 - A file is refused, and never written, if it has neither the header's magic word nor one undamaged page in its right place, or if its header is a later version's. A waiting journal is still finished if its own change left the file that way.
 - While a journal is waiting, readers see the file as if the change were finished, `check` exits with 1, and the next command that writes finishes it.
-- A journal that's damaged, isn't a plain file, or was made for another file, such as one that a backup has replaced, stops every command until someone moves it away.
+- A journal that's damaged, isn't a plain file, or no longer fits the file, as when a backup has replaced that, stops every command until someone moves it away.
 - If a page that a journal writes is missing or garbled, the journal is taken for another file's unless this is still a table of this version, and those pages have no whole entry that the change didn't know of.
 - The journal goes beside the file that a symbolic link leads to, and only its owner can read it. A second hard link to the file doesn't find it.
 - `repair` writes nothing if it can't print its plan. It needs permission to write even a healthy file.

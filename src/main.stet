@@ -127,9 +127,11 @@ table explain_problem(problem: commands.Problem) -> (u8, Text) {
   )
 }
 
+const journal_advice = "It may have rows that the file lacks, so copy both, then move it away"
+
 table explain_refusal(refusal: storage.Refusal) -> (u8, Text) {
-  :damaged_journal(name)   => (exit_failed, "{name} is damaged; move it away, then run repair")
-  :foreign_journal(name)   => (exit_failed, "{name} was made for another file; move it away")
+  :damaged_journal(name)   => (exit_failed, "{name} is damaged. {journal_advice}")
+  :foreign_journal(name)   => (exit_failed, "{name} is another file's, or this one was damaged since. {journal_advice}")
   :replaced                => (exit_failed, "another program has changed or moved the file; try again")
   :stopped(written, total) =>
     (exit_stopped, "stopped after writing {written} of {total} pages; run repair again to finish")

@@ -279,7 +279,8 @@ test "a backup that's restored over an interrupted repair isn't spoiled" with sc
     _ = run_command("damage t wipe")
     expect run_command("repair t --stop-after 1").exit_code == 3
     write_file("t", fixtures.healthy().join([]))
-    expect run_command("repair t").stderr.ends_with("was made for another file; move it away\n")
+    expect run_command("repair t").stderr
+      .ends_with("t.journal is another file's, or this one was damaged since. {journal_advice}\n")
     expect read_file_bytes("t") == fixtures.healthy().join([])
   })
 }
