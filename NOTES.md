@@ -6,6 +6,9 @@
 - **Where do doubtful rows go?** Into a review list inside the table file, so that one journal covers both the repair and the rows that it sets aside.
 - **Should `damage` keep rule 5?** It doesn't today. An interrupted `damage` is finished from its journal like any change, but running it again does more damage, since nothing tells that from a second, intended blow.
 - **Should a repair be finished if another page is damaged while its journal waits?** It isn't today, since the journal can't tell that from a restored backup. The tool stops and warns, and once the journal is moved away, rows that only it held are lost. A checksum for each page in the journal would let it go on.
+- **Should an old copy of a row stay when a whole index contradicts it?** It does today, if the row's own page is lost: one index says yes, one says no, and the row tree is unsure. So the old city or name goes into the table, and the plan only says that the row is recovered. It could be set aside as `unconfirmed`.
+- **Should a file be repaired if its very first bytes have moved?** One byte put in at the start, or the first page cut out, leaves no magic word and no page in its place. So it's refused, though every row is whole. That keeps an archive that holds a table from being wiped. An option could override it.
+- **Should the format keep a crafted row from passing for another?** Someone who can put rows can make a part of one, or the end of one and the start of the next, read as a further row. Once that page is damaged, the made-up row turns up for review. Stopping that needs a new version of the format.
 
 ## Rules that must always hold
 1. A healthy file is left unchanged, byte for byte. Checking and planning never change any file.
@@ -20,7 +23,7 @@
 - While a journal is waiting, readers see the file as if the change were finished, `check` exits with 1, and the next command that writes finishes it.
 - A journal that's damaged, isn't a plain file, or no longer fits the file, as when a backup has replaced that, stops every command until someone moves it away.
 - If a page that a journal writes is missing or garbled, the journal is taken for another file's unless this is still a table of this version, and those pages have no whole entry that the change didn't know of.
-- The journal goes beside the file that a symbolic link leads to, and only its owner can read it. A second hard link to the file doesn't find it.
+- The journal goes beside the file that a symbolic link leads to, and only its owner can read it. A second hard link to the file doesn't find it, nor does a file that's been renamed, and a repair without it can lose rows. A file whose name is too long to take `.journal` is refused.
 - `repair` writes nothing if it can't print its plan. It needs permission to write even a healthy file.
 - `--stop-after` counts from a change's first page, even when it's finishing an interrupted one.
 - A repair never shrinks a file, and grows it only if there's no free page. It wipes the pages that it frees, as a delete does.

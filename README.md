@@ -39,7 +39,7 @@ Every command reads and checks the whole file, which suits small tables. A milli
 
 **A row** is looked for in every page, even an orphaned or ruined one, since each has its own checksum. It's found even if damage has moved it across the edge of a page. Three witnesses are asked about each version of it: the row tree and the two indexes. A witness with a broken link or an unreadable page can say yes, but never no. A version stays if it has more yeses than any other, at least one, and no fewer than its noes. The rest are set aside as `conflict` (a tie), `outvoted` or `unconfirmed`.
 
-A row that can't be read anywhere is lost. The report gives what the indexes knew of it, and the repair then erases that, so keep a copy of a file that matters.
+A row that can't be read anywhere is lost. The report gives what the indexes knew of it, and the repair then erases that, so keep a copy of a file that matters. If an older copy of the row survives, that may be recovered in its place.
 
 ## What's proved
 The numbers are those of the rules in NOTES.md.
@@ -57,7 +57,7 @@ The numbers are those of the rules in NOTES.md.
 - No page is written until a journal has been saved that reads back as that very change. Exactly its pages are then written, each in its place, and the journal is removed only after they're synced.
 - A change starts only if the file is still in its place, and still holds what the change was made from.
 - A writer finishes any journal that it finds before it starts a change, and only if that journal fits the file. Readers see the file as if it were finished.
-- A journal fits whatever its own interruption leaves, if each page that was being written is a mix of its old bytes, its new bytes and zeros. Such a page may also be missing or garbled, unless that makes the file look like another (NOTES.md). Applying it again gives the intended pages. These two are about pages in memory. What a disk keeps after a crash, that another file's journal is refused, and that a finished command changes nothing when it's run again are only tested.
+- A journal fits whatever its own interruption leaves, if each page that was being written is a mix of its old bytes, its new bytes and zeros. Such a page may also be missing or garbled, unless that makes the file look like another (NOTES.md). Applying it again gives the intended pages. These two are about pages in memory. What a disk keeps after a crash, recognizing such a mix, that another file's journal is refused, and that a finished command changes nothing when it's run again are only tested.
 
 **Refusing a damaged file (6).** A query or a change prints, succeeds, says that a row is missing, or starts to write only after it has found its file healthy. Only `create`, `damage`, `pages`, `check`, `plan` and `repair` are let off. That the answers are right, that a healthy file is accepted, and that no damage makes the tool crash or hang are only tested.
 
