@@ -8,7 +8,7 @@
 - **Should a repair be finished if another page is damaged while its journal waits?** It isn't today, since the journal can't tell that from a restored backup. The tool stops and warns, and once the journal is moved away, rows that only it held are lost. A checksum for each page in the journal would let it go on.
 - **Should an old copy of a row stay when a whole index contradicts it?** It does today, if the row's own page is lost: one index says yes, one says no, and the row tree is unsure. So the old city or name goes into the table, and the plan only says that the row is recovered. It could be set aside as `unconfirmed`.
 - **Should a file be repaired if its very first bytes have moved?** One byte put in at the start, or the first page cut out, leaves no magic word and no page in its place. So it's refused, though every row is whole. That keeps an archive that holds a table from being wiped. An option could override it.
-- **Should the format keep a crafted row from passing for another?** Someone who can put rows can make a part of one, or the end of one and the start of the next, read as a further row. Once that page is damaged, the made-up row turns up for review. Stopping that needs a new version of the format.
+- **Should the format keep a crafted row from passing for another?** Someone who can put rows can make a part of one, or the end of one and the start of the next, read as a further row. Once that page is damaged, the made-up row turns up for review. Ruling that out altogether needs a new version of the format.
 
 ## Rules that must always hold
 1. A healthy file is left unchanged, byte for byte. Checking and planning never change any file.

@@ -46,7 +46,7 @@ The numbers are those of the rules in NOTES.md.
 
 **Leaving a file alone (1).** `check`, `plan`, `pages` and the queries write nothing, and `repair` starts no change to a file that it has found healthy.
 
-**Finding the rows (2).** Every whole entry that starts in an unreadable page is found, at any offset and wherever it ends, unless it lies inside another whole one. So is every entry of a readable leaf, and nothing is found that isn't there. Each row that's found among the row tree's entries is then either kept or set aside, and no other row is. Reading one page or one entry from its bytes is only tested. So are leaving out an entry that lies inside another, and choosing which readable branches to search too.
+**Finding the rows (2).** Every whole entry that starts in an unreadable page is found, at any offset and wherever it ends, unless it lies inside another whole one. So is every entry of a readable leaf, and nothing is found that isn't there, though crafted bytes can read as a row (NOTES.md). Each row that's found among the row tree's entries is then either kept or set aside, and no other row is. Reading one page or one entry from its bytes is only tested. So are leaving out an entry that lies inside another, and choosing which readable branches to search too.
 
 **Choosing between them (3).** Each witness answers as src/evidence.stet says, a version is kept exactly when the rule above says so, and if the best two tie, no row with their id is kept. This starts from the survey's account of which pages a tree owns and whether it's whole, which is only tested, as is the form of an index's keys. It ends at the lists of rows to keep and to set aside.
 
