@@ -1,21 +1,16 @@
 # Notes
 
 ## Open questions about the spec
-- **Whose files?** The spec names no format, and has the tool build its own tables. So it repairs only its own format: one table to a file, with fixed columns and two indexes.
-- **What happens to the loser when the evidence does settle a conflict?** The spec doesn't say. It's set aside too, marked `outvoted`, since a vote can be wrong and a deleted row can't be brought back.
-- **Where do doubtful rows go?** Into a review list inside the table file, so that one journal covers both the repair and the rows that it sets aside.
-- **Should `damage` keep rule 5?** It doesn't today. An interrupted `damage` is finished from its journal like any change, but running it again does more damage, since nothing tells that from a second, intended blow.
 - **Should a repair be finished if another page is damaged while its journal waits?** It isn't today, since the journal can't tell that from a restored backup. The tool stops and warns, and once the journal is moved away, rows that only it held are lost. A checksum for each page in the journal would let it go on.
 - **Should an old copy of a row stay when a whole index contradicts it?** It does today, if the row's own page is lost: one index says yes, one says no, and the row tree is unsure. So the old city or name goes into the table, and the plan only says that the row is recovered. It could be set aside as `unconfirmed`.
 - **Should a file be repaired if its very first bytes have moved?** One byte put in at the start, or the first page cut out, leaves no magic word and no page in its place. So it's refused, though every row is whole. That keeps an archive that holds a table from being wiped. An option could override it.
-- **Should the format keep a crafted row from passing for another?** Someone who can put rows can make a part of one, or the end of one and the start of the next, read as a further row. Once that page is damaged, the made-up row turns up for review. Ruling that out altogether needs a new version of the format.
 
 ## Rules that must always hold
 1. A healthy file is left unchanged, byte for byte. Checking and planning never change any file.
-2. A repair never loses a row that can still be read, and never makes one up. Each ends up in the table or in the review list.
+2. A repair never loses a row that can still be read, and never makes one up. Each ends up in the table or in the review list. README.md's limits have the one exception, for crafted rows.
 3. When two readable rows conflict and the evidence can't settle it, both are kept for review, and neither is passed off as the right one.
 4. After a repair, every page has exactly one owner or is free, and the indexes match the rows.
-5. Wherever a repair or any other change is interrupted, running it again ends with the same file as if it hadn't been.
+5. Wherever a repair or any other change is interrupted, running it again ends with the same file as if it hadn't been. `damage` is exempt: it's finished from its journal like any change, but running it again does more damage.
 6. No damage makes the tool crash or hang, and a damaged file never answers a query.
 
 ## Other rules
@@ -30,7 +25,8 @@
 - A row can be read if its bytes are whole, at any offset in the file, unless they lie inside another whole entry, or in a readable branch whose links all stay within the file. If that entry or branch is damaged too, a row that was crafted to hide in it can't be told from a real one.
 - An index entry in a page that its index doesn't link to counts as a yes only if that index is broken. Otherwise it may be an old copy, and counts for neither side.
 - If the row tree links to a ruined page that has a version of a row, it says yes to that row's versions in every ruined page, since bytes may have slid from one to another.
-- Rows that were set aside stay through later repairs, and don't make a file unhealthy.
+- A version that's outvoted is set aside, and never dropped, since a vote can be wrong.
+- The review list is inside the table file, so that one journal covers both a repair and the rows that it sets aside. They stay through later repairs, and don't make a file unhealthy.
 - If `load` is given an id more than once, the last row counts.
 - Text has to be UTF-8, can't have ASCII control characters, and `find` matches it byte for byte.
 - Commands on one file wait for each other. Other programs don't, so a change is refused if its file has been changed, moved or replaced since it was read. That isn't noticed once the change has started to write.

@@ -34,6 +34,10 @@ A row has an id from 0 to 2^63 - 1, a name and a city of up to 40 bytes, and a n
 
 Every command reads and checks the whole file, which suits small tables. A million rows (150 MB) take about 1.5 s to check, and 4 s and 1.4 GB of memory to repair.
 
+## Limits
+- It repairs only its own format: one table to a file, with fixed columns and two indexes.
+- Someone who can put rows can craft a part of one, or the end of one and the start of the next, to read as a further row. Once that page is damaged, the made-up row turns up for review.
+
 ## How it decides
 **A page that's claimed twice** goes to the claim that agrees with the page's own stamp: its tree and level, or "free". Within a tree, it goes to the parent whose range holds its keys.
 
@@ -46,7 +50,7 @@ The numbers are those of the rules in NOTES.md.
 
 **Leaving a file alone (1).** `check`, `plan`, `pages` and the queries write nothing, and `repair` starts no change to a file that it has found healthy.
 
-**Finding the rows (2).** Every whole entry that starts in an unreadable page is found, at any offset and wherever it ends, unless it lies inside another whole one. So is every entry of a readable leaf, and nothing is found that isn't there, though crafted bytes can read as a row (NOTES.md). Each row that's found among the row tree's entries is then either kept or set aside, and no other row is. Reading one page or one entry from its bytes is only tested. So are leaving out an entry that lies inside another, and choosing which readable branches to search too.
+**Finding the rows (2).** Every whole entry that starts in an unreadable page is found, at any offset and wherever it ends, unless it lies inside another whole one. So is every entry of a readable leaf, and nothing is found that isn't there, though crafted bytes can read as a row (see Limits). Each row that's found among the row tree's entries is then either kept or set aside, and no other row is. Reading one page or one entry from its bytes is only tested. So are leaving out an entry that lies inside another, and choosing which readable branches to search too.
 
 **Choosing between them (3).** Each witness answers as src/evidence.stet says, a version is kept exactly when the rule above says so, and if the best two tie, no row with their id is kept. This starts from the survey's account of which pages a tree owns and whether it's whole, which is only tested, as is the form of an index's keys. It ends at the lists of rows to keep and to set aside.
 
