@@ -285,19 +285,37 @@ test "a backup that's restored over an interrupted repair isn't spoiled" with sc
   })
 }
 
-test "if a file is damaged again in mid-repair, the refusal says that its journal matters"
-    with scenarios {
+// When this repair stops, both versions of row 37 are in the journal alone.
+fn with_interrupted_repair(scene: fn()) {
   with_tool(() => {
     _ = run_command("damage t bit-flip --seed 2")
     _ = run_command("damage t conflict")
     expect run_command("repair t --stop-after 7").exit_code == 3
-    var file = read_file_bytes("t") else panic("it was just written")
-    file[1023] ^= 1
-    write_file("t", file)
+    scene()
+  })
+}
 
-    refusal = run_command("repair t")
-    expect refusal.exit_code == 2 and refusal.stderr.contains("may have rows that the file lacks")
-    expect read_file_bytes("t") == file and read_file_bytes("t.journal") is not none
+fn flip_lowest_bit(at: Int) {
+  var file = read_file_bytes("t") else panic("the machine starts with it")
+  file[at] ^= 1
+  write_file("t", file)
+}
+
+test "a repair is finished though another page was damaged while its journal waited"
+    with scenarios {
+  with_interrupted_repair(() => {
+    flip_lowest_bit(1023)
+    expect run_command("list t")
+      == refused(2, "the file is damaged, and won't open until it's repaired")
+    expect run_command("check t") == CommandResult {
+      exit_code: 1,
+      stdout: "interrupted: the journal has a change that repair will finish\nunreadable: page 1\n",
+    }
+
+    expect run_command("repair t").exit_code == 0 and read_file_bytes("t.journal") is none
+    expect run_command("list t").stdout.lines().size == 59
+    expect run_command("review t")
+      == printed(["37\t1\tconflict\tChen\tAccra\t?", "37\t2\tconflict\tChen\tAccra\torder 37"])
   })
 }
 
