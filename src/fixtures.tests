@@ -35,6 +35,23 @@ pub fn battered(take file: List<Block>, blows: [Blow]) -> List<Block> {
 
 pub fn to_blocks(bytes: [u8]) -> List<Block> { bytes.chunks(512).map(part => copy part) }
 
+pub fn noise(size: Size, edit rng: Rng) -> List<u8> {
+  List.filled_by(size, _ => u8(rng.below(256)))
+}
+
+// Returns this page with a flipped bit, or else zeros, noise or another page in its place.
+pub fn ruined(file: [Block], number: Int, edit rng: Rng) -> Block {
+  var block = copy file[number]
+  match rng.below(4) {
+    0 => block[rng.below(512)] ^= u8(1) << rng.below(8)
+    1 => block.fill(0)
+    2 => block = noise(512, edit rng)
+    else => block = file[(number + 1 + rng.below(file.size - 1)) % file.size]
+  }
+
+  block
+}
+
 // Puts in zeros at an offset, or takes out bytes there if `count` is negative.
 pub fn shifted(file: [Block], at: Int, count: Int) -> List<Block> {
   bytes = file.join([])

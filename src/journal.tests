@@ -1,7 +1,7 @@
 import random { Rng }
 import ./audit
 import ./diagnosis
-import ./fixtures { Blows }
+import ./fixtures { Blows, noise }
 import ./repair
 
 fn free_pages(links: [Int]) -> List<Block> {
@@ -56,8 +56,6 @@ fn a_repair(blows: Blows, edit rng: Rng) -> (List<Block>, List<Block>) {
   (before, repair.plan(before, diagnosis.examine(before)).blocks)
 }
 
-fn noise(size: Size, edit rng: Rng) -> List<u8> { List.filled_by(size, _ => u8(rng.below(256))) }
-
 // Another table that's damaged, a later version's, or something else altogether.
 fn a_stranger(edit rng: Rng) -> List<Block> {
   match rng.below(3) {
@@ -89,6 +87,35 @@ test "whatever file a journal fits, finishing it loses nothing that the change d
     expect audit.is_table(file) and file[0] != fixtures.later_header()
     expect audit.readable_rows(before).has_all(audit.readable_rows(file))
   }
+}
+
+test "a journal never fits a file with an undamaged page that its change couldn't have left" (
+  blows: Blows,
+  seed: u32,
+) {
+  var rng = random.new(seed)
+  (before, repaired) = a_repair(blows, edit rng)
+  after = if before.size > 1 and rng.chance(0.3) { before[..before.size - 1] } else { repaired[..] }
+  record = Journal(before, patch.between(before, after))
+
+  // Other pages may be damaged too. The foreign one may be the last, and have lost its last zeros.
+  var file = audit.padded(before)
+  for number in 0..file.size {
+    if file.size > 1 and rng.chance(0.2) { file[number] = fixtures.ruined(file, number, edit rng) }
+  }
+
+  planted = rng.below(file.size)
+  file[planted] = match planted {
+    0 if rng.chance(0.5) => fixtures.later_header()
+    0 => page.encode(0, :header(page.Header { page_count: 999 }))
+    else => page.encode(planted, :free(999))
+  }
+
+  if planted > 0 and rng.chance(0.3) {
+    file = fixtures.to_blocks(file.join([])[..planted * 512 + 99])
+  }
+
+  expect not record.fits(file)
 }
 
 test "a journal fits its own file when the pages after the header are garbled" (

@@ -2,10 +2,12 @@
 import server/scenarios {
   CommandResult, check_all_or_nothing, check_concurrent, read_file_bytes, run_command, write_file,
 }
+import random
 import ./audit
-import ./fixtures { Blow }
+import ./fixtures { Blow, Blows }
 import ./journal { Journal }
 import ./patch { Patch }
+import ./repair
 
 // The machine starts with a healthy table of 60 rows, named t.
 fn with_tool(scene: fn()) {
@@ -316,6 +318,44 @@ test "a repair is finished though another page was damaged while its journal wai
     expect run_command("list t").stdout.lines().size == 59
     expect run_command("review t")
       == printed(["37\t1\tconflict\tChen\tAccra\t?", "37\t2\tconflict\tChen\tAccra\torder 37"])
+  })
+}
+
+test "damage beside a waiting journal ends as if it had come after the change" (
+  blows: Blows,
+  seed: u32,
+) with scenarios {
+  var rng = random.new(seed)
+  before = fixtures.battered(fixtures.healthy(20), blows)
+  if not audit.is_table(before) or audit.is_sound(before) { return }
+  after = repair.plan(before, diagnosis.examine(before)).blocks
+  written = patch.between(before, after).writes.map(write => write.number)
+  with_tool(() => {
+    write_file("t", before.join([]))
+    expect run_command("repair t --stop-after {rng.below(written.size)}").exit_code == 3
+
+    // Any share of the other pages is ruined, and the file may be cut off anywhere.
+    var waiting = storage.to_blocks(read_file_bytes("t") else []), finished = copy after
+    share = rng.float()
+    end = if rng.chance(0.5) { rng.below(waiting.size * 512) } else { waiting.size * 512 }
+    for number in 0..after.size {
+      if written.has(number) { continue }
+      if rng.chance(share) { waiting[number] = fixtures.ruined(after, number, edit rng) }
+      finished[number] = copy waiting[number]
+      finished[number][(end - number * 512).clamp(0, 512)..].fill(0)
+    }
+
+    left = waiting.join([])[..end]
+    if not audit.is_table(storage.to_blocks(left)) { return }
+    write_file("t", left)
+    write_file("finished", finished.join([])[..max(end, written[written.size - 1] * 512 + 512)])
+
+    expect run_command("list t") == run_command("list finished")
+    expect run_command("pages t") == run_command("pages finished")
+    expect run_command("repair t").stdout
+      == "finished the interrupted change\n{run_command("repair finished").stdout}"
+    expect read_file_bytes("t") == read_file_bytes("finished")
+    expect read_file_bytes("t.journal") is none
   })
 }
 
