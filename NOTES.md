@@ -1,7 +1,7 @@
 # Notes
 
 ## Open questions about the spec
-- **Should a repair be finished if another page is damaged while its journal waits?** It isn't today, since the journal can't tell that from a restored backup. The tool stops and warns, and once the journal is moved away, rows that only it held are lost. A checksum for each page in the journal would let it go on.
+- **Should an earlier release's journal be finished after more damage?** It isn't, while any page that it doesn't write can still be read. It has one fingerprint for all of those pages, so it can't tell new damage from a restored backup, and rule 8 comes first.
 - **Should an old copy of a row stay when a whole index contradicts it?** It does today, if the row's own page is lost: one index says yes, one says no, and the row tree is unsure. So the old city or name goes into the table, and the plan only says that the row is recovered. It could be set aside as `unconfirmed`.
 - **Should a file be repaired if its very first bytes have moved?** One byte put in at the start, or the first page cut out, leaves no magic word and no page in its place. So it's refused, though every row is whole. That keeps an archive that holds a table from being wiped. An option could override it.
 
@@ -12,12 +12,15 @@
 4. After a repair, every page has exactly one owner or is free, and the indexes match the rows.
 5. Wherever a repair or any other change is interrupted, running it again ends with the same file as if it hadn't been. `damage` is exempt: it's finished from its journal like any change, but running it again does more damage.
 6. No damage makes the tool crash or hang, and a damaged file never answers a query.
+7. If a page that a waiting journal doesn't write becomes unreadable, and the file still looks like a table, `repair` ends with the same file as if the change had finished before that damage.
+8. A journal is never applied to a file with an undamaged page that its change couldn't have left.
 
 ## Other rules
 - A file is refused, and never written, if it has neither the header's magic word nor one undamaged page in its right place, or if its header is a later version's. A waiting journal is still finished if its own change left the file that way.
 - While a journal is waiting, readers see the file as if the change were finished, `check` exits with 1, and the next command that writes finishes it.
 - A journal that's damaged, isn't a plain file, or no longer fits the file, as when a backup has replaced that, stops every command until someone moves it away.
-- If a page that a journal writes is missing or garbled, the journal is taken for another file's unless this is still a table of this version, and those pages have no whole entry that the change didn't know of.
+- If any page is missing or garbled, a journal is taken for another file's unless this is still a table of this version, and the pages that it writes have no whole entry that the change didn't know of. If the damage has reached other pages, and no page even starts with a checksum that the journal knows, no page at all may have such an entry.
+- Finishing a journal doesn't bring back pages that were cut off. Those before a page that it writes become zeros, and the rest stay missing.
 - The journal goes beside the file that a symbolic link leads to, and only its owner can read it. A second hard link to the file doesn't find it, nor does a file that's been renamed, and a repair without it can lose rows. A file whose name is too long to take `.journal` is refused.
 - `repair` writes nothing if it can't print its plan. It needs permission to write even a healthy file.
 - `--stop-after` counts from a change's first page, even when it's finishing an interrupted one.

@@ -5,11 +5,15 @@ import crc
 import ./page { Block, Cell }
 import ./patch { Patch }
 
+// What a journal knows a page by. The checksum that the page starts with may outlast damage.
+data Mark { checksum: u32, fingerprint: u64 }
+
 pub type Journal {
   pub readonly patch: Patch,
   replaced: List<Block>,  // What each write replaces, which is empty past the old end of the file.
   old_page_count: Size,
-  untouched: u64,  // A fingerprint of the pages that the patch leaves alone.
+  untouched: u64,             // A fingerprint of the pages that the patch leaves alone.
+  marks: List<Mark>? = none,  // One for each page of the old file. Earlier releases saved none.
 }
   claim @replaced.size == @patch.writes.size
   claim every write in @patch.writes { write.number < @patch.page_count }
@@ -23,7 +27,13 @@ pub fn Journal.new(before: [Block], take patch: Patch) -> Journal {
 
   replaced = patch.writes.map(write => copy page_at(before, write.number))
   untouched = fingerprint(before, patch) else panic("a patch writes each page that it adds")
-  Journal { patch, replaced, old_page_count: before.size, untouched }
+  marks = before.map(block => mark_of(block))
+  Journal { patch, replaced, old_page_count: before.size, untouched, marks }
+}
+
+fn mark_of(block: [u8]) -> Mark {
+  whole = page.padded(block)
+  Mark { checksum: whole.load_be32(0), fingerprint: crc.crc64(0, whole) }
 }
 
 spec fn is_written(patch: Patch, number: Int) -> Bool {
@@ -74,17 +84,37 @@ pub fn decode(saved: [u8]) -> Journal? {
   bytes.try_decode<Journal>(body)
 }
 
-// Whether an interruption of this change could have left this file. It couldn't if, say, someone
-// has since restored a backup, which finishing the change would then spoil.
+// Whether an interruption of this change, and any damage since, could have left this file. They
+// couldn't if, say, someone has restored a backup, which finishing the change would then spoil.
 pub fn Journal.fits(self, file: [Block]) -> Bool {
   if file.size > max(@old_page_count, @patch.page_count) { return false }
-  if fingerprint(file, @patch) != @untouched { return false }
+  is_intact = fingerprint(file, @patch) == @untouched
+  if @has_foreign_page(file, is_intact) { return false }
   is_clean = every at in 0..@patch.writes.size { @is_explained(file, at) }
-  is_clean
-    or (not @is_stranger(file) and every at, write in @patch.writes {
-      @is_explained(file, at)
-        or page.decode(write.number, page_at(file, write.number)) is :unreadable(_)
-    })
+  (is_intact and is_clean) or not @is_stranger(file, is_intact, is_clean)
+}
+
+// Whether the file has an undamaged page that the change couldn't have left.
+fn Journal.has_foreign_page(self, file: [Block], is_intact: Bool) -> Bool {
+  for at, write in @patch.writes {
+    block = page.padded(page_at(file, write.number))
+    if not is_between(block, @replaced[at], write.block)
+        and page.is_undamaged(write.number, block) {
+      return true
+    }
+  }
+
+  // Without marks, the other pages can only be vouched for all together.
+  written = Set.of(@patch.writes.map(write => write.number))
+  any number, block in file {
+    is_as_it_was = if @marks is some(marks) {
+      marks.get(number) == mark_of(block)
+    } else {
+      is_intact
+    }
+
+    not written.has(number) and not is_as_it_was and page.is_undamaged(number, block)
+  }
 }
 
 // Whether the change alone explains what the file holds in the place of this one of its writes.
@@ -102,12 +132,32 @@ fn is_between(block: [u8], old_block: [u8], new_block: [u8]) -> Bool {
   }
 }
 
-// A power cut can garble the pages that are being written, so they say nothing about whose file it
-// is. But it doesn't make a later version's header, or a whole entry that was never there.
-fn Journal.is_stranger(self, file: [Block]) -> Bool {
+// A power cut can garble the pages that are being written, and a disk any others, so they say
+// nothing about whose file it is. But neither makes a later version's header, and a power cut
+// doesn't make a whole entry that was never there.
+fn Journal.is_stranger(self, file: [Block], is_intact: Bool, is_clean: Bool) -> Bool {
   if not page.is_table(file) or page.is_other_version(file[0]) { return true }
+  if not is_intact and not @recognizes_a_page(file) { return @has_unknown_cell(file) }
+  not is_clean and @has_unknown_cell(@patch.writes.map(write => copy page_at(file, write.number)))
+}
+
+// Whether any page still starts with its old checksum, or with its new one.
+fn Journal.recognizes_a_page(self, file: [Block]) -> Bool {
+  (@marks is some(marks)
+      and any number, mark in marks { starts_with(page_at(file, number), mark.checksum) })
+    or @patch.writes.any(write => {
+      starts_with(page_at(file, write.number), mark_of(write.block).checksum)
+    })
+}
+
+// Any file may have a wiped page, so zeros don't count.
+fn starts_with(block: [u8], checksum: u32) -> Bool { checksum != 0 and block.be32(0) == checksum }
+
+// Whether these pages have a whole entry that's in none of those that the change writes or
+// replaces.
+fn Journal.has_unknown_cell(self, blocks: [Block]) -> Bool {
   known = cells_in(@replaced).union(cells_in(@patch.writes.map(write => write.block)))
-  not known.has_all(cells_in(@patch.writes.map(write => copy page_at(file, write.number))))
+  not known.has_all(cells_in(blocks))
 }
 
 // Returns the whole cells that start at any offset in these pages.
@@ -153,9 +203,10 @@ pub proof fn fits_after_interruption(before: [Block], after: [Block], interrupte
   claim if Journal(before, patch.between(before, after)) returns record {
     if record.fits(interrupted) returns is_accepted {
       is_accepted
-        or (record.is_stranger(interrupted) and any number in 0..after.size {
-          not is_page_between(before, after, interrupted, number)
-        })
+        or (record.is_stranger(interrupted, is_intact: true, is_clean: false)
+          and any number in 0..after.size {
+            not is_page_between(before, after, interrupted, number)
+          })
     }
   }
 

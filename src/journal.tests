@@ -35,10 +35,15 @@ test "a journal fits its file at any point in the change" {
   expect example().fits(torn)
 }
 
+test "a journal fits its file when other pages are damaged or cut off" {
+  expect example().fits(free_pages([0]) + [List.filled(512, u8(9))] + free_pages([0, 0, 7])[2..])
+  expect example().fits(free_pages([0, 0]))
+}
+
 test "a journal doesn't fit another file" {
+  expect not example().fits(free_pages([0]))
   expect not example().fits(free_pages([0, 5, 0]))
   expect not example().fits(free_pages([0, 0, 5]))
-  expect not example().fits(free_pages([0]))
   expect not example().fits(free_pages([0, 0, 7, 7, 0]))
 
   // A change that writes every page still can't have left less than the old file had.
@@ -132,6 +137,28 @@ test "a journal fits its own file when the pages after the header are garbled" (
   }
 
   expect record.fits(file)
+}
+
+test "a small journal doesn't fit another table, though none of its pages can be read" {
+  // One of these changes only adds a page, so it fits any shorter file as far as its writes go.
+  after = fixtures.healthy()
+  before = each(fixtures.damaged(:free_loop), copy after[..after.size - 1])
+  record = Journal(before, patch.between(before, after))
+  expect not record.fits(fixtures.shifted(fixtures.healthy(40), 20, -7))
+  expect not record.fits(["Dear Ada"])
+  expect record.fits(fixtures.shifted(before, 20, -7))
+}
+
+// The last release without marks saved this, as it started to repair `damage free-loop`.
+const unmarked: [u8] = embed "unmarked.journal"
+
+test "an earlier release's journal still fits its file, and no other" {
+  record = decode(unmarked) else panic("it has to be read")
+  var file = fixtures.damaged(:free_loop)
+  expect record.fits(file) and record.fits(fixtures.healthy())
+  expect not record.fits(fixtures.battered(file, [fixtures.Blow { kind: :lost_row, seed: 1 }]))
+  record.patch.apply(edit file)
+  expect file == fixtures.healthy()
 }
 
 test "a journal knows where its file started to grow" {

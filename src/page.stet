@@ -171,13 +171,17 @@ pub fn encode_all(pages: [Page]) -> List<Block> {
 }
 
 // If the file ends inside its last page, the rest of that page reads as zeros.
-fn decode_padded(number: Int, take block: Block) -> Page {
+pub fn padded(take block: Block) -> Block {
   block.grow_to(page_size, 0)
-  decode(number, block)
+  block
+}
+
+pub fn is_undamaged(number: Int, block: [u8]) -> Bool {
+  decode(number, padded(block)) is not :unreadable(_)
 }
 
 pub fn decode_all(blocks: [Block]) -> List<Page> {
-  List.filled_by(blocks.size, number => decode_padded(number, blocks[number]))
+  List.filled_by(blocks.size, number => decode(number, padded(blocks[number])))
 }
 
 // Whether a first page starts as a header does, even if the rest of it is damaged.
@@ -190,7 +194,7 @@ pub fn is_table(blocks: [Block]) -> Bool {
   claim if result { not blocks.is_empty() }
 
   (blocks.first() is some(first) and has_magic(first))
-    or any number in 0..blocks.size { decode_padded(number, blocks[number]) is not :unreadable(_) }
+    or any number in 0..blocks.size { is_undamaged(number, blocks[number]) }
 }
 
 // Whether a first page is the undamaged header of a format that this program doesn't know.

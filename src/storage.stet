@@ -72,6 +72,23 @@ fn read_journal(journal_path: Path, blocks: [Block]) -> Journal? {
   found
 }
 
+// A change doesn't bring back pages that were cut off. Any that lie before one that it writes
+// become zeros, and the rest stay missing.
+fn as_on_disk(take blocks: List<Block>) -> List<Block> {
+  claim if every block in old blocks { block.size == page_size } { result == old blocks }
+
+  last = blocks.find_last_where(block => not block.is_empty()) else return []
+  blocks.truncate(last + 1)
+  for edit block in blocks[..last] { block.grow_to(page_size, 0) }
+  blocks
+}
+
+// Returns what the file will hold once the change is finished.
+fn finished(take blocks: List<Block>, record: Journal) -> List<Block> {
+  record.patch.apply(edit blocks)
+  as_on_disk(blocks)
+}
+
 pub fn create(path: Path, blocks: [Block]) {
   leftover: Path = "{path}.journal"
   if io.exists(leftover) and not io.exists(path) { fail Refusal.foreign_journal("{leftover}") }
@@ -90,7 +107,7 @@ spec fn is_up_to_date(seen: [Block]) -> Bool {
     read_blocks returned blocks and match unfinished {
       none => seen == blocks
       some(record) => every after: [Block] {
-        if patch.leads_to(record.patch, blocks, after) { seen == after }
+        if patch.leads_to(record.patch, blocks, after) { seen == as_on_disk(after) }
       }
     }
   }
@@ -104,8 +121,13 @@ pub fn read(path: Path) -> Snapshot {
   file.lock(shared: true)
   var blocks = read_blocks(file)
   unfinished = read_journal(journal_path_for(path), blocks)
-  if unfinished is some(record) { record.patch.apply(edit blocks) }
+  if unfinished is some(record) { blocks = finished(blocks, record) }
   Snapshot { blocks, has_unfinished_change: unfinished is not none }
+}
+
+// A file ends where its change does, unless it's shorter than that already.
+spec fn is_final_size(size: Int, change: Patch) -> Bool {
+  any io.File.size(_) returned held { size == min(held, change.page_count * page_size) }
 }
 
 // Finishes any interrupted change. `stop_after` interrupts a change on purpose, once that many of
@@ -123,7 +145,7 @@ pub fn open(path: Path, stop_after: Size? = none) -> Writer {
   // The file is only cut where the change added pages, or at the size that it ends with.
   claim before io.File.resize(_, size) {
     any read_journal(_, _) returned some(record) {
-      size == record.patch.page_count * page_size
+      is_final_size(size, record.patch)
         or (record.first_added_page() is some(number) and size == number * page_size)
     }
   }
@@ -158,7 +180,7 @@ pub fn open(path: Path, stop_after: Size? = none) -> Writer {
     // If a sync failed, the space that the file had just gained stays lost until it's cut off.
     if record.first_added_page() is some(number) { file.resize(number * page_size) }
     carry_out(file, record.patch, journal_path, stop_after)
-    record.patch.apply(edit blocks)
+    blocks = finished(blocks, record)
   }
 
   Writer { path, file, journal_path, stop_after, blocks, has_resumed: unfinished is not none }
@@ -207,7 +229,7 @@ fn carry_out(file: io.File, change: Patch, journal_path: Path, stop_after: Size?
       and block == write.block
   }
 
-  claim before io.File.resize(_, size) { size == change.page_count * page_size }
+  claim before io.File.resize(_, size) { is_final_size(size, change) }
 
   // The journal stays until every write has been made, and then synced.
   claim before io.File.sync(_) {
@@ -219,14 +241,21 @@ fn carry_out(file: io.File, change: Patch, journal_path: Path, stop_after: Size?
   }
 
   claim if succeeds { io.remove returned _ }
-  claim never uses files except [io.File.write_at, io.File.resize, io.File.sync, io.remove]
+  claim never uses files except [
+    io.File.write_at,
+    io.File.size,
+    io.File.resize,
+    io.File.sync,
+    io.remove,
+  ]
 
   for written, write in change.writes {
     if written == stop_after { fail Refusal.stopped(written, change.writes.size) }
     file.write_at(write.number * page_size, write.block)
   }
 
-  file.resize(change.page_count * page_size)
+  // If the file was cut off while its journal waited, it stays short, so that the damage shows.
+  file.resize(min(file.size(), change.page_count * page_size))
   file.sync()
   io.remove(journal_path)
 }
