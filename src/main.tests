@@ -287,6 +287,16 @@ test "a backup that's restored over an interrupted repair isn't spoiled" with sc
   })
 }
 
+test "a backup from before a bit flipped isn't taken for a torn write" with scenarios {
+  with_tool(() => {
+    _ = run_command("damage t bit-flip --seed 4")
+    expect run_command("repair t --stop-after 0").exit_code == 3
+    write_file("t", fixtures.healthy().join([]))
+    expect run_command("repair t").exit_code == 2
+    expect read_file_bytes("t") == fixtures.healthy().join([])
+  })
+}
+
 // When this repair stops, both versions of row 37 are in the journal alone.
 fn with_interrupted_repair(scene: fn()) {
   with_tool(() => {
