@@ -1,5 +1,6 @@
 import random { Rng }
 import ./audit
+import ./damage
 import ./diagnosis
 import ./fixtures { Blows, noise }
 import ./repair
@@ -91,6 +92,18 @@ test "whatever file a journal fits, finishing it loses nothing that the change d
     if not record.fits(file) { continue }
     expect audit.is_table(file) and file[0] != fixtures.later_header()
     expect audit.readable_rows(before).has_all(audit.readable_rows(file))
+  }
+}
+
+test "finishing a journal never takes a row from a backup" (seed: u32) {
+  var rng = random.new(seed)
+  backup = fixtures.healthy(20)
+  for kind in damage.Kind.all {
+    before = fixtures.battered(backup, [fixtures.Blow { kind, seed: u16(rng.below(65536)) }])
+    after = repair.plan(before, diagnosis.examine(before)).blocks
+    if Journal(before, patch.between(before, after)).fits(backup) {
+      expect audit.readable_rows(after).has_all(audit.readable_rows(backup))
+    }
   }
 }
 
