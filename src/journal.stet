@@ -97,11 +97,7 @@ pub fn Journal.fits(self, file: [Block]) -> Bool {
 // Whether the file has an undamaged page that the change couldn't have left.
 fn Journal.has_foreign_page(self, file: [Block], is_intact: Bool) -> Bool {
   for at, write in @patch.writes {
-    block = page.padded(page_at(file, write.number))
-    if not is_between(block, @replaced[at], write.block)
-        and page.is_undamaged(write.number, block) {
-      return true
-    }
+    if is_foreign(write, @replaced[at], page_at(file, write.number)) { return true }
   }
 
   // Without marks, the other pages can only be vouched for all together.
@@ -115,6 +111,20 @@ fn Journal.has_foreign_page(self, file: [Block], is_intact: Bool) -> Bool {
 
     not written.has(number) and not is_as_it_was and page.is_undamaged(number, block)
   }
+}
+
+// Whether `held` is an undamaged page that this write couldn't have left.
+fn is_foreign(write: patch.Write, replaced: Block, held: Block) -> Bool {
+  if held == replaced or held == write.block { return false }
+  (block, old_block) = (page.padded(held), page.padded(replaced))
+  page.is_undamaged(write.number, block)
+    and (not is_between(block, old_block, write.block)
+      or regains_cell(block, old_block, write.block))
+}
+
+// A backup from before a bit flipped can pass for a torn page, but for the entry that it has whole.
+fn regains_cell(block: Block, old_block: Block, new_block: Block) -> Bool {
+  not cells_in([old_block, new_block]).has_all(cells_in([block]))
 }
 
 // Whether the change alone explains what the file holds in the place of this one of its writes.
@@ -186,9 +196,16 @@ spec fn is_page_between(before: [Block], after: [Block], file: [Block], number: 
     or is_between(page_at(file, number), page_at(before, number), after[number])
 }
 
+spec fn is_restored(before: [Block], after: [Block], file: [Block], number: Int) -> Bool {
+  block = page.padded(page_at(file, number))
+  page.is_undamaged(number, block)
+    and regains_cell(block, page.padded(page_at(before, number)), after[number])
+}
+
 // A journal is never refused on the file that its own change left behind, so long as each page that
 // was being written is between its old and new bytes. Such a page may even be missing or
-// unreadable, unless that makes the file look like a stranger.
+// unreadable, unless that makes the file look like a stranger. It's also refused if such a page has
+// become undamaged, with an entry that neither the old page nor the new one has.
 pub proof fn fits_after_interruption(before: [Block], after: [Block], interrupted: [Block]) {
   require interrupted.size <= max(before.size, after.size)
   require every number in 0..after.size {
@@ -207,6 +224,7 @@ pub proof fn fits_after_interruption(before: [Block], after: [Block], interrupte
           and any number in 0..after.size {
             not is_page_between(before, after, interrupted, number)
           })
+        or any number in 0..after.size { is_restored(before, after, interrupted, number) }
     }
   }
 
