@@ -197,6 +197,33 @@ test "both rows of a conflict wait for review, until one is accepted" with scena
   })
 }
 
+test "an old copy that a whole index contradicts is set aside" with scenarios {
+  with_tool(() => {
+    expect run_command("create t.db --sample 8") == printed([])
+    expect run_command("damage t.db stale-copy")
+      == printed(["page 6 is now a copy of page 1, with another city for row 1"])
+    expect run_command("damage t.db wipe --seed 2") == printed(["filled page 1 with zeros"])
+    expect run_command("repair t.db") == CommandResult { stdout: old_copy_report }
+    expect run_command("review t.db") == printed(["1\t1\tunconfirmed\tBruno\t?\torder 1"])
+  })
+}
+
+const old_copy_report = """
+  unreadable: page 1
+  orphaned: page 6, of the row tree
+  entry with no row: the city index has "Lima" for row 1
+  plan:
+    recover rows 2-8
+    set aside as unconfirmed: row 1 "Bruno" "?" "order 1" (row tree: unsure, name index: yes, city index: no)
+    rebuild the row tree: 7 entries, in 0 old and 1 new leaves
+    rebuild the name index: 7 entries, in 0 old and 1 new leaves
+    rebuild the city index: 7 entries, in 0 old and 1 new leaves
+    rebuild the review list: 1 entry, in 0 old and 1 new leaves
+    write pages 0-3, 6
+  repaired
+
+  """
+
 test "discarding an outvoted row leaves the winner, and other rows' versions" with scenarios {
   with_tool(() => {
     _ = run_command("damage t stale-copy")
