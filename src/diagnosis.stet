@@ -89,6 +89,17 @@ pub fn examine(blocks: [Block]) -> Diagnosis {
     }
   }
 
+  // No row is kept against a whole witness, unless the row tree or both indexes vouch for it.
+  claim if succeeds {
+    every row in result.kept {
+      any key: Key {
+        entry.read_row(key) == row
+          and evidence.is_readable(result.survey, :rows, key)
+          and not evidence.is_discredited(result.survey, key)
+      }
+    }
+  }
+
   // Nothing else is kept, or set aside.
   claim if succeeds { are_justified(result.survey, result.kept, result.rulings) }
 

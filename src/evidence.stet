@@ -66,6 +66,18 @@ pub spec fn deserves_to_stay(layout: Survey, key: Key) -> Bool {
   }
 }
 
+// Whether a whole witness denies this version, and neither the row tree nor both indexes vouch for
+// it.
+pub spec fn is_discredited(layout: Survey, key: Key) -> Bool {
+  row = entry.read_row(key) else return false
+  tree = tree_says(layout, key)
+  names = index_says(layout, :names, entry.index_key(:name, row))
+  cities = index_says(layout, :cities, entry.index_key(:city, row))
+  (tree == :no or names == :no or cities == :no)
+    and tree != :yes
+    and not (names == :yes and cities == :yes)
+}
+
 // Whether another version has just as many yeses as this one, and none has more.
 pub spec fn is_tied(layout: Survey, key: Key) -> Bool {
   is_readable(layout, :rows, key)

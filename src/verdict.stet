@@ -56,6 +56,16 @@ pub fn judge(versions: [Version]) -> Verdict {
     any at in 0..versions.size { deserves_to_stay(versions, at) and versions[at].row == kept }
   }
 
+  // A version that a witness denies stays only if the row tree or both indexes vouch for it.
+  claim if result.kept is some(kept) {
+    any version in versions {
+      version.row == kept and match version.witnesses {
+        [:yes, _, _] | [_, :yes, :yes] => true
+        [tree, names, cities] => tree != :no and names != :no and cities != :no
+      }
+    }
+  }
+
   // Each of the others is set aside, and nothing else is.
   claim every at in 0..versions.size {
     deserves_to_stay(versions, at)
