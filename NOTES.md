@@ -2,7 +2,6 @@
 
 ## Open questions about the spec
 - **Should an earlier release's journal be finished after more damage?** It isn't, while any page that it doesn't write can still be read. It has one fingerprint for all of those pages, so it can't tell new damage from a restored backup, and rule 8 comes first.
-- **Should an old copy of a row stay when a whole index contradicts it?** It does today, if the row's own page is lost: one index says yes, one says no, and the row tree is unsure. So the old city or name goes into the table, and the plan only says that the row is recovered. It could be set aside as `unconfirmed`.
 - **Should a file be repaired if its very first bytes have moved?** One byte put in at the start, or the first page cut out, leaves no magic word and no page in its place. So it's refused, though every row is whole. That keeps an archive that holds a table from being wiped. An option could override it.
 
 ## Rules that must always hold
@@ -14,6 +13,7 @@
 6. No damage makes the tool crash or hang, and a damaged file never answers a query.
 7. If a page that a waiting journal doesn't write becomes unreadable, and the file still looks like a table, `repair` ends with the same file as if the change had finished before that damage.
 8. A journal is never applied to a file with an undamaged page that its change couldn't have left.
+9. A version that a whole witness denies stays only if the row tree or both indexes vouch for it.
 
 ## Other rules
 - A file is refused, and never written, if it has neither the header's magic word nor one undamaged page in its right place, or if its header is a later version's. A waiting journal is still finished if its own change left the file that way.

@@ -41,9 +41,9 @@ Every command reads and checks the whole file, which suits small tables. A milli
 ## How it decides
 **A page that's claimed twice** goes to the claim that agrees with the page's own stamp: its tree and level, or "free". Within a tree, it goes to the parent whose range holds its keys.
 
-**A row** is looked for in every page, even an orphaned or ruined one, since each has its own checksum. It's found even if damage has moved it across the edge of a page. Three witnesses are asked about each version of it: the row tree and the two indexes. A witness with a broken link or an unreadable page can say yes, but never no. A version stays if it has more yeses than any other, at least one, and no fewer than its noes. The rest are set aside as `conflict` (a tie), `outvoted` or `unconfirmed`.
+**A row** is looked for in every page, even an orphaned or ruined one, since each has its own checksum. It's found even if damage has moved it across the edge of a page. Three witnesses are asked about each version of it: the row tree and the two indexes. A witness with a broken link or an unreadable page can say yes, but never no. A version stays if it has more yeses than any other, at least one, and no fewer than its noes. If it has as many noes as yeses, the row tree has to say yes. The rest are set aside as `conflict` (a tie), `outvoted` or `unconfirmed`.
 
-A row that can't be read anywhere is lost. The report gives what the indexes knew of it, and the repair then erases that, so keep a copy of a file that matters. If an older copy of the row survives, that may be recovered in its place.
+A row that can't be read anywhere is lost. The report gives what the indexes knew of it, and the repair then erases that, so keep a copy of a file that matters. If an older copy of the row survives, that may be recovered in its place, or set aside if a whole index contradicts it.
 
 ## What's proved
 The numbers are those of the rules in NOTES.md.

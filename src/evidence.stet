@@ -58,12 +58,15 @@ pub spec fn votes(layout: Survey, key: Key, answer: Testimony) -> Int {
 }
 
 // A version stays if it has more yeses than any other, at least one, and no fewer than its noes.
+// If it has as many noes, the row tree has to say yes.
 pub spec fn deserves_to_stay(layout: Survey, key: Key) -> Bool {
-  votes(layout, key, :yes) >= max(1, votes(layout, key, :no)) and every rival: Key {
-    if rival != key and are_rivals(key, rival) and is_readable(layout, :rows, rival) {
-      votes(layout, rival, :yes) < votes(layout, key, :yes)
+  votes(layout, key, :yes) >= max(1, votes(layout, key, :no))
+    and (votes(layout, key, :yes) != votes(layout, key, :no) or tree_says(layout, key) == :yes)
+    and every rival: Key {
+      if rival != key and are_rivals(key, rival) and is_readable(layout, :rows, rival) {
+        votes(layout, rival, :yes) < votes(layout, key, :yes)
+      }
     }
-  }
 }
 
 // Whether a whole witness denies this version, and neither the row tree nor both indexes vouch for

@@ -103,7 +103,8 @@ pub fn ruling(file: [List<u8>]) -> Contents {
 
     for line, answers in versions {
       is_ahead = versions.all((rival, theirs) => rival == line or yeses(theirs) < yeses(answers))
-      is_backed = yeses(answers) >= max(1, answers.count(answer => answer == false))
+      noes = answers.count(answer => answer == false)
+      is_backed = if yeses(answers) == noes { answers[0] == true } else { yeses(answers) > noes }
       if is_ahead and is_backed { rows.push(line) } else { review.add(line) }
     }
   }

@@ -20,6 +20,7 @@ pub fn Version.votes(self, answer: Testimony) -> Int {
 pub spec fn deserves_to_stay(versions: [Version], at: Int) -> Bool {
   versions[at].votes(:yes) >= 1
     and versions[at].votes(:yes) >= versions[at].votes(:no)
+    and (versions[at].votes(:yes) != versions[at].votes(:no) or versions[at].witnesses[0] == :yes)
     and every other in 0..versions.size {
       other == at or versions[other].votes(:yes) < versions[at].votes(:yes)
     }
@@ -36,7 +37,10 @@ fn doubt_about(versions: [Version], at: Int, leader: Int, is_tied: Bool) -> Reas
   support = versions[at].votes(:yes)
   if support < versions[leader].votes(:yes) { return :outvoted }
   if is_tied { return :conflict }
-  if support == 0 or support < versions[at].votes(:no) { :unconfirmed } else { none }
+
+  // The row tree breaks a tie between the yeses and the noes.
+  lead = support - versions[at].votes(:no)
+  if lead > 0 or (lead == 0 and versions[at].witnesses[0] == :yes) { none } else { :unconfirmed }
 }
 
 fn has_equal(versions: [Version], at: Int) -> Bool {
@@ -47,7 +51,7 @@ fn has_equal(versions: [Version], at: Int) -> Bool {
 
 // Weighs the different versions that were found of one row.
 pub fn judge(versions: [Version]) -> Verdict {
-  // A version stays exactly if it has more witnesses than any other, and they aren't outnumbered.
+  // A version stays exactly if it has more witnesses than any other, and they outweigh its noes.
   claim every at in 0..versions.size {
     if deserves_to_stay(versions, at) { result.kept == versions[at].row }
   }

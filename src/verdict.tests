@@ -23,6 +23,14 @@ test fates {
   ["yyy"]               => "kept"
   ["nyy"]               => "kept"
   ["yn?"]               => "kept"
+  ["y?n"]               => "kept"
+  ["??y"]               => "kept"
+  ["?yn"]               => "unconfirmed"
+  ["?ny"]               => "unconfirmed"
+  ["ny?"]               => "unconfirmed"
+  ["n?y"]               => "unconfirmed"
+  ["?yn", "?nn"]        => "unconfirmed outvoted"
+  ["?yn", "?ny"]        => "conflict conflict"
   ["ynn"]               => "unconfirmed"
   ["???"]               => "unconfirmed"
   ["nyn", "yyy"]        => "outvoted kept"

@@ -155,6 +155,7 @@ spec fn are_sworn(layout: Survey, witnesses: [Witness; 2]) -> Bool {
 
 spec fn is_version_of(layout: Survey, key: Key, version: Version) -> Bool {
   entry.read_row(key) == version.row
+    and version.witnesses[0] == evidence.tree_says(layout, key)
     and version.votes(:yes) == evidence.votes(layout, key, :yes)
     and version.votes(:no) == evidence.votes(layout, key, :no)
 }
