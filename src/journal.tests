@@ -95,6 +95,22 @@ test "whatever file a journal fits, finishing it loses nothing that the change d
   }
 }
 
+test "finishing a journal never writes over a row that has slid into its pages" {
+  before = fixtures.healthy()
+  for number in 2..before.size {
+    var after = copy before
+    after[number] = page.encode(number, :free(999))
+    record = Journal(before, patch.between(before, after))
+    for count in 1..512 by 19 {
+      file = fixtures.shifted(before, (number - 1) * 512, count)[..before.size]
+      if not record.fits(file) { continue }
+      var finished = copy file
+      record.patch.apply(edit finished)
+      expect audit.readable_rows(finished + [before[number]]).has_all(audit.readable_rows(file))
+    }
+  }
+}
+
 test "finishing a journal never takes a row from a backup" (seed: u32) {
   var rng = random.new(seed)
   backup = fixtures.healthy(20)
