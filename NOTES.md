@@ -19,7 +19,7 @@
 - A file is refused, and never written, if it has neither the header's magic word nor one undamaged page in its right place, or if its header is a later version's. A waiting journal is still finished if its own change left the file that way.
 - While a journal is waiting, readers see the file as if the change were finished, `check` exits with 1, and the next command that writes finishes it.
 - A journal that's damaged, isn't a plain file, or no longer fits the file, as when a backup has replaced that, stops every command until someone moves it away.
-- If any page is missing or garbled, a journal is taken for another file's unless this is still a table of this version, and the pages that it writes have no whole entry that the change didn't know of. If the damage has reached other pages, and no page even starts with a checksum that the journal knows, no page at all may have such an entry.
+- If any page is missing or garbled, a journal is taken for another file's unless this is still a table of this version, and no whole entry that the change didn't know of has a byte in the pages that it writes. If the damage has reached other pages, and no page even starts with a checksum that the journal knows, no page at all may have such an entry.
 - An undamaged page that's a mix of its old bytes, its new bytes and zeros is taken for a backup's if it has an entry that's in neither the old page nor the new.
 - Finishing a journal doesn't bring back pages that were cut off. Those before a page that it writes become zeros, and the rest stay missing.
 - The journal goes beside the file that a symbolic link leads to, and only its owner can read it. A second hard link to the file doesn't find it, nor does a file that's been renamed, and a repair without it can lose rows. A file whose name is too long to take `.journal` is refused.

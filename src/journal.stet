@@ -147,8 +147,8 @@ fn is_between(block: [u8], old_block: [u8], new_block: [u8]) -> Bool {
 // doesn't make a whole entry that was never there.
 fn Journal.is_stranger(self, file: [Block], is_intact: Bool, is_clean: Bool) -> Bool {
   if not page.is_table(file) or page.is_other_version(file[0]) { return true }
-  if not is_intact and not @recognizes_a_page(file) { return @has_unknown_cell(file) }
-  not is_clean and @has_unknown_cell(@patch.writes.map(write => copy page_at(file, write.number)))
+  if not is_intact and not @recognizes_a_page(file) { return not @knows(cells_in(file)) }
+  not is_clean and not @knows(cells_touching(file, @patch.writes.map(write => write.number)))
 }
 
 // Whether any page still starts with its old checksum, or with its new one.
@@ -163,19 +163,25 @@ fn Journal.recognizes_a_page(self, file: [Block]) -> Bool {
 // Any file may have a wiped page, so zeros don't count.
 fn starts_with(block: [u8], checksum: u32) -> Bool { checksum != 0 and block.be32(0) == checksum }
 
-// Whether these pages have a whole entry that's in none of those that the change writes or
-// replaces.
-fn Journal.has_unknown_cell(self, blocks: [Block]) -> Bool {
-  known = cells_in(@replaced).union(cells_in(@patch.writes.map(write => write.block)))
-  not known.has_all(cells_in(blocks))
+// Whether each of these is in a page that the change writes or replaces.
+fn Journal.knows(self, cells: Set<Cell>) -> Bool {
+  cells_in(@replaced).union(cells_in(@patch.writes.map(write => write.block))).has_all(cells)
 }
 
-// Returns the whole cells that start at any offset in these pages.
 fn cells_in(blocks: [Block]) -> Set<Cell> {
-  joined = blocks.join([])
+  cells_touching(blocks, List.filled_by(blocks.size, number => number))
+}
+
+// Returns the whole cells, at any offset, that have a byte in one of these pages.
+fn cells_touching(file: [Block], numbers: [Size]) -> Set<Cell> {
+  joined = file.join([])
   var cells = Set<Cell>()
-  for at in 0..joined.size {
-    if page.read_cell(joined[at..]) is some(cell) { cells.add(cell) }
+  for number in numbers {
+    start = number * page.page_size
+    for at in max(start - page.max_cell_size, 0)..min(start + page.page_size, joined.size) {
+      cell = page.read_cell(joined[at..]) else continue
+      if at + page.space_for(cell.key, 0) > start { cells.add(cell) }
+    }
   }
 
   cells

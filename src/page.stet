@@ -22,6 +22,7 @@ const magic = "Htablefix"
 const version: u8 = 1
 const checksum_size = 4
 const max_key_size = 155  // That's the largest row, in the review list.
+pub const max_cell_size = max_key_size + 6
 
 // The bytes that a node has for its cells, or for its keys and all but its first child.
 pub const node_room = page_size - 12
