@@ -2,7 +2,6 @@
 
 ## Open questions about the spec
 - **Should an earlier release's journal be finished after more damage?** It isn't, while any page that it doesn't write can still be read. It has one fingerprint for all of those pages, so it can't tell new damage from a restored backup, and rule 8 comes first.
-- **Should a file be repaired if its very first bytes have moved?** One byte put in at the start, or the first page cut out, leaves no magic word and no page in its place. So it's refused, though every row is whole. That keeps an archive that holds a table from being wiped. An option could override it.
 
 ## Rules that must always hold
 1. A healthy file is left unchanged, byte for byte. Checking and planning never change any file.
@@ -16,7 +15,8 @@
 9. A version that a whole witness denies stays only if the row tree or both indexes vouch for it.
 
 ## Other rules
-- A file is refused, and never written, if it has neither the header's magic word nor one undamaged page in its right place, or if its header is a later version's. A waiting journal is still finished if its own change left the file that way.
+- A file is refused, and never written, if it has neither the header's magic word nor one undamaged page in its right place, unless it's forced and has a readable row. A waiting journal is still finished if its own change left the file that way.
+- A file whose header is a later version's is always refused. If the file doesn't look like a table, that goes for such a header at any offset.
 - While a journal is waiting, readers see the file as if the change were finished, `check` exits with 1, and the next command that writes finishes it.
 - A journal that's damaged, isn't a plain file, or no longer fits the file, as when a backup has replaced that, stops every command until someone moves it away.
 - If any page is missing or garbled, a journal is taken for another file's unless this is still a table of this version, and no whole entry that the change didn't know of has a byte in the pages that it writes. If the damage has reached other pages, and no page even starts with a checksum that the journal knows, no page at all may have such an entry.

@@ -22,12 +22,14 @@ A small paged storage engine, with a checker for files that no longer open. It b
 | `get FILE ID`, `find FILE name\|city VALUE`, `list FILE` | Prints rows, with tabs between the fields |
 | `damage FILE KIND [--seed N]` | Does one of 15 kinds of damage, which `damage --help` lists |
 | `pages FILE` | Prints each page's owner and links |
-| `check FILE`, `plan FILE` | Prints what's wrong. `plan` adds what a repair would do |
-| `repair FILE [--stop-after N]` | Prints the plan, and carries it out |
+| `check FILE [--force]`, `plan FILE [--force]` | Prints what's wrong. `plan` adds what a repair would do |
+| `repair FILE [--stop-after N] [--force]` | Prints the plan, and carries it out |
 | `review FILE` | Prints the rows that were set aside: id, version, reason, name, city and note |
 | `accept FILE ID VERSION`, `discard FILE ID` | Drops a row's versions from the review list. `accept` puts the chosen one in the table, in place of any that's there |
 
 It exits with 1 if `check` or `plan` finds work to do, or the row isn't there, with 2 if the command fails or is refused, and with 3 if `--stop-after` stopped it.
+
+A file that doesn't look like a table is refused, as one is if its first bytes have moved. `--force` says "this is my table", and waives that test alone. The file is then repaired by the usual rules, if it has a readable row and isn't a later version's. Everything else in it is wiped, so don't force an archive that holds a table.
 
 ## The file
 A row has an id from 0 to 2^63 - 1, a name and a city of up to 40 bytes, and a note of up to 64. A file is made of 512-byte pages: a header, a free list and four B+trees, for the rows, the name index, the city index and the review list. src/page.stet gives the format. While a change is under way there's also a FILE.journal, which has to stay with the file.

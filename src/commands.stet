@@ -142,11 +142,11 @@ fn print_plan(blocks: [Block], found: Diagnosis, plan: Plan) {
 
 // Returns true if the file is healthy. What's found is what will be left to repair once any
 // interrupted change has been finished.
-pub fn check(path: Path, shows_plan: Bool) -> Bool {
+pub fn check(path: Path, shows_plan: Bool, is_forced: Bool) -> Bool {
   claim never uses files except [storage.read]
 
   snapshot = storage.read(path)
-  found = diagnosis.examine(snapshot.blocks)
+  found = diagnosis.examine(snapshot.blocks, is_forced)
   if snapshot.has_unfinished_change {
     print_lines(["interrupted: the journal has a change that repair will finish"])
     if found.is_healthy() { return false }
@@ -160,7 +160,7 @@ pub fn check(path: Path, shows_plan: Bool) -> Bool {
   found.is_healthy()
 }
 
-pub fn apply_repair(path: Path, stop_after: Size?) {
+pub fn apply_repair(path: Path, stop_after: Size?, is_forced: Bool) {
   // A file that's found healthy is never written.
   claim before storage.Writer.commit(target, _) {
     any diagnosis.examine(blocks) returned verdict {
@@ -189,7 +189,7 @@ pub fn apply_repair(path: Path, stop_after: Size?) {
 
   writer = storage.open(path, stop_after)
   if writer.has_resumed { print_lines(["finished the interrupted change"]) }
-  found = diagnosis.examine(writer.blocks)
+  found = diagnosis.examine(writer.blocks, is_forced)
   print_lines(report.diagnosis_lines(found))
   if found.is_healthy() { return }
 

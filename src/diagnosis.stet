@@ -67,7 +67,20 @@ spec fn are_justified(layout: Survey, kept: [Row], rulings: [Ruling]) -> Bool {
   }
 }
 
-pub fn examine(blocks: [Block]) -> Diagnosis {
+spec fn has_readable_row(layout: Survey) -> Bool {
+  any key: Key {
+    evidence.is_readable(layout, :rows, key) or evidence.is_readable(layout, :review, key)
+  }
+}
+
+// `is_forced` is the user's word that this is a table, though it may not look like one.
+pub fn examine(blocks: [Block], is_forced: Bool = false) -> Diagnosis {
+  // Forcing lets in just the files that have a row, and never another version's.
+  claim succeeds
+    == (not page.has_other_version(blocks)
+      and (page.is_table(blocks)
+        or (is_forced and not blocks.is_empty() and has_readable_row(survey.survey(blocks)))))
+
   claim if succeeds { identical(result.survey, survey.survey(blocks)) }
   claim if succeeds and result.is_healthy() { result.survey.is_undisputed() }
 
@@ -103,9 +116,14 @@ pub fn examine(blocks: [Block]) -> Diagnosis {
   // Nothing else is kept, or set aside.
   claim if succeeds { are_justified(result.survey, result.kept, result.rulings) }
 
-  if not page.is_table(blocks) { fail Unrecognized.not_a_table }
-  if page.is_other_version(blocks[0]) { fail Unrecognized.other_version }
+  is_table = page.is_table(blocks)
+  if not is_table and (not is_forced or blocks.is_empty()) { fail Unrecognized.not_a_table }
+  if page.has_other_version(blocks) { fail Unrecognized.other_version }
   layout = survey.survey(blocks)
+  if not is_table and layout.entries(:rows).is_empty() and layout.entries(:review).is_empty() {
+    fail Unrecognized.not_a_table
+  }
+
   var witnesses = [call_witness(layout, :name), call_witness(layout, :city)]
   var diagnosis = Diagnosis { findings: layout.findings, survey: layout }
   diagnosis.try_rows(edit witnesses)

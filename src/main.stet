@@ -20,8 +20,8 @@ type Command =
   | list(file: File)  // print every row
   | damage(file: File, Damage)  // damage a table on purpose
   | pages(file: File)  // print each page's owner and links
-  | check(file: File)  // print what's wrong
-  | plan(file: File)  // print what's wrong, and how repair would mend it
+  | check(file: File, Check)  // print what's wrong
+  | plan(file: File, Check)  // print what's wrong, and how repair would mend it
   | repair(file: File, Repair)  // print the plan, and carry it out
   | review(file: File)  // print the rows that repairs have set aside
   | accept(file: File, id: Id, version: u32)  // put one of them in the table, and drop its rivals
@@ -36,8 +36,13 @@ data Damage {
   seed: Int = 1,  // choose where the damage goes
 }
 
+data Check {
+  force: Bool,  // this is my table, even if it doesn't look like one
+}
+
 data Repair {
   stop_after: Size?,  // interrupt the repair once N pages are written
+  force: Bool,        // this is my table, even if it doesn't look like one
 }
 
 Command is cli.Cli
@@ -54,7 +59,7 @@ claim never uses Stdout except [commands.print_lines, cli.read, cli.report]
 
 // Only these take a damaged file. A command that's added later has to find its file healthy.
 spec fn is_about_damage(command: Command) -> Bool {
-  command is :damage(..) | :pages(_) | :check(_) | :plan(_) | :repair(..)
+  command is :damage(..) | :pages(_) | :check(..) | :plan(..) | :repair(..)
 }
 
 spec fn has_healthy_file() -> Bool {
@@ -87,8 +92,8 @@ fn run(command: Command) -> u8 {
       | :list(_)
       | :review(_)
       | :pages(_)
-      | :check(_)
-      | :plan(_) {
+      | :check(..)
+      | :plan(..) {
     storage.open never called and storage.create never called
   }
 
@@ -105,9 +110,11 @@ fn run(command: Command) -> u8 {
     :list(file) => commands.list(file.path())
     :damage(file, options) => commands.inflict(file.path(), options.kind, options.seed)
     :pages(file) => commands.pages(file.path())
-    :check(file) => if not commands.check(file.path(), shows_plan: false) { return exit_no }
-    :plan(file) => if not commands.check(file.path(), shows_plan: true) { return exit_no }
-    :repair(file, options) => commands.apply_repair(file.path(), options.stop_after)
+    :check(file, options) | :plan(file, options) => {
+      shows_plan = command is :plan(..)
+      if not commands.check(file.path(), shows_plan, options.force) { return exit_no }
+    }
+    :repair(file, options) => commands.apply_repair(file.path(), options.stop_after, options.force)
     :review(file) => commands.review(file.path())
     :accept(file, id, version) => commands.settle(file.path(), id, chosen: version)
     :discard(file, id) => commands.settle(file.path(), id, chosen: none)

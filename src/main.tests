@@ -171,6 +171,85 @@ test "a file that isn't a table is never written" with scenarios {
   })
 }
 
+test "--force repairs a table whose first bytes have moved" with scenarios {
+  file = fixtures.shifted(fixtures.healthy(), 0, each(1, -512)).join([])
+  with_tool(() => {
+    rows = run_command("list t")
+    write_file("t", file)
+    expect run_command("check t --force").exit_code == 1
+    planned = run_command("plan t --force")
+    expect planned.exit_code == 1 and read_file_bytes("t") == file
+
+    expect run_command("repair t --force") == CommandResult { stdout: "{planned.stdout}repaired\n" }
+    expect run_command("list t") == rows
+  })
+}
+
+// It has a stray byte, row 15, and that row's entry in the name index.
+fn scrap() -> List<u8> {
+  id: List<u8> = [0, 0, 0, 0, 0, 0, 0, 15]
+  concat(["x", [1, 24], id, "Ada\tOslo\torder 6", [0, 16], "ZY", [2, 12], "Ada", [0], id, "O>hk"])
+}
+
+test "--force recovers a row from a scrap of a table" with scenarios {
+  with_tool(() => {
+    write_file("f.db", scrap())
+    expect run_command("repair f.db --force") == CommandResult { stdout: scrap_report }
+    expect run_command("list f.db") == printed(["15\tAda\tOslo\torder 6"])
+  })
+}
+
+const scrap_report = """
+  unreadable: the header, so nothing links to the other pages
+  plan:
+    recover row 15
+    rebuild the row tree: 1 entry, in 0 old and 1 new leaves
+    rebuild the name index: 1 entry, in 0 old and 1 new leaves
+    rebuild the city index: 1 entry, in 0 old and 1 new leaves
+    leave the review list empty
+    relink the free list
+    write pages 0-3
+  repaired
+
+  """
+
+test "--force doesn't write a file that has no row" with scenarios {
+  letter = copy "Dear Ada,\nyour order 6 is on its way to Oslo.\n".bytes
+  file = each(letter, List<u8>(), copy scrap()[31..])
+  with_tool(() => {
+    write_file("t", file)
+    for command in ["check t", "plan t", "repair t"] {
+      expect run_command(command) == refused(2, "this isn't a table file")
+      expect run_command("{command} --force") == refused(2, "this isn't a table file")
+    }
+
+    expect read_file_bytes("t") == file and read_file_bytes("t.journal") is none
+  })
+}
+
+test "--force doesn't write a later version's table, even if its bytes have moved" with scenarios {
+  file = fixtures.shifted([fixtures.later_header()] + fixtures.healthy()[1..], 0, each(0, 1, 512))
+  with_tool(() => {
+    write_file("t", file.join([]))
+    expect not run_command("repair t").stderr.contains("--force")
+    expect run_command("repair t --force") == refused(2, "this is another version's table")
+    expect read_file_bytes("t") == file.join([])
+  })
+}
+
+test "--force changes nothing on a file that's accepted anyway" with scenarios {
+  file = each(fixtures.healthy(), fixtures.damaged(:header), fixtures.healthy(0)).join([])
+  with_tool(() => {
+    write_file("t", file)
+    write_file("forced", file)
+    for command in ["check", "plan", "repair"] {
+      expect run_command("{command} forced --force") == run_command("{command} t")
+    }
+
+    expect read_file_bytes("forced") == read_file_bytes("t")
+  })
+}
+
 test "another version's table isn't repaired" with scenarios {
   file = concat([fixtures.later_header(), fixtures.healthy()[1..].join([])])
   with_tool(() => {

@@ -202,3 +202,11 @@ pub fn is_table(blocks: [Block]) -> Bool {
 pub fn is_other_version(block: [u8]) -> Bool {
   has_magic(block) and has_right_checksum(0, block) and block[checksum_size + magic.size] != version
 }
+
+// Whether a file has such a header. If it doesn't look like a table, its bytes may have moved, so
+// the header may be anywhere.
+pub fn has_other_version(blocks: [Block]) -> Bool {
+  if is_table(blocks) { return is_other_version(blocks[0]) }
+  file = blocks.join([])
+  any at in 0..=file.size - page_size { is_other_version(file[at..at + page_size]) }
+}

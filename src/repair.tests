@@ -9,13 +9,20 @@ import ./patch
 import ./referee
 import ./sample
 
-fn repaired(file: [Block]) -> List<Block> { plan(file, diagnosis.examine(file)).blocks }
+fn repaired(file: [Block]) -> List<Block> {
+  plan(file, diagnosis.examine(file, is_forced: true)).blocks
+}
 
 // The rules of a repair, as the audit and the referee see them.
 fn expect_good_repair(file: [Block]) {
   if not audit.is_table(file) {
     expect diagnosis.examine(file) fails diagnosis.Unrecognized.not_a_table
-    return
+    if audit.readable_rows(file).is_empty() {
+      expect diagnosis.examine(file, is_forced: true) fails diagnosis.Unrecognized.not_a_table
+      return
+    }
+  } else {
+    expect diagnosis.examine(file) == diagnosis.examine(file, is_forced: true)
   }
 
   after = repaired(file)
@@ -26,7 +33,7 @@ fn expect_good_repair(file: [Block]) {
   expect contents.rows.sorted() == ruling.rows
   expect contents.review.sorted() == ruling.review
 
-  expect diagnosis.examine(file).is_healthy() == audit.is_sound(file)
+  expect diagnosis.examine(file, is_forced: true).is_healthy() == audit.is_sound(file)
   expect audit.is_sound(file) == (after == file)
   expect repaired(after) == after
 }
@@ -222,6 +229,19 @@ test "damage that takes no notice of pages is repaired" (blows: Blows, seed: u32
     file = fixtures.mangled(file, edit rng)
     expect_good_repair(file)
   }
+}
+
+test "a file whose first bytes have moved is repaired if it's forced" (blows: Blows, seed: u32) {
+  var rng = random.new(seed)
+  file = repaired(fixtures.battered(fixtures.healthy(), blows))
+  count = if rng.chance(0.5) { rng.below(1200) } else { -rng.below(file.size * 512) }
+  expect_good_repair(fixtures.shifted(file, 0, count))
+}
+
+test "a row in the review list is enough for a file to be forced" {
+  aside = Aside { row: sample.sample_row(1), reason: :conflict }
+  leaf = page.encode(1, :node(page.Node { tree: :review, keys: [entry.aside_key(aside)] }))
+  expect audit.contents(repaired([leaf])).review == [aside.row.line()]
 }
 
 test "a repair's own check refuses a row that's on the wrong side" {
