@@ -11,7 +11,7 @@
 5. Wherever a repair or any other change is interrupted, running it again ends with the same file as if it hadn't been. `damage` is exempt: it's finished from its journal like any change, but running it again does more damage.
 6. No damage makes the tool crash or hang, and a damaged file never answers a query.
 7. If a page that a waiting journal doesn't write becomes unreadable, and the file still looks like a table, `repair` ends with the same file as if the change had finished before that damage.
-8. A journal is never applied to a file with an undamaged page that its change couldn't have left.
+8. A journal is never applied to a file with an undamaged page that its change couldn't have left, even with `--force`.
 9. A version that a whole witness denies stays only if the row tree or both indexes vouch for it.
 
 ## Other rules
@@ -19,7 +19,7 @@
 - A file whose header is a later version's is always refused. If the file doesn't look like a table, that goes for such a header at any offset.
 - While a journal is waiting, readers see the file as if the change were finished, `check` exits with 1, and the next command that writes finishes it.
 - A journal that's damaged, isn't a plain file, or no longer fits the file, as when a backup has replaced that, stops every command until someone moves it away.
-- If any page is missing or garbled, a journal is taken for another file's unless this is still a table of this version, and no whole entry that the change didn't know of has a byte in the pages that it writes. If the damage has reached other pages, and no page even starts with a checksum that the journal knows, no page at all may have such an entry.
+- If any page is missing or garbled, a journal is taken for another file's unless this still looks like a table or is forced, isn't a later version's, and no whole entry that the change didn't know of has a byte in the pages that it writes. If it looks like a table, but the damage has reached other pages and no page even starts with a checksum that the journal knows, no page at all may have such an entry.
 - An undamaged page that's a mix of its old bytes, its new bytes and zeros is taken for a backup's if it has an entry that's in neither the old page nor the new.
 - Finishing a journal doesn't bring back pages that were cut off. Those before a page that it writes become zeros, and the rest stay missing.
 - The journal goes beside the file that a symbolic link leads to, and only its owner can read it. A second hard link to the file doesn't find it, nor does a file that's been renamed, and a repair without it can lose rows. A file whose name is too long to take `.journal` is refused.

@@ -29,7 +29,7 @@ fn print_lines(lines: [Text]) {
 }
 
 pub spec fn was_found_healthy(blocks: [Block]) -> Bool {
-  any diagnosis.examine(examined) returned found { examined == blocks and found.is_healthy() }
+  any diagnosis.examine(examined, _) returned found { examined == blocks and found.is_healthy() }
 }
 
 // Only a healthy file opens, so damage can't give a wrong answer, or spread.
@@ -145,7 +145,7 @@ fn print_plan(blocks: [Block], found: Diagnosis, plan: Plan) {
 pub fn check(path: Path, shows_plan: Bool, is_forced: Bool) -> Bool {
   claim never uses files except [storage.read]
 
-  snapshot = storage.read(path)
+  snapshot = storage.read(path, is_forced)
   found = diagnosis.examine(snapshot.blocks, is_forced)
   if snapshot.has_unfinished_change {
     print_lines(["interrupted: the journal has a change that repair will finish"])
@@ -163,14 +163,14 @@ pub fn check(path: Path, shows_plan: Bool, is_forced: Bool) -> Bool {
 pub fn apply_repair(path: Path, stop_after: Size?, is_forced: Bool) {
   // A file that's found healthy is never written.
   claim before storage.Writer.commit(target, _) {
-    any diagnosis.examine(blocks) returned verdict {
+    any diagnosis.examine(blocks, _) returned verdict {
       blocks == target.blocks and not verdict.is_healthy()
     }
   }
 
   // What's written is the plan that was made for this file's own diagnosis, and then printed.
   claim before storage.Writer.commit(target, after) {
-    last diagnosis.examine(target.blocks) returned found
+    last diagnosis.examine(target.blocks, _) returned found
       and last repair.plan(target.blocks, planned_for) returned plan
       and last print_plan(target.blocks, printed_for, printed) returned _
       and identical(planned_for, found)
@@ -182,12 +182,12 @@ pub fn apply_repair(path: Path, stop_after: Size?, is_forced: Bool) {
   // It doesn't report success on a damaged file without having written that.
   claim if succeeds {
     storage.Writer.commit returned _
-      or any storage.open(_, _) returned opened { was_found_healthy(opened.blocks) }
+      or any storage.open(_, _, _) returned opened { was_found_healthy(opened.blocks) }
   }
 
   claim never uses files except [storage.open, storage.Writer.commit]
 
-  writer = storage.open(path, stop_after)
+  writer = storage.open(path, stop_after, is_forced)
   if writer.has_resumed { print_lines(["finished the interrupted change"]) }
   found = diagnosis.examine(writer.blocks, is_forced)
   print_lines(report.diagnosis_lines(found))

@@ -86,12 +86,14 @@ pub fn decode(saved: [u8]) -> Journal? {
 
 // Whether an interruption of this change, and any damage since, could have left this file. They
 // couldn't if, say, someone has restored a backup, which finishing the change would then spoil.
-pub fn Journal.fits(self, file: [Block]) -> Bool {
+// If it's forced, the file needn't look like a table.
+pub fn Journal.fits(self, file: [Block], is_forced: Bool = false) -> Bool {
   if file.size > max(@old_page_count, @patch.page_count) { return false }
   is_intact = fingerprint(file, @patch) == @untouched
   if @has_foreign_page(file, is_intact) { return false }
   is_clean = every at in 0..@patch.writes.size { @is_explained(file, at) }
-  (is_intact and is_clean) or not @is_stranger(file, is_intact, is_clean)
+  if is_intact and is_clean { return true }
+  (is_forced or page.is_table(file)) and not @is_stranger(file, is_intact, is_clean)
 }
 
 // Whether the file has an undamaged page that the change couldn't have left.
@@ -146,8 +148,13 @@ fn is_between(block: [u8], old_block: [u8], new_block: [u8]) -> Bool {
 // nothing about whose file it is. But neither makes a later version's header, and a power cut
 // doesn't make a whole entry that was never there.
 fn Journal.is_stranger(self, file: [Block], is_intact: Bool, is_clean: Bool) -> Bool {
-  if not page.is_table(file) or page.is_other_version(file[0]) { return true }
-  if not is_intact and not @recognizes_a_page(file) { return not @knows(cells_in(file)) }
+  if page.has_other_version(file) { return true }
+
+  // It's some table, but nothing in it says that it's this one.
+  if not is_intact and page.is_table(file) and not @recognizes_a_page(file) {
+    return not @knows(cells_in(file))
+  }
+
   not is_clean and not @knows(cells_touching(file, @patch.writes.map(write => write.number)))
 }
 
@@ -212,7 +219,12 @@ spec fn is_restored(before: [Block], after: [Block], file: [Block], number: Int)
 // was being written is between its old and new bytes. Such a page may even be missing or
 // unreadable, unless that makes the file look like a stranger. It's also refused if such a page has
 // become undamaged, with an entry that neither the old page nor the new one has.
-pub proof fn fits_after_interruption(before: [Block], after: [Block], interrupted: [Block]) {
+pub proof fn fits_after_interruption(
+  before: [Block],
+  after: [Block],
+  interrupted: [Block],
+  is_forced: Bool,
+) {
   require interrupted.size <= max(before.size, after.size)
   require every number in 0..after.size {
     if before.get(number) == after[number] {
@@ -224,9 +236,10 @@ pub proof fn fits_after_interruption(before: [Block], after: [Block], interrupte
   }
 
   claim if Journal(before, patch.between(before, after)) returns record {
-    if record.fits(interrupted) returns is_accepted {
+    if record.fits(interrupted, is_forced) returns is_accepted {
       is_accepted
-        or (record.is_stranger(interrupted, is_intact: true, is_clean: false)
+        or ((not (is_forced or page.is_table(interrupted))
+            or record.is_stranger(interrupted, is_intact: true, is_clean: false))
           and any number in 0..after.size {
             not is_page_between(before, after, interrupted, number)
           })

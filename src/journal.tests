@@ -89,6 +89,10 @@ test "whatever file a journal fits, finishing it loses nothing that the change d
   }
 
   for file in [stranger, blend] {
+    if audit.is_table(file) {
+      expect record.fits(file, is_forced: true) == record.fits(file)
+    }
+
     if not record.fits(file) { continue }
     expect audit.is_table(file) and file[0] != fixtures.later_header()
     expect audit.readable_rows(before).has_all(audit.readable_rows(file))
@@ -149,7 +153,7 @@ test "a journal never fits a file with an undamaged page that its change couldn'
     file = fixtures.to_blocks(file.join([])[..planted * 512 + 99])
   }
 
-  expect not record.fits(file)
+  expect not record.fits(file) and not record.fits(file, is_forced: true)
 }
 
 test "a journal fits its own file when the pages after the header are garbled" (
@@ -166,6 +170,21 @@ test "a journal fits its own file when the pages after the header are garbled" (
   }
 
   expect record.fits(file)
+}
+
+test "a journal fits a file whose every page is garbled only if it's forced" (
+  blows: Blows,
+  seed: u32,
+) {
+  var rng = random.new(seed)
+  (before, after) = a_repair(blows, edit rng)
+  record = Journal(before, patch.between(before, after))
+  file = after.map(block => {
+    size = rng.below(513 - 16)
+    concat([noise(512 - size, edit rng), block[512 - size..]])
+  })
+
+  expect not record.fits(file) and record.fits(file, is_forced: true)
 }
 
 test "a small journal doesn't fit another table, though none of its pages can be read" {

@@ -63,8 +63,8 @@ spec fn is_about_damage(command: Command) -> Bool {
 }
 
 spec fn has_healthy_file() -> Bool {
-  (any storage.read(_) returned snapshot { commands.was_found_healthy(snapshot.blocks) })
-    or any storage.open(_, _) returned writer { commands.was_found_healthy(writer.blocks) }
+  (any storage.read(_, _) returned snapshot { commands.was_found_healthy(snapshot.blocks) })
+    or any storage.open(_, _, _) returned writer { commands.was_found_healthy(writer.blocks) }
 }
 
 type NotUtf8 {}

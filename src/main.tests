@@ -4,10 +4,13 @@ import server/scenarios {
 }
 import random
 import ./audit
+import ./engine
 import ./fixtures { Blow, Blows }
 import ./journal { Journal }
+import ./page
 import ./patch { Patch }
 import ./repair
+import ./sample
 
 // The machine starts with a healthy table of 60 rows, named t.
 fn with_tool(scene: fn()) {
@@ -486,6 +489,64 @@ test "an interrupted repair isn't finished on another file that has no readable 
     write_file("t", second)
     expect run_command(each("get t 1", "repair t")).exit_code == 2
     expect read_file_bytes("t") == second
+  })
+}
+
+// This repair rewrites every page, and a power cut has garbled them all.
+fn with_garbled_repair(scene: fn()) {
+  with_tool(() => {
+    write_file("t", fixtures.shifted(fixtures.healthy(), 20, -7).join([]))
+    expect run_command("repair t --stop-after 3").exit_code == 3
+    var rng = random.new(1)
+    write_file("t", fixtures.noise(23 * 512, edit rng))
+    scene()
+  })
+}
+
+test "--force finishes a journal whose file has had every page garbled" with scenarios {
+  with_garbled_repair(() => {
+    garbled = read_file_bytes("t")
+    expect run_command("repair t").exit_code == 2
+    for command in ["check t --force", "plan t --force"] {
+      expect run_command(command).stdout.starts_with("interrupted")
+    }
+
+    expect read_file_bytes("t") == garbled
+    expect run_command("repair t --force").exit_code == 0
+    expect audit.contents(storage.to_blocks(read_file_bytes("t") else []))
+      == audit.contents(fixtures.healthy())
+  })
+}
+
+test "--force doesn't finish a journal that's refused for another reason" with scenarios {
+  var other = sample.build(0)
+  engine.put(edit other, sample.sample_row(99))
+  file = each(
+    fixtures.healthy(40),
+    fixtures.shifted(page.encode_all(other.into_pages()), 0, 1),
+    fixtures.shifted([fixtures.later_header()], 0, 1),
+    fixtures.to_blocks("Dear Ada".repeat(2000)),
+  ).join([])
+  with_garbled_repair(() => {
+    write_file("t", file)
+    refusal = run_command("repair t")
+    expect refusal.exit_code == 2 and refusal.stderr.ends_with("{journal_advice}\n")
+    expect run_command("repair t --force") == refusal
+    expect read_file_bytes("t") == file and read_file_bytes("t.journal") is not none
+  })
+}
+
+test "whatever fails, a forced repair happens completely or not at all" with scenarios {
+  with_tool(() => {
+    write_file("t", fixtures.shifted(fixtures.healthy(3), 0, 1).join([]))
+    check_all_or_nothing("repair t --force", reads: ["pages t", "list t"])
+  })
+}
+
+test "whatever fails, a repair that follows new damage can be run again" with scenarios {
+  with_interrupted_repair(() => {
+    flip_lowest_bit(1023)
+    check_all_or_nothing("repair t", reads: ["pages t", "list t"])
   })
 }
 

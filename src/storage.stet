@@ -47,9 +47,9 @@ fn check_in_place(file: io.File, path: Path) {
 fn journal_path_for(path: Path) -> Path { system.any_path("{io.real_path(path)}.journal") }
 
 // Returns the change that was interrupted, if there was one.
-fn read_journal(journal_path: Path, blocks: [Block]) -> Journal? {
+fn read_journal(journal_path: Path, blocks: [Block], is_forced: Bool) -> Journal? {
   claim if succeeds and result is some(record) {
-    record.fits(blocks) and any io.read(path, _) returned saved {
+    record.fits(blocks, is_forced) and any io.read(path, _) returned saved {
       path == journal_path and journal.decode(saved) == record
     }
   }
@@ -68,7 +68,7 @@ fn read_journal(journal_path: Path, blocks: [Block]) -> Journal? {
 
   saved = io.read(journal_path) catch io.Error { reason: :missing, .. } { return none }
   found = journal.decode(saved) else fail Refusal.damaged_journal("{journal_path}")
-  if not found.fits(blocks) { fail Refusal.foreign_journal("{journal_path}") }
+  if not found.fits(blocks, is_forced) { fail Refusal.foreign_journal("{journal_path}") }
   found
 }
 
@@ -103,7 +103,7 @@ spec fn was_found_in_place(path: Path) -> Bool {
 
 // Whether `seen` is what was read from the file, with any interrupted change finished.
 spec fn is_up_to_date(seen: [Block]) -> Bool {
-  any read_journal(_, blocks) returned unfinished {
+  any read_journal(_, blocks, _) returned unfinished {
     read_blocks returned blocks and match unfinished {
       none => seen == blocks
       some(record) => every after: [Block] {
@@ -113,14 +113,14 @@ spec fn is_up_to_date(seen: [Block]) -> Bool {
   }
 }
 
-pub fn read(path: Path) -> Snapshot {
+pub fn read(path: Path, is_forced: Bool = false) -> Snapshot {
   claim if succeeds { is_up_to_date(result.blocks) }
   claim never uses files except [files.read, io.File.lock]
 
   file = io.open(path)
   file.lock(shared: true)
   var blocks = read_blocks(file)
-  unfinished = read_journal(journal_path_for(path), blocks)
+  unfinished = read_journal(journal_path_for(path), blocks, is_forced)
   if unfinished is some(record) { blocks = finished(blocks, record) }
   Snapshot { blocks, has_unfinished_change: unfinished is not none }
 }
@@ -132,11 +132,14 @@ spec fn is_final_size(size: Int, change: Patch) -> Bool {
 
 // Finishes any interrupted change. `stop_after` interrupts a change on purpose, once that many of
 // its pages have been written.
-pub fn open(path: Path, stop_after: Size? = none) -> Writer {
+pub fn open(path: Path, stop_after: Size? = none, is_forced: Bool = false) -> Writer {
   // What's finished is the change that the journal records, and only on the file that it fits.
   claim before carry_out(_, change, journal_path, _) {
-    any read_journal(found_at, blocks) returned some(record) {
-      found_at == journal_path and record.patch == change and read_blocks returned blocks
+    any read_journal(found_at, blocks, forced) returned some(record) {
+      found_at == journal_path
+        and forced == is_forced
+        and record.patch == change
+        and read_blocks returned blocks
     }
   }
 
@@ -144,7 +147,7 @@ pub fn open(path: Path, stop_after: Size? = none) -> Writer {
 
   // The file is only cut where the change added pages, or at the size that it ends with.
   claim before io.File.resize(_, size) {
-    any read_journal(_, _) returned some(record) {
+    any read_journal(_, _, _) returned some(record) {
       is_final_size(size, record.patch)
         or (record.first_added_page() is some(number) and size == number * page_size)
     }
@@ -154,7 +157,7 @@ pub fn open(path: Path, stop_after: Size? = none) -> Writer {
 
   // No new change can start until that one is finished.
   claim if succeeds {
-    last read_journal(result.journal_path, _) returned unfinished
+    last read_journal(result.journal_path, _, _) returned unfinished
       and (unfinished is none or carry_out returned _)
   }
 
@@ -172,7 +175,7 @@ pub fn open(path: Path, stop_after: Size? = none) -> Writer {
   check_in_place(file, path)
   journal_path = journal_path_for(path)
   var blocks = read_blocks(file)
-  unfinished = read_journal(journal_path, blocks)
+  unfinished = read_journal(journal_path, blocks, is_forced)
   if unfinished is some(record) {
     // Whoever saved the journal may have been killed before its name was durable.
     io.sync_parent(journal_path)
