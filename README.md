@@ -29,7 +29,7 @@ A small paged storage engine, with a checker for files that no longer open. It b
 
 It exits with 1 if `check` or `plan` finds work to do, or the row isn't there, with 2 if the command fails or is refused, and with 3 if `--stop-after` stopped it.
 
-A file that doesn't look like a table is refused, as one is if its first bytes have moved. `--force` says "this is my table", and waives that test alone. The file is then repaired by the usual rules, if it has a readable row and isn't a later version's. Everything else in it is wiped, so don't force an archive that holds a table. `--force` also finishes a waiting journal whose file no longer looks like a table, as after a power cut that garbled every page. It can't tell such a file from a text file that's no longer than the table was.
+A file that doesn't look like a table is refused, as one is if its first bytes have moved. `--force` says "this is my table", and waives that test alone. The file is then repaired by the usual rules, if it has a readable row and isn't a later version's. Everything else in it is wiped, so don't force an archive that holds a table. `--force` also finishes a waiting journal whose file no longer looks like a table, as after a power cut that garbled every page. It can't tell such a file from a text file that's no longer than the table was. Where `--force` would help, the refusal says so.
 
 ## The file
 A row has an id from 0 to 2^63 - 1, a name and a city of up to 40 bytes, and a note of up to 64. A file is made of 512-byte pages: a header, a free list and four B+trees, for the rows, the name index, the city index and the review list. src/page.stet gives the format. While a change is under way there's also a FILE.journal, which has to stay with the file.

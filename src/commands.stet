@@ -15,6 +15,7 @@ import ./storage
 
 pub type Problem =
   | damaged
+  | unforced
   | no_such_row(Id)
   | not_in_review(Id)
   | no_such_version(Id, version: Int)
@@ -130,6 +131,15 @@ pub fn pages(path: Path) {
   print_lines(List.filled_by(layout.pages.size, number => report.page_line(layout, number)))
 }
 
+// Fails with `unforced` if forcing the file would get it diagnosed.
+fn diagnose(blocks: [Block], is_forced: Bool) -> Diagnosis {
+  diagnosis.examine(blocks, is_forced) catch refusal {
+    if is_forced { fail refusal }
+    _ = diagnosis.examine(blocks, is_forced: true) catch _ { fail refusal }
+    fail Problem.unforced
+  }
+}
+
 fn print_plan(blocks: [Block], found: Diagnosis, plan: Plan) {
   claim if succeeds {
     any print_lines(lines) returned _ {
@@ -146,7 +156,7 @@ pub fn check(path: Path, shows_plan: Bool, is_forced: Bool) -> Bool {
   claim never uses files except [storage.read]
 
   snapshot = storage.read(path, is_forced)
-  found = diagnosis.examine(snapshot.blocks, is_forced)
+  found = diagnose(snapshot.blocks, is_forced)
   if snapshot.has_unfinished_change {
     print_lines(["interrupted: the journal has a change that repair will finish"])
     if found.is_healthy() { return false }
@@ -189,7 +199,7 @@ pub fn apply_repair(path: Path, stop_after: Size?, is_forced: Bool) {
 
   writer = storage.open(path, stop_after, is_forced)
   if writer.has_resumed { print_lines(["finished the interrupted change"]) }
-  found = diagnosis.examine(writer.blocks, is_forced)
+  found = diagnose(writer.blocks, is_forced)
   print_lines(report.diagnosis_lines(found))
   if found.is_healthy() { return }
 

@@ -123,8 +123,11 @@ fn run(command: Command) -> u8 {
   0
 }
 
+const force_advice = "If it's your table, use --force"
+
 table explain_problem(problem: commands.Problem) -> (u8, Text) {
   :damaged                      => (exit_failed, "the file is damaged, and won't open until it's repaired")
+  :unforced                     => (exit_failed, "this isn't a table file, though it has rows. {force_advice}")
   :no_such_row(id)              => (exit_no, "there's no row {id}")
   :not_in_review(id)            => (exit_no, "row {id} isn't set aside")
   :no_such_version(id, version) => (exit_no, "row {id} has no version {version}")
@@ -136,12 +139,17 @@ table explain_problem(problem: commands.Problem) -> (u8, Text) {
 
 const journal_advice = "It may have rows that the file lacks, so copy both, then move it away"
 
-table explain_refusal(refusal: storage.Refusal) -> (u8, Text) {
-  :damaged_journal(name)   => (exit_failed, "{name} is damaged. {journal_advice}")
-  :foreign_journal(name)   => (exit_failed, "{name} is another file's, or this one was damaged since. {journal_advice}")
-  :replaced                => (exit_failed, "another program has changed or moved the file; try again")
-  :stopped(written, total) =>
-    (exit_stopped, "stopped after writing {written} of {total} pages; run repair again to finish")
+fn explain_refusal(refusal: storage.Refusal, command: Command) -> (u8, Text) {
+  match refusal {
+    :damaged_journal(name) => (exit_failed, "{name} is damaged. {journal_advice}")
+    :unforced_journal(name) if command is :check(..) | :plan(..) | :repair(..) =>
+      (exit_failed, "{name} is waiting, but this isn't a table file. {force_advice}")
+    :foreign_journal(name) | :unforced_journal(name) =>
+      (exit_failed, "{name} is another file's, or this one was damaged since. {journal_advice}")
+    :replaced => (exit_failed, "another program has changed or moved the file; try again")
+    :stopped(written, total) =>
+      (exit_stopped, "stopped after writing {written} of {total} pages; run repair again to finish")
+  }
 }
 
 fn main() -> u8 {
@@ -149,7 +157,7 @@ fn main() -> u8 {
   run(command) catch failure {
     (code, message): (u8, Text) = match failure {
       commands.Problem(problem) => explain_problem(problem)
-      storage.Refusal(refusal) => explain_refusal(refusal)
+      storage.Refusal(refusal) => explain_refusal(refusal, command)
       diagnosis.Unrecognized(:not_a_table) => (exit_failed, "this isn't a table file")
       diagnosis.Unrecognized(:other_version) => (exit_failed, "this is another version's table")
       damage.NoTarget(_) => (exit_failed, "the file has no page that this damage applies to")

@@ -216,6 +216,24 @@ const scrap_report = """
 
   """
 
+test "the commands that take --force name it, if the file has a row" with scenarios {
+  with_tool(() => {
+    write_file("t", scrap())
+    for command in ["check t", "plan t", "repair t"] {
+      expect run_command(command) == refused(
+        2,
+        "this isn't a table file, though it has rows. If it's your table, use --force",
+      )
+    }
+
+    for command in ["list t", "pages t", "put t 1 a b", "damage t header"] {
+      expect run_command(command) == refused(2, "this isn't a table file")
+    }
+
+    expect read_file_bytes("t") == scrap()
+  })
+}
+
 test "--force doesn't write a file that has no row" with scenarios {
   letter = copy "Dear Ada,\nyour order 6 is on its way to Oslo.\n".bytes
   file = each(letter, List<u8>(), copy scrap()[31..])
@@ -506,7 +524,12 @@ fn with_garbled_repair(scene: fn()) {
 test "--force finishes a journal whose file has had every page garbled" with scenarios {
   with_garbled_repair(() => {
     garbled = read_file_bytes("t")
-    expect run_command("repair t").exit_code == 2
+    for command in ["check t", "plan t", "repair t"] {
+      refusal = run_command(command)
+      expect refusal.exit_code == 2 and refusal.stderr.ends_with("use --force\n")
+    }
+
+    expect run_command("list t").stderr.ends_with("{journal_advice}\n")
     for command in ["check t --force", "plan t --force"] {
       expect run_command(command).stdout.starts_with("interrupted")
     }

@@ -11,6 +11,7 @@ import ./patch { Patch }
 pub type Refusal =
   | damaged_journal(name: Text)
   | foreign_journal(name: Text)
+  | unforced_journal(name: Text)  // It would be accepted if the file were forced.
   | replaced
   | stopped(written: Int, total: Int)
 
@@ -68,8 +69,9 @@ fn read_journal(journal_path: Path, blocks: [Block], is_forced: Bool) -> Journal
 
   saved = io.read(journal_path) catch io.Error { reason: :missing, .. } { return none }
   found = journal.decode(saved) else fail Refusal.damaged_journal("{journal_path}")
-  if not found.fits(blocks, is_forced) { fail Refusal.foreign_journal("{journal_path}") }
-  found
+  if found.fits(blocks, is_forced) { return found }
+  if found.fits(blocks, is_forced: true) { fail Refusal.unforced_journal("{journal_path}") }
+  fail Refusal.foreign_journal("{journal_path}")
 }
 
 // A change doesn't bring back pages that were cut off. Any that lie before one that it writes

@@ -33,7 +33,7 @@ test "a journal isn't applied to another file, or when it's damaged" {
   expect create("t", blocks_of([5])) fails Refusal.foreign_journal(_)
 
   io.save("t", blocks_of([5, 2]).join([]))
-  expect open("t") fails Refusal.foreign_journal(_)
+  expect open("t") fails Refusal.unforced_journal(_)  // These pages are no table's.
 
   io.save("t.journal", "junk")
   expect open("t") fails Refusal.damaged_journal(_)
