@@ -180,7 +180,7 @@ pub fn apply_repair(path: Path, stop_after: Size?, is_forced: Bool) {
 
   // What's written is the plan that was made for this file's own diagnosis, and then printed.
   claim before storage.Writer.commit(target, after) {
-    last diagnosis.examine(target.blocks, _) returned found
+    last diagnosis.examine(target.blocks, is_forced) returned found
       and last repair.plan(target.blocks, planned_for) returned plan
       and last print_plan(target.blocks, printed_for, printed) returned _
       and identical(planned_for, found)

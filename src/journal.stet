@@ -24,6 +24,9 @@ pub fn Journal.new(before: [Block], take patch: Patch) -> Journal {
   proved require every write in patch.writes { write.number < patch.page_count }
 
   claim result.patch == old patch
+  claim result.marks is some(marks)
+    and marks.size == before.size
+    and every number in 0..before.size { marks[number] == mark_of(before[number]) }
 
   replaced = patch.writes.map(write => copy page_at(before, write.number))
   untouched = fingerprint(before, patch) else panic("a patch writes each page that it adds")
@@ -98,25 +101,37 @@ pub fn Journal.fits(self, file: [Block], is_forced: Bool = false) -> Bool {
 
 // Whether the file has an undamaged page that the change couldn't have left.
 fn Journal.has_foreign_page(self, file: [Block], is_intact: Bool) -> Bool {
+  claim result
+    == ((any at in 0..@patch.writes.size {
+      is_foreign(@patch.writes[at], @replaced[at], page_at(file, @patch.writes[at].number))
+    })
+      or any number in 0..file.size {
+        not is_written(@patch, number) and @is_new_page(number, file[number], is_intact)
+      })
+
   for at, write in @patch.writes {
     if is_foreign(write, @replaced[at], page_at(file, write.number)) { return true }
   }
 
-  // Without marks, the other pages can only be vouched for all together.
   written = Set.of(@patch.writes.map(write => write.number))
   any number, block in file {
-    is_as_it_was = if @marks is some(marks) {
-      marks.get(number) == mark_of(block)
-    } else {
-      is_intact
-    }
-
-    not written.has(number) and not is_as_it_was and page.is_undamaged(number, block)
+    not written.has(number) and @is_new_page(number, block, is_intact)
   }
+}
+
+// Whether this is an undamaged page that the old file didn't have in this place. Without marks, the
+// pages that aren't written can only be vouched for all together.
+fn Journal.is_new_page(self, number: Int, block: [u8], is_intact: Bool) -> Bool {
+  is_old = if @marks is some(marks) { marks.get(number) == mark_of(block) } else { is_intact }
+  not is_old and page.is_undamaged(number, block)
 }
 
 // Whether `held` is an undamaged page that this write couldn't have left.
 fn is_foreign(write: patch.Write, replaced: Block, held: Block) -> Bool {
+  claim if result and is_between(held, replaced, write.block) {
+    regains_cell(page.padded(held), page.padded(replaced), write.block)
+  }
+
   if held == replaced or held == write.block { return false }
   (block, old_block) = (page.padded(held), page.padded(replaced))
   page.is_undamaged(write.number, block)
@@ -215,10 +230,16 @@ spec fn is_restored(before: [Block], after: [Block], file: [Block], number: Int)
     and regains_cell(block, page.padded(page_at(before, number)), after[number])
 }
 
+spec fn is_old_or_damaged(before: [Block], file: [Block], number: Int) -> Bool {
+  number >= file.size
+    or page.padded(file[number]) == page.padded(page_at(before, number))
+    or not page.is_undamaged(number, file[number])
+}
+
 // A journal is never refused on the file that its own change left behind, so long as each page that
 // was being written is between its old and new bytes. Such a page may even be missing or
-// unreadable, unless that makes the file look like a stranger. It's also refused if such a page has
-// become undamaged, with an entry that neither the old page nor the new one has.
+// unreadable, unless that makes the file look like a stranger. The one mix that's refused is an
+// undamaged page with an entry that neither the old page nor the new one has.
 pub proof fn fits_after_interruption(
   before: [Block],
   after: [Block],
@@ -231,8 +252,14 @@ pub proof fn fits_after_interruption(
       interrupted.get(number) == after[number]
     } else {
       is_page_between(before, after, interrupted, number)
-        or page.decode(number, page_at(interrupted, number)) is :unreadable(_)
+        or page.padded(page_at(interrupted, number)) == page_at(before, number)
+        or page.padded(page_at(interrupted, number)) == after[number]
+        or not page.is_undamaged(number, page_at(interrupted, number))
     }
+  }
+
+  require every number in after.size..interrupted.size {
+    is_old_or_damaged(before, interrupted, number)
   }
 
   claim if Journal(before, patch.between(before, after)) returns record {
@@ -248,6 +275,70 @@ pub proof fn fits_after_interruption(
   }
 
   same_fingerprint(before, interrupted, patch.between(before, after), after.size)
+  spec record = Journal(before, patch.between(before, after))
+  prove fingerprint(interrupted, record.patch) == record.untouched
+  prove every number in 0..interrupted.size {
+    is_written(record.patch, number) or not record.is_new_page(number, interrupted[number], true)
+  }
+
+  prove every at, write in record.patch.writes {
+    if is_foreign(write, record.replaced[at], page_at(interrupted, write.number)) {
+      is_restored(before, after, interrupted, write.number)
+    }
+  }
+}
+
+// Nor is it refused because pages that it doesn't write are unreadable or cut off, so long as the
+// file still looks like a table of this version, and some page has kept its checksum.
+pub proof fn fits_after_more_damage(before: [Block], after: [Block], file: [Block], kept: Size) {
+  require file.size <= max(before.size, after.size)
+  require page.is_table(file), not page.is_other_version(file[0])
+  require kept < before.size, starts_with(page_at(file, kept), mark_of(before[kept]).checksum)
+  require every number in 0..max(before.size, after.size) {
+    if number < after.size and before.get(number) != after[number] {
+      page_at(file, number) == page_at(before, number)
+        or (page_at(file, number) == after[number] and after[number].size == page.page_size)
+    } else {
+      is_old_or_damaged(before, file, number)
+    }
+  }
+
+  require every block in before { block.size <= page.page_size }
+
+  claim if Journal(before, patch.between(before, after)) returns record {
+    if record.fits(file) returns is_accepted { is_accepted }
+  }
+
+  spec record = Journal(before, patch.between(before, after))
+  prove record.recognizes_a_page(file)
+  prove every at in 0..record.patch.writes.size { record.is_explained(file, at) }
+  prove not record.has_foreign_page(file, true) and not record.has_foreign_page(file, false)
+}
+
+// An undamaged page has to have its old mark, or be between its old and new bytes, forced or not.
+pub proof fn refuses_foreign_page(
+  before: [Block],
+  after: [Block],
+  file: [Block],
+  number: Size,
+  is_forced: Bool,
+) {
+  require number < file.size, page.is_undamaged(number, file[number])
+  require if number < after.size and before.get(number) != after[number] {
+    file[number] != page_at(before, number)
+      and file[number] != after[number]
+      and not is_between(
+        page.padded(file[number]),
+        page.padded(page_at(before, number)),
+        after[number],
+      )
+  } else {
+    number >= before.size or mark_of(file[number]) != mark_of(before[number])
+  }
+
+  claim if Journal(before, patch.between(before, after)) returns record {
+    not record.fits(file, is_forced)
+  }
 }
 
 // Whoever finishes a change first cuts the file off at `first_added_page`, which loses nothing.

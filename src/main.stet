@@ -86,6 +86,11 @@ fn run(command: Command) -> u8 {
     command is :damage(..) | :repair(..) or commands.was_found_healthy(writer.blocks)
   }
 
+  // A file is forced only on the user's word.
+  claim before storage.open(_, _, is_forced) {
+    is_forced == (command is :repair(_, options) and options.force)
+  }
+
   // The commands that only look never open a file to write.
   claim if command is :get(..)
       | :find(..)

@@ -178,6 +178,8 @@ pub fn padded(take block: Block) -> Block {
 }
 
 pub fn is_undamaged(number: Int, block: [u8]) -> Bool {
+  claim if result { block.size <= page_size }
+
   decode(number, padded(block)) is not :unreadable(_)
 }
 
