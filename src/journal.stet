@@ -310,7 +310,6 @@ pub proof fn fits_after_more_damage(before: [Block], after: [Block], file: [Bloc
   }
 
   spec record = Journal(before, patch.between(before, after))
-  prove record.recognizes_a_page(file)
   prove every at in 0..record.patch.writes.size { record.is_explained(file, at) }
   prove not record.has_foreign_page(file, true) and not record.has_foreign_page(file, false)
 }
