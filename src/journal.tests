@@ -197,6 +197,14 @@ test "a small journal doesn't fit another table, though none of its pages can be
   expect record.fits(fixtures.shifted(before, 20, -7))
 }
 
+test "a journal doesn't fit an unreadable table just because it knows all of its rows" {
+  before = fixtures.healthy(20)
+  var after = copy before
+  for number in 1..after.size - 1 { after[number] = page.encode(number, :free(999)) }
+  other = fixtures.shifted(fixtures.healthy(each(1, 2, 5)), 20, -7)
+  expect not Journal(before, patch.between(before, after)).fits(other, is_forced: each(false, true))
+}
+
 // The last release without marks saved this, as it started to repair `damage free-loop`.
 const unmarked: [u8] = embed "unmarked.journal"
 
