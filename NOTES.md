@@ -2,6 +2,7 @@
 
 ## Open questions about the spec
 - **Should an earlier release's journal be finished after more damage?** It isn't, while any page that it doesn't write can still be read. It has one fingerprint for all of those pages, so it can't tell new damage from a restored backup, and rule 8 comes first.
+- **Is a table with no page that the journal recognizes its own, or another?** Rule 7 would finish the journal, and the ticket has another table refused. It's refused, even with `--force`, if pages that the journal doesn't write are damaged, no page at all starts with its old or new checksum, and the file has any whole entry. Finishing it on another table would break rule 2.
 
 ## Rules that must always hold
 1. A healthy file is left unchanged, byte for byte. Checking and planning never change any file.
@@ -19,7 +20,7 @@
 - A file whose header is a later version's is always refused. If the file doesn't look like a table, that goes for such a header at any offset.
 - While a journal is waiting, readers see the file as if the change were finished, `check` exits with 1, and the next command that writes finishes it.
 - A journal that's damaged, isn't a plain file, or no longer fits the file, as when a backup has replaced that, stops every command until someone moves it away.
-- If any page is missing or garbled, a journal is taken for another file's unless this still looks like a table or is forced, isn't a later version's, and no whole entry that the change didn't know of has a byte in the pages that it writes. If it looks like a table, but the damage has reached other pages and no page even starts with a checksum that the journal knows, no page at all may have such an entry.
+- If any page is missing or garbled, a journal is refused unless the file looks like a table or is forced, isn't a later version's, and has no whole entry that the change didn't know of with a byte in the pages that it writes.
 - An undamaged page that's a mix of its old bytes, its new bytes and zeros is taken for a backup's if it has an entry that's in neither the old page nor the new.
 - Finishing a journal doesn't bring back pages that were cut off. Those before a page that it writes become zeros, and the rest stay missing.
 - The journal goes beside the file that a symbolic link leads to, and only its owner can read it. A second hard link to the file doesn't find it, nor does a file that's been renamed, and a repair without it can lose rows. A file whose name is too long to take `.journal` is refused.

@@ -165,12 +165,14 @@ fn is_between(block: [u8], old_block: [u8], new_block: [u8]) -> Bool {
 fn Journal.is_stranger(self, file: [Block], is_intact: Bool, is_clean: Bool) -> Bool {
   if page.has_other_version(file) { return true }
 
-  // It's some table, but nothing in it says that it's this one.
+  // It's some table, with entries to lose, and nothing in it says that it's this one.
   if not is_intact and page.is_table(file) and not @recognizes_a_page(file) {
-    return not @knows(cells_in(file))
+    return not cells_in(file).is_empty()
   }
 
-  not is_clean and not @knows(cells_touching(file, @patch.writes.map(write => write.number)))
+  if is_clean { return false }
+  known = cells_in(@replaced).union(cells_in(@patch.writes.map(write => write.block)))
+  not known.has_all(cells_touching(file, @patch.writes.map(write => write.number)))
 }
 
 // Whether any page still starts with its old checksum, or with its new one.
@@ -184,11 +186,6 @@ fn Journal.recognizes_a_page(self, file: [Block]) -> Bool {
 
 // Any file may have a wiped page, so zeros don't count.
 fn starts_with(block: [u8], checksum: u32) -> Bool { checksum != 0 and block.be32(0) == checksum }
-
-// Whether each of these is in a page that the change writes or replaces.
-fn Journal.knows(self, cells: Set<Cell>) -> Bool {
-  cells_in(@replaced).union(cells_in(@patch.writes.map(write => write.block))).has_all(cells)
-}
 
 fn cells_in(blocks: [Block]) -> Set<Cell> {
   cells_touching(blocks, List.filled_by(blocks.size, number => number))
