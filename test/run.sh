@@ -35,6 +35,17 @@ cmp uninterrupted tables/t
 test "$(ls tables)" = t
 "$PROGRAM" list tables/t | cmp - rows
 
+# A file that's cut off while its journal waits is finished and mended in one run. The cut takes
+# the last page that the journal writes, so finishing leaves a hole before it.
+cp healthy cut
+expect_exit 0 damage cut stale-copy
+expect_exit 3 repair cut --stop-after 0
+head -c "$(($(wc -c < healthy) - 700))" cut > shorter
+cat shorter > cut
+expect_exit 2 list cut
+expect_exit 0 repair cut
+expect_exit 0 check cut
+
 # Nothing is repaired if the report can't be printed.
 expect_exit 0 damage tables/t wipe
 cp tables/t damaged
