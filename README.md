@@ -32,13 +32,15 @@ It exits with 1 if `check` or `plan` finds work to do, or the row isn't there, w
 A file that doesn't look like a table is refused, as one is if its first bytes have moved. `--force` says "this is my table", and waives that test alone. The file is then repaired by the usual rules, if it has a readable row and isn't a later version's. Everything else in it is wiped, so don't force an archive that holds a table. `--force` also finishes a waiting journal whose file no longer looks like a table, as after a power cut that garbled every page. It can't tell such a file from a text file that's no longer than the table was. Where `--force` would help, the refusal says so.
 
 ## The file
-A row has an id from 0 to 2^63 - 1, a name and a city of up to 40 bytes, and a note of up to 64. A file is made of 512-byte pages: a header, a free list and four B+trees, for the rows, the name index, the city index and the review list. src/page.stet gives the format. While a change is under way there's also a FILE.journal, which has to stay with the file.
+A row has an id from 0 to 2^63 - 1, a name and a city of up to 40 bytes, and a note of up to 64. A file is made of 512-byte pages: a header, a free list and four B+trees, for the rows, the name index, the city index and the review list. src/page.stet gives the format. While a change is under way there's also a FILE.journal, which has to stay with the file. If other pages are damaged while it waits, it's still finished, and the same `repair` then mends them.
 
 Every command reads and checks the whole file, which suits small tables. A million rows (150 MB) take about 1.5 s to check, and 4 s and 1.4 GB of memory to repair.
 
 ## Limits
 - It repairs only its own format: one table to a file, with fixed columns and two indexes.
 - Someone who can put rows can craft a part of one, or the end of one and the start of the next, to read as a further row. Once that page is damaged, the made-up row turns up for review.
+- A journal can only judge a file by its pages. A backup or another table is taken for its own if each undamaged page is one that the change could have left.
+- A journal from before `--force` was added is still finished, but not after more damage (NOTES.md). Those releases can't read today's journals.
 
 ## How it decides
 **A page that's claimed twice** goes to the claim that agrees with the page's own stamp: its tree and level, or "free". Within a tree, it goes to the parent whose range holds its keys.
@@ -54,19 +56,24 @@ The numbers are those of the rules in NOTES.md.
 
 **Finding the rows (2).** Every whole entry that starts in an unreadable page is found, at any offset and wherever it ends, unless it lies inside another whole one. So is every entry of a readable leaf, and nothing is found that isn't there, though crafted bytes can read as a row (see Limits). Each row that's found among the row tree's entries is then either kept or set aside, and no other row is. Reading one page or one entry from its bytes is only tested. So are leaving out an entry that lies inside another, and choosing which readable branches to search too.
 
-**Choosing between them (3).** Each witness answers as src/evidence.stet says, a version is kept exactly when the rule above says so, and if the best two tie, no row with their id is kept. This starts from the survey's account of which pages a tree owns and whether it's whole, which is only tested, as is the form of an index's keys. It ends at the lists of rows to keep and to set aside.
+**Choosing between them (3, 9).** Each witness answers as src/evidence.stet says, a version is kept exactly when the rule above says so, and if the best two tie, no row with their id is kept. A version that a whole witness denies is kept only if the row tree or both indexes say yes. This starts from the survey's account of which pages a tree owns and whether it's whole, which is only tested, as is the form of an index's keys. It ends at the lists of rows to keep and to set aside.
 
 **Owning pages (4).** A file is called healthy only if its header and every page are readable, each page has an owner, and no link that was followed was turned down. That every link is followed is only tested. The allocator that a repair uses never hands out a page that has an owner, and lists every other page as spare exactly once.
 
-**Being interrupted (5).**
+**Being interrupted (5, 7, 8).**
 - `repair` writes only the plan that it made from this file's diagnosis, checked and printed, and it doesn't succeed on a damaged file without writing it. The wording of the plan is only tested.
 - No page is written until a journal has been saved that reads back as that very change. Exactly its pages are then written, each in its place, and the journal is removed only after they're synced.
 - A change starts only if the file is still in its place, and still holds what the change was made from.
-- A writer finishes any journal that it finds before it starts a change, and only if that journal fits the file. Readers see the file as if it were finished.
-- A journal fits whatever its own interruption leaves, if each page that was being written is a mix of its old bytes, its new bytes and zeros. Such a page may also be missing or garbled, unless that makes the file look like another (NOTES.md). Applying it again gives the intended pages. These two are about pages in memory. What a disk keeps after a crash, recognizing such a mix, that another file's journal is refused, and that a finished command changes nothing when it's run again are only tested.
+- A writer finishes any journal that it finds before it starts a change, and only if that journal fits the file. Readers see the file as if it were finished, which is only tested if pages have been cut off.
+- A journal fits whatever its own interruption leaves, if each page that was being written is a mix of its old bytes, its new bytes and zeros, unless that's an undamaged page with an entry that neither had. Such a page may also be missing or garbled, unless that makes the file look like another (NOTES.md). Applying it again gives the intended pages.
+- It still fits if pages that it doesn't write are unreadable or cut off, so long as the others are wholly old or new, the file looks like a table of this version, and one page still starts with its old checksum. That the repair then ends as if the damage had come afterwards is only tested.
+- Forced or not, it never fits a file with an undamaged page that's no such mix, where it writes, or that lacks the old page's checksum and 64-bit fingerprint, anywhere else.
+- Those three are about pages in memory, and today's journals. What a disk keeps after a crash, recognizing a mix or an undamaged page, earlier releases' journals, the other grounds for refusing another file, and that a finished command changes nothing when it's run again are only tested.
+
+**Forcing.** A file is diagnosed exactly if it isn't a later version's, and either looks like a table or is forced and has a readable row. Only `repair --force` opens a file to write as forced. Recognizing a table or a later version, that forcing changes nothing else, and when a refusal names `--force` are only tested.
 
 **Refusing a damaged file (6).** A query or a change prints, succeeds, says that a row is missing, or starts to write only after it has found its file healthy. Only `create`, `damage`, `pages`, `check`, `plan` and `repair` are let off. That the answers are right, that a healthy file is accepted, and that no damage makes the tool crash or hang are only tested.
 
 **Checked on every repair, before it writes:** the repaired file is diagnosed again, and has to be healthy. Its table has to hold exactly the rows that were to be kept, and the table and the review list together exactly the rows that were found before. Building the new pages isn't proved.
 
-**Only tested,** besides the above: the page format, the B+trees, and finding keys out of order and indexes that don't match. Repairs are tried on the 15 kinds of damage, on lost and torn writes, on wild links, and on bytes that were put in, taken out or overwritten anywhere. An audit and a referee that share no code with the program then say, from the bytes alone, whether the result is sound and which side each row belongs on. Pages that are malformed under a right checksum get just the audit. A repair and a put are tried with a kill, a power cut and a failing disk at each file operation, and beside other commands.
+**Only tested,** besides the above: the page format, the B+trees, and finding keys out of order and indexes that don't match. Repairs are tried on the 15 kinds of damage, on lost and torn writes, on wild links, and on bytes that were put in, taken out or overwritten anywhere. An audit and a referee that share no code with the program then say, from the bytes alone, whether the result is sound and which side each row belongs on. Pages that are malformed under a right checksum get just the audit. A repair, a forced one, one that follows new damage and a put are tried with a kill, a power cut and a failing disk at each file operation. A repair and a put are also tried beside other commands.
