@@ -1,19 +1,23 @@
 # Notes
 
 ## Open questions about the spec
-- **Should an earlier release's journal be finished after more damage?** It isn't, while any page that it doesn't write can still be read. It has one fingerprint for all of those pages, so it can't tell new damage from a restored backup, and rule 8 comes first.
-- **Is a table with no page that the journal recognizes its own, or another?** Rule 7 would finish the journal, and the ticket has another table refused. It's refused, even with `--force`, if pages that the journal doesn't write are damaged, no page at all starts with its old or new checksum, and the file has any whole entry. Finishing it on another table would break rule 2.
+- **May a file that's given as its own backup have its journal finished?** A backup and its journal are never to be changed, but rule 12 has `repair` finish a saved journal, with or without `--backup`. Rule 12 wins: what's named as FILE is repaired as FILE, whatever else it's named as.
 
 ## Rules that must always hold
-1. A healthy file is left unchanged, byte for byte. Checking and planning never change any file.
+1. A healthy file is left unchanged, byte for byte, whatever rows a backup has. Checking and planning never change any file, and nor does reading a backup.
 2. A repair never loses a row that can still be read, and never makes one up. Each ends up in the table or in the review list. README.md's limits have the one exception, for crafted rows.
-3. When two readable rows conflict and the evidence can't settle it, both are kept for review, and neither is passed off as the right one.
+3. When two of the file's readable rows conflict and the evidence can't settle it, both are kept for review, and neither is passed off as the right one.
 4. After a repair, every page has exactly one owner or is free, and the indexes match the rows.
 5. Wherever a repair or any other change is interrupted, running it again ends with the same file as if it hadn't been. `damage` is exempt: it's finished from its journal like any change, but running it again does more damage.
 6. No damage makes the tool crash or hang, and a damaged file never answers a query.
-7. If a page that a waiting journal doesn't write becomes unreadable, and the file still looks like a table, `repair` ends with the same file as if the change had finished before that damage.
+7. If a page that a waiting journal doesn't write becomes unreadable, and the file still looks like a table, `repair` ends with the same file as if the change had finished before that damage. There are two exceptions:
+   - An earlier release's journal isn't finished after more damage, while any page that it doesn't write can still be read. It has one fingerprint for all of those pages, so it can't tell new damage from a restored backup.
+   - A table with no page that the journal recognizes is another's, even with `--force`. That's when pages that the journal doesn't write are damaged, no page at all starts with its old or new checksum, and the file has any whole entry.
 8. A journal is never applied to a file with an undamaged page that its change couldn't have left, even with `--force`.
 9. A version that a whole witness denies stays only if the row tree or both indexes vouch for it.
+10. A repair puts a backup's row in the table only if an index vouches for it, and no version of its id can be read in the file.
+11. A backup only adds: whatever a repair would keep or set aside without it is kept or set aside with it.
+12. Once a repair's journal is saved, and barring new damage, running `repair` again ends with the same file, with or without `--backup`.
 
 ## Other rules
 - A file is refused, and never written, if it has neither the header's magic word nor one undamaged page in its right place, unless it's forced and has a readable row. A waiting journal is still finished if its own change left the file that way.
@@ -32,6 +36,9 @@
 - If the row tree links to a ruined page that has a version of a row, it says yes to that row's versions in every ruined page, since bytes may have slid from one to another.
 - A version that's outvoted is set aside, and never dropped, since a vote can be wrong.
 - The review list is inside the table file, so that one journal covers both a repair and the rows that it sets aside. They stay through later repairs, and don't make a file unhealthy.
+- A backup that `list` would refuse stops `plan` or `repair` before anything else, so a waiting journal stays unfinished. `--force` never applies to the backup.
+- A backup is read once, before the command waits for FILE, and isn't kept locked.
+- A backup's rows don't count as the readable row that `--force` needs.
 - If `load` is given an id more than once, the last row counts.
 - Text has to be UTF-8, can't have ASCII control characters, and `find` matches it byte for byte.
 - Commands on one file wait for each other. Other programs don't, so a change is refused if its file has been changed, moved or replaced since it was read. That isn't noticed once the change has started to write.
