@@ -22,11 +22,13 @@ pub table Index | tree: Tree {
   city          | :cities
 }
 
-// Why a row was set aside for review.
+// Why a row was set aside for review. An id's versions are numbered in the order of these codes.
 pub table Reason | code: u8 {
   conflict       | 1  // Another version of it had as much evidence.
   outvoted       | 2  // Another version of it had more.
   unconfirmed    | 3  // There was too little evidence that it belongs in the table.
+  backup         | 4  // It's a backup's row, and the file had a trace of its id.
+  untraced       | 5  // It's a backup's row, and the file couldn't say whether it was deleted.
 }
 
 pub data Listing { label: Label, id: Id }

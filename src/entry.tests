@@ -11,6 +11,17 @@ test "rows sort by id" (first: Row, second: Row) {
   if first.id < second.id { expect row_key(first) < row_key(second) }
 }
 
+test "an id's backup versions sort after its others, and untraced ones last" (
+  first: Aside,
+  other: Row,
+) {
+  rival = Row { ..other, id: first.row.id }
+  if first.reason == :untraced { return }
+  expect aside_key(first) < aside_key(Aside { row: rival, reason: :untraced })
+  if first.reason == :backup { return }
+  expect aside_key(first) < aside_key(Aside { row: rival, reason: :backup })
+}
+
 test "a label's prefix doesn't match a longer label" {
   key = index_key(:name, Row { id: 1, name: "Adam", city: "", note: "" })
   expect key.starts_with(label_prefix("Adam")) and not key.starts_with(label_prefix("Ada"))
