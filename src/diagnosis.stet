@@ -1,7 +1,7 @@
 // Cross-examines the row tree and the indexes, and gets a verdict on every row that can be read.
 part proofs/diagnosis
 
-import ./entry { Index, Key }
+import ./entry { Aside, Index, Key }
 import ./evidence
 import ./finding { Finding }
 import ./page { Block }
@@ -35,6 +35,12 @@ data Witness { index: Index, is_whole: Bool, entries: Map<Key, Mention> }
 pub fn Diagnosis.is_healthy(self) -> Bool { @findings.is_empty() }
 
 pub fn Diagnosis.into_pages(take self) -> List<page.Page> { @survey.into_pages() }
+
+// Returns what earlier repairs have set aside, and then what this one does.
+pub fn Diagnosis.in_review(self) -> List<Aside> {
+  @survey.entries(:review).map(held => entry.to_aside(held.key))
+    + @rulings.flat_map(ruling => ruling.verdict.set_aside)
+}
 
 spec fn is_set_aside(rulings: [Ruling], row: Row) -> Bool {
   any ruling in rulings {
@@ -222,6 +228,18 @@ fn hear(
     witnesses[1].testify(row),
   ]
   Version { row, witnesses: testimony }
+}
+
+// Asks the three witnesses about rows from elsewhere, of which the file has no readable copy.
+pub fn hear_lost(layout: Survey, rows: [Row]) -> List<Version> {
+  var names = call_witness(layout, :name), cities = call_witness(layout, :city)
+  tree = tree_testimony(layout, copies: [], has_linked_ruin: false)
+  var versions = List<Version>()
+  for row in rows {
+    versions.push(Version { row, witnesses: [tree, names.testify(row), cities.testify(row)] })
+  }
+
+  versions
 }
 
 fn hear_all(layout: Survey, sightings: [Sighting], edit witnesses: [Witness; 2]) -> List<Version> {

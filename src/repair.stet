@@ -45,11 +45,8 @@ fn readable_rows(found: Diagnosis) -> Set<Key> {
 
 // What earlier repairs set aside stays, and no row is listed twice.
 fn review_keys(found: Diagnosis) -> List<Key> {
-  var asides = found.survey.entries(:review).map(held => entry.to_aside(held.key))
-  for ruling in found.rulings { asides.extend(ruling.verdict.set_aside) }
-
   var reasons = Map<Row, Reason>()
-  for aside in asides { _ = reasons.get_or_insert(aside.row, aside.reason) }
+  for aside in found.in_review() { _ = reasons.get_or_insert(aside.row, aside.reason) }
   reasons.map((row, reason) => entry.aside_key(Aside { row, reason }))
 }
 

@@ -1,0 +1,76 @@
+import ./btree { Forest }
+import ./engine
+import ./entry { Aside }
+import ./fixtures
+import ./page
+import ./sample { sample_row }
+import ./verdict { Testimony }
+
+const ada = Row { id: 1, name: "Ada", city: "Oslo", note: "old" }
+const newer = Row { ..ada, note: "new" }
+const her_name: Trace = :listed(:name, "Ada")
+const her_city: Trace = :listed(:city, "Oslo")
+
+table testimony(letter: u8) -> Testimony {
+  'y'  => :yes
+  'n'  => :no
+  else => :unsure
+}
+
+// `letters` are what the witnesses say of the backup's row, such as "ny?".
+fn fate_of_ada(letters: Str, kept: Row?, traces: [Trace]) -> Fate {
+  witnesses = [testimony(letters[0]), testimony(letters[1]), testimony(letters[2])]
+  fate(Version { row: ada, witnesses }, kept, traces)
+}
+
+test fate_of_ada {
+  "yyy", ada, []                                  => :same
+  "ynn", none, [:in_review(ada)]                  => :same
+  "nyy", newer, [:in_review(ada)]                 => :same
+  "nyy", newer, []                                => :changed
+  "nyy", none, [her_name, her_city]               => :restored
+  "?y?", none, [her_name]                         => :restored
+  "??y", none, [her_city]                         => :restored
+  "ny?", none, [her_name]                         => :set_aside(:backup)
+  "?ny", none, [her_city]                         => :set_aside(:backup)
+  "?y?", none, [her_name, :listed(:city, "Lima")] => :set_aside(:backup)
+  "?yy", none, [her_name, her_city, :listed(:name, "Oslo")] => :set_aside(:backup)
+  "?yy", none, [:in_review(newer)]                => :set_aside(:backup)
+  "nnn", none, [:in_review(newer)]                => :set_aside(:backup)
+  "n??", none, []                                 => :deleted
+  "??n", none, []                                 => :deleted
+  "???", none, []                                 => :set_aside(:untraced)
+}
+
+// The backup has just row 7, which the file's row tree has lost.
+fn merge_after(change: fn(edit Forest)) -> Merge {
+  var forest = sample.build(60)
+  forest.remove(:rows, entry.row_key(sample_row(7)))
+  change(edit forest)
+  merge(diagnosis.examine(page.encode_all(forest.into_pages())), [sample_row(7)])
+}
+
+test "a lost row is restored, unless an earlier repair set a version of it aside" (reason: Reason) {
+  expect merge_after((edit _) => {}) == Merge { restored: [sample_row(7)] }
+
+  rival = Aside { row: Row { ..sample_row(7), note: "paid" }, reason }
+  version = Version { row: sample_row(7), witnesses: [:no, :yes, :yes] }
+  expect merge_after((edit forest) => forest.insert(:review, entry.aside_key(rival)))
+    == Merge { set_aside: [Doubt { version, reason: :backup }] }
+}
+
+test "old, unlinked entries of whole indexes don't bring a deleted row back" {
+  var pages = sample.build(60).into_pages()
+  for index in Index.all {
+    key = entry.index_key(index, sample_row(70))
+    pages.push(:node(page.Node { tree: index.tree, keys: [key] }))
+  }
+
+  expect merge(diagnosis.examine(page.encode_all(pages)), [sample_row(70)]) == Merge { deleted: 1 }
+}
+
+test "with the header lost, no witness can say that a row was deleted" {
+  version = Version { row: sample_row(70), witnesses: [:unsure, :unsure, :unsure] }
+  expect merge(diagnosis.examine(fixtures.damaged(:header)), [sample_row(7), sample_row(70)])
+    == Merge { same: 1, set_aside: [Doubt { version, reason: :untraced }] }
+}
