@@ -16,6 +16,9 @@ pub data Merge {
   set_aside: List<Doubt> = [],
 }
 
+// Returns the rows that go into the file, for its table or for review.
+pub fn Merge.added(self) -> List<Row> { @restored + @set_aside.map(doubt => doubt.version.row) }
+
 type Fate = same | changed | restored | deleted | set_aside(Reason)
 
 // A sign that the file had a row with some id: an entry with no row, or a version in review.
@@ -65,6 +68,9 @@ fn fate(version: Version, kept: read Row?, traces: [Trace]) -> Fate {
 
 // `rows` are the backup's, in the order of their ids.
 pub fn merge(found: Diagnosis, rows: [Row]) -> Merge {
+  // Most repairs have no backup, and needn't call the witnesses again.
+  if rows.is_empty() { return Merge {} }
+
   var kept = Map<Id, read Row>()
   for row in found.kept { kept[row.id] = row }
   traces = find_traces(found)

@@ -1,5 +1,4 @@
 import ./btree { Forest }
-import ./engine
 import ./entry { Aside }
 import ./fixtures
 import ./page

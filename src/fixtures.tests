@@ -1,7 +1,9 @@
 // Files that the tests of several modules start from.
 import crc
 import random { Rng }
+import ./btree { Forest }
 import ./damage
+import ./engine
 import ./page { Block }
 import ./sample
 
@@ -10,6 +12,27 @@ pub type Blows = List<Blow> where it.size <= 8
 
 pub fn healthy(row_count: u32 = 60) -> List<Block> {
   page.encode_all(sample.build(row_count).into_pages())
+}
+
+// Returns a sample table after some rows have been added, deleted or changed in one field.
+pub fn used(file: [Block], edit rng: Rng) -> List<Block> {
+  var forest = Forest.of_healthy(page.decode_all(file))
+  for _ in 0..30 {
+    var row = sample.sample_row(rng.below(70))
+    match rng.below(3) {
+      0 => row.name = "Zoe"
+      1 => row.city = "Quito"
+      else => row.note = "paid"
+    }
+
+    if rng.chance(0.3) {
+      _ = engine.delete(edit forest, row.id)
+    } else {
+      engine.put(edit forest, row)
+    }
+  }
+
+  page.encode_all(forest.into_pages())
 }
 
 // The first page of a later version's table.

@@ -70,8 +70,11 @@ fn Evidence.ask_tree(self, key: [u8], of_row: [Cell]) -> Bool? {
 }
 
 fn Evidence.ask_index(self, key: [u8], field: Int) -> Bool? {
+  @ask_for_entry(audit.index_key(key, field), field)
+}
+
+fn Evidence.ask_for_entry(self, wanted: [u8], field: Int) -> Bool? {
   index = @trees[1 + field]
-  wanted = audit.index_key(key, field)
   copies = @cells.filter(cell => cell.tag == 2 + field and cell.key == wanted)
   if not index.is_whole {
     return if copies.is_empty() { none } else { true }
@@ -110,4 +113,46 @@ pub fn ruling(file: [List<u8>]) -> Contents {
   }
 
   Contents { rows: rows.sorted(), review: review.keys().sorted() }
+}
+
+pub type Fate = same | changed | restored | deleted | backup | untraced
+
+// Returns the entries for this id that an index stands by, and that no readable row has.
+fn Evidence.entries_without_row(self, id: [u8]) -> List<Cell> {
+  @cells.filter(cell => {
+    if cell.tag is not 2 | 3 or not cell.key.ends_with(id) { return false }
+    field = Int(cell.tag) - 2
+    @ask_for_entry(cell.key, field) == true and not @cells.any(row => {
+      row.tag == 1 and row.key.starts_with(id) and audit.index_key(row.key, field) == cell.key
+    })
+  })
+}
+
+// `own` is what a repair leaves without a backup.
+fn Evidence.fate(self, own: Contents, row: Cell) -> Fate {
+  if own.rows.has(row.line()) or own.review.has(row.line()) { return :same }
+  start = "{row.key.load_be64(0)}\t"
+  if own.rows.any(line => line.starts_with(start)) { return :changed }
+
+  indexes = [@ask_index(row.key, 0), @ask_index(row.key, 1)]
+  vouching = indexes.count(answer => answer == true)
+  is_denied = @trees[0].is_whole or indexes.any(answer => answer == false)
+  is_in_review = own.review.any(line => line.starts_with(start))
+  entries = @entries_without_row(row.key[..8])
+  agrees = entries.all(cell => cell.key == audit.index_key(row.key, Int(cell.tag) - 2))
+  if (vouching == 2 or (vouching == 1 and not is_denied)) and not is_in_review and agrees {
+    return :restored
+  }
+
+  has_trace = is_in_review or not entries.is_empty()
+  if not has_trace and is_denied { return :deleted }
+  if has_trace { :backup } else { :untraced }
+}
+
+// Returns what a repair of a damaged file has to do with each row of a healthy one, by its line.
+pub fn fates(file: [List<u8>], backup: [List<u8>]) -> Map<Text, Fate> {
+  evidence = gather(audit.padded(file))
+  own = ruling(file)
+  rows = audit.cells(backup).filter(cell => cell.tag == 1)
+  Map.of(rows, row => (row.line(), evidence.fate(own, row)))
 }

@@ -1,4 +1,5 @@
 // Plans a repair: works out every page of the repaired file, without writing anything.
+import ./backup { Merge }
 import ./diagnosis { Diagnosis }
 import ./entry { Aside, Index, Key, Reason, Tree }
 import ./ledger { Ledger }
@@ -14,23 +15,42 @@ pub data Plan {
   blocks: List<Block>,  // The whole file, as the repair will leave it.
   rebuilds: List<Rebuild> = [],
   freed: List<Int> = [],  // The pages that join the free list.
+  merge: Merge? = none,   // What becomes of the backup's rows, if there's a backup.
 }
 
 // `found` is the diagnosis of `blocks`.
-pub fn plan(blocks: [Block], found: Diagnosis) -> Plan {
+pub fn plan(blocks: [Block], found: Diagnosis, backup_rows: [Row]? = none) -> Plan {
   claim if found.is_healthy() { result.blocks == blocks }
-  claim found.is_healthy() or is_faithful(found, result.blocks)
+  claim found.is_healthy()
+    or is_faithful(found, result.blocks, backup.merge(found, backup_rows else []))
 
   if found.is_healthy() { return Plan { blocks } }
-  proposed = propose(found)
-  if not is_faithful(found, proposed.blocks) { panic("the repair failed its own check") }
+  merge = backup.merge(found, backup_rows else [])
+  var proposed = propose(found, merge)
+  if not is_faithful(found, proposed.blocks, merge) { panic("the repair failed its own check") }
+  if backup_rows is not none { proposed.merge = merge }
   proposed
 }
 
-// Whether the repaired file is healthy, and holds exactly the rows that could be read before.
-fn is_faithful(before: Diagnosis, repaired: [Block]) -> Bool {
+// Whether the repaired file is healthy, and holds exactly the rows that could be read before,
+// and those that the backup adds.
+fn is_faithful(before: Diagnosis, repaired: [Block], merge: Merge = Merge {}) -> Bool {
   after = diagnosis.examine(repaired) catch _ { return false }
-  after.is_healthy() and after.kept == before.kept and readable_rows(after) == readable_rows(before)
+  var wanted = readable_rows(before)
+  for row in merge.added() { wanted.add(entry.row_key(row)) }
+  after.is_healthy()
+    and is_interleaving(after.kept, before.kept, merge.restored)
+    and readable_rows(after) == wanted
+}
+
+// Whether `rows` are just those of two lists that have none in common, each list's in its order.
+fn is_interleaving(rows: [Row], first: [Row], second: [Row]) -> Bool {
+  var taken = 0
+  for at, row in rows {
+    if first.get(taken) == row { taken += 1 } else if second.get(at - taken) != row { return false }
+  }
+
+  rows.size == first.size + second.size
 }
 
 fn readable_rows(found: Diagnosis) -> Set<Key> {
@@ -44,18 +64,23 @@ fn readable_rows(found: Diagnosis) -> Set<Key> {
 }
 
 // What earlier repairs set aside stays, and no row is listed twice.
-fn review_keys(found: Diagnosis) -> List<Key> {
+fn review_keys(found: Diagnosis, merge: Merge) -> List<Key> {
   var reasons = Map<Row, Reason>()
   for aside in found.in_review() { _ = reasons.get_or_insert(aside.row, aside.reason) }
+  for doubt in merge.set_aside { _ = reasons.get_or_insert(doubt.version.row, doubt.reason) }
   reasons.map((row, reason) => entry.aside_key(Aside { row, reason }))
 }
 
-fn wanted_keys(found: Diagnosis, tree: Tree) -> List<Key> {
+fn table_keys(found: Diagnosis, merge: Merge, key: fn(Row) -> Key) -> List<Key> {
+  found.kept.map(key) + merge.restored.map(key)
+}
+
+fn wanted_keys(found: Diagnosis, merge: Merge, tree: Tree) -> List<Key> {
   var keys = match tree {
-    :rows => found.kept.map(row => entry.row_key(row))
-    :names => found.kept.map(row => entry.index_key(Index.name, row))
-    :cities => found.kept.map(row => entry.index_key(Index.city, row))
-    :review => review_keys(found)
+    :rows => table_keys(found, merge, row => entry.row_key(row))
+    :names => table_keys(found, merge, row => entry.index_key(Index.name, row))
+    :cities => table_keys(found, merge, row => entry.index_key(Index.city, row))
+    :review => review_keys(found, merge)
   }
 
   keys.sort()
@@ -73,13 +98,13 @@ fn use_last(layout: Survey) -> List<Size> {
   branches.sorted().map(branch => branch.2) + layout.free_list
 }
 
-fn propose(found: Diagnosis) -> Plan {
+fn propose(found: Diagnosis, merge: Merge) -> Plan {
   layout = found.survey
 
   // Every page that stays has to be known before any is handed out.
   var stays = List.filled_by(layout.pages.size, number => number == 0), rebuilds = List<Rebuild>()
   for tree in Tree.all {
-    keys = wanted_keys(found, tree)
+    keys = wanted_keys(found, merge, tree)
     if rebuild.is_right(layout, tree, keys) {
       for number in 0..stays.size {
         if layout.owns(tree, number) { stays[number] = true }

@@ -8,6 +8,7 @@ import ./fixtures { Blows }
 import ./patch
 import ./referee
 import ./sample
+import ./verdict { Version }
 
 fn repaired(file: [Block]) -> List<Block> {
   plan(file, diagnosis.examine(file, is_forced: true)).blocks
@@ -257,4 +258,98 @@ test "a repair's own check refuses a file that's damaged or has lost a row" {
   expect is_faithful(found, fixtures.healthy())
   expect not is_faithful(found, fixtures.damaged(:orphan))
   expect not is_faithful(found, fixtures.healthy(59))
+}
+
+test "a repair's own check refuses a file that lacks a backup's row, or has it on the wrong side" {
+  found = diagnosis.examine(fixtures.damaged(:orphan))
+  row = sample.sample_row(61)
+  expect is_faithful(found, fixtures.healthy(61), Merge { restored: [row] })
+  expect not is_faithful(found, fixtures.healthy(60), Merge { restored: [row] })
+  expect not is_faithful(found, fixtures.healthy(61))
+
+  doubt = backup.Doubt { version: Version { row, witnesses: [:unsure; 3] }, reason: :untraced }
+  expect not is_faithful(found, fixtures.healthy(each(60, 61)), Merge { set_aside: [doubt] })
+}
+
+// Judges a repair that's given a backup, and returns the file that it leaves.
+fn expect_good_merge(file: [Block], older: [Block]) -> List<Block> {
+  found = diagnosis.examine(file, is_forced: true) catch _ {
+    expect not audit.is_table(file) and audit.readable_rows(file).is_empty()
+    return file
+  }
+
+  planned = plan(file, found, engine.rows(Forest.of_healthy(page.decode_all(older))))
+  if audit.is_sound(file) {
+    expect planned.blocks == file
+    return file
+  }
+
+  fates = referee.fates(file, older)
+  (alone, contents) = (audit.contents(repaired(file)), audit.contents(planned.blocks))
+  expect contents.rows.sorted() == (alone.rows + fated(fates, :restored)).sorted()
+  expect contents.review.sorted()
+    == (alone.review + fated(fates, :backup) + fated(fates, :untraced)).sorted()
+
+  merge = planned.merge else panic("it was given a backup")
+  expect merge.same == fated(fates, :same).size and merge.changed == fated(fates, :changed).size
+  expect merge.deleted == fated(fates, :deleted).size
+
+  // The file's own versions keep their reasons.
+  own = engine.review_list(Forest.of_healthy(page.decode_all(repaired(file))))
+  for aside in engine.review_list(Forest.of_healthy(page.decode_all(planned.blocks))) {
+    expect own.has(aside) or fates.get(aside.row.line())?.name == aside.reason.name
+  }
+
+  planned.blocks
+}
+
+fn fated(fates: Map<Text, referee.Fate>, wanted: referee.Fate) -> List<Text> {
+  fates.filter((_, fate) => fate == wanted).keys()
+}
+
+test "after any damage, a backup adds just the rows that the referee says" (
+  seed: u32,
+  first: Blows,
+  second: Blows,
+) {
+  var rng = random.new(seed)
+  older = fixtures.healthy()
+  once = expect_good_merge(fixtures.battered(fixtures.used(older, edit rng), first), older)
+
+  // The second round may find the backup's rows in review.
+  again = fixtures.mangled(fixtures.battered(once, second), edit rng)
+  expect_good_repair(again)
+  _ = expect_good_merge(again, older)
+  _ = expect_good_merge(again, fixtures.used(older, edit rng))
+}
+
+test "a backup fills in for any share of wiped pages" (seed: u32) {
+  var rng = random.new(seed), file = fixtures.used(fixtures.healthy(), edit rng)
+  for _ in 0..2 {
+    share = rng.float() / 2.0
+    for edit block in file {
+      if rng.chance(share) { block.fill(0) }
+    }
+
+    file = expect_good_merge(file, fixtures.healthy())
+  }
+}
+
+test "a backup is weighed rightly against old copies of pages" (seed: u32) {
+  var rng = random.new(seed)
+  files = history(edit rng)
+  file = with_lost_writes(files, edit rng)
+  for older in files { _ = expect_good_merge(file, older) }
+}
+
+// This takes the right answer from how the file was made, and not from the rule of evidence.
+test "if any one page is wiped, each unchanged row is back, and no deleted or renamed one" (
+  seed: u32,
+) {
+  var rng = random.new(seed), file = fixtures.used(fixtures.healthy(), edit rng)
+  (older, latest) = (diagnosis.examine(fixtures.healthy()).kept, diagnosis.examine(file).kept)
+  file[rng.below(file.size)].fill(0)
+  rows = diagnosis.examine(plan(file, diagnosis.examine(file), older).blocks).kept
+  expect latest.all(row => rows.has(row) or not older.has(row))
+  expect rows.all(row => latest.any(held => Row { ..held, note: row.note } == row))
 }
