@@ -90,9 +90,9 @@ pub fn find(path: Path, index: Index, label: Label) {
   print_lines(engine.find(read_table(path), index, label).map(found => found.line()))
 }
 
-pub fn list(path: Path) {
-  print_lines(engine.rows(read_table(path)).map(found => found.line()))
-}
+pub fn read_rows(path: Path) -> List<Row> { engine.rows(read_table(path)) }
+
+pub fn list(path: Path) { print_lines(read_rows(path).map(found => found.line())) }
 
 pub fn review(path: Path) {
   var lines = List<Text>()
@@ -152,7 +152,12 @@ fn print_plan(blocks: [Block], found: Diagnosis, plan: Plan) {
 
 // Returns true if the file is healthy. What's found is what will be left to repair once any
 // interrupted change has been finished.
-pub fn check(path: Path, shows_plan: Bool, is_forced: Bool) -> Bool {
+pub fn check(
+  path: Path,
+  is_forced: Bool,
+  backup_rows: [Row]? = none,
+  shows_plan: Bool = false,
+) -> Bool {
   claim never uses files except [storage.read]
 
   snapshot = storage.read(path, is_forced)
@@ -164,13 +169,13 @@ pub fn check(path: Path, shows_plan: Bool, is_forced: Bool) -> Bool {
 
   print_lines(report.diagnosis_lines(found))
   if shows_plan and not found.is_healthy() {
-    print_plan(snapshot.blocks, found, repair.plan(snapshot.blocks, found))
+    print_plan(snapshot.blocks, found, repair.plan(snapshot.blocks, found, backup_rows))
   }
 
   found.is_healthy()
 }
 
-pub fn apply_repair(path: Path, stop_after: Size?, is_forced: Bool) {
+pub fn apply_repair(path: Path, stop_after: Size?, is_forced: Bool, backup_rows: [Row]?) {
   // A file that's found healthy is never written.
   claim before storage.Writer.commit(target, _) {
     any diagnosis.examine(blocks, _) returned verdict {
@@ -178,10 +183,10 @@ pub fn apply_repair(path: Path, stop_after: Size?, is_forced: Bool) {
     }
   }
 
-  // What's written is the plan that was made for this file's own diagnosis, and then printed.
+  // What's written is the plan that was made for this file's own diagnosis and backup, and printed.
   claim before storage.Writer.commit(target, after) {
     last diagnosis.examine(target.blocks, is_forced) returned found
-      and last repair.plan(target.blocks, planned_for) returned plan
+      and last repair.plan(target.blocks, planned_for, backup_rows) returned plan
       and last print_plan(target.blocks, printed_for, printed) returned _
       and identical(planned_for, found)
       and identical(printed_for, found)
@@ -204,7 +209,7 @@ pub fn apply_repair(path: Path, stop_after: Size?, is_forced: Bool) {
   if found.is_healthy() { return }
 
   // The report is the only record of what was lost, so nothing is written unless it was printed.
-  plan = repair.plan(writer.blocks, found)
+  plan = repair.plan(writer.blocks, found, backup_rows)
   print_plan(writer.blocks, found, plan)
   writer.commit(plan.blocks)
   print_lines(["repaired"])

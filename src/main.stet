@@ -21,7 +21,7 @@ type Command =
   | damage(file: File, Damage)  // damage a table on purpose
   | pages(file: File)  // print each page's owner and links
   | check(file: File, Check)  // print what's wrong
-  | plan(file: File, Check)  // print what's wrong, and how repair would mend it
+  | plan(file: File, Plan)  // print what's wrong, and how repair would mend it
   | repair(file: File, Repair)  // print the plan, and carry it out
   | review(file: File)  // print the rows that repairs have set aside
   | accept(file: File, id: Id, version: u32)  // put one of them in the table, and drop its rivals
@@ -40,13 +40,21 @@ data Check {
   force: Bool,  // this is my table, even if it doesn't look like one
 }
 
+data Plan {
+  force: Bool,    // this is my table, even if it doesn't look like one
+  backup: File?,  // fill in lost rows from this older copy of the table
+}
+
 data Repair {
   stop_after: Size?,  // interrupt the repair once N pages are written
   force: Bool,        // this is my table, even if it doesn't look like one
+  backup: File?,      // fill in lost rows from this older copy of the table
 }
 
 Command is cli.Cli
 Damage is cli.Cli { kind as "COMMAND" }
+Plan is cli.Cli { backup as "--backup OLD" }
+Repair is cli.Cli { backup as "--backup OLD" }
 
 const exit_no: u8 = 1
 const exit_failed: u8 = 2
@@ -72,6 +80,23 @@ type NotUtf8 {}
 // An argument comes with escapes in place of any bytes that aren't UTF-8.
 fn as_typed(argument: Str) -> Text {
   system.raw_name_bytes(argument).into_text() else fail NotUtf8 {}
+}
+
+type BadBackup { why: Text }
+
+// This lets go of the backup before the table is locked, since they may be one file, and another
+// command may have them the other way around.
+fn read_backup(file: File?) -> List<Row>? {
+  commands.read_rows((try file).path()) catch failure {
+    why = match failure {
+      commands.Problem(problem) => explain_problem(problem).1
+      storage.Refusal(refusal) => explain_refusal(refusal, can_force: false).1
+      diagnosis.Unrecognized(kind) => explain_unrecognized(kind)
+      io.Error(e) => e.unquoted()
+    }
+
+    fail BadBackup { why }
+  }
 }
 
 fn run(command: Command) -> u8 {
@@ -115,11 +140,16 @@ fn run(command: Command) -> u8 {
     :list(file) => commands.list(file.path())
     :damage(file, options) => commands.inflict(file.path(), options.kind, options.seed)
     :pages(file) => commands.pages(file.path())
-    :check(file, options) | :plan(file, options) => {
-      shows_plan = command is :plan(..)
-      if not commands.check(file.path(), shows_plan, options.force) { return exit_no }
+    :check(file, options) => if not commands.check(file.path(), options.force) { return exit_no }
+    :plan(file, options) => {
+      backup_rows = read_backup(options.backup)
+      is_healthy = commands.check(file.path(), options.force, backup_rows, shows_plan: true)
+      if not is_healthy { return exit_no }
     }
-    :repair(file, options) => commands.apply_repair(file.path(), options.stop_after, options.force)
+    :repair(file, options) => {
+      backup_rows = read_backup(options.backup)
+      commands.apply_repair(file.path(), options.stop_after, options.force, backup_rows)
+    }
     :review(file) => commands.review(file.path())
     :accept(file, id, version) => commands.settle(file.path(), id, chosen: version)
     :discard(file, id) => commands.settle(file.path(), id, chosen: none)
@@ -144,10 +174,10 @@ table explain_problem(problem: commands.Problem) -> (u8, Text) {
 
 const journal_advice = "It may have rows that the file lacks, so copy both, then move it away"
 
-fn explain_refusal(refusal: storage.Refusal, command: Command) -> (u8, Text) {
+fn explain_refusal(refusal: storage.Refusal, can_force: Bool) -> (u8, Text) {
   match refusal {
     :damaged_journal(name) => (exit_failed, "{name} is damaged. {journal_advice}")
-    :unforced_journal(name) if command is :check(..) | :plan(..) | :repair(..) =>
+    :unforced_journal(name) if can_force =>
       (exit_failed, "{name} is waiting, but this isn't a table file. {force_advice}")
     :foreign_journal(name) | :unforced_journal(name) =>
       (exit_failed, "{name} is another file's, or this one was damaged since. {journal_advice}")
@@ -157,16 +187,22 @@ fn explain_refusal(refusal: storage.Refusal, command: Command) -> (u8, Text) {
   }
 }
 
+table explain_unrecognized(kind: diagnosis.Unrecognized) -> Text {
+  :not_a_table   => "this isn't a table file"
+  :other_version => "this is another version's table"
+}
+
 fn main() -> u8 {
   command = cli.read<Command>("tablefix") catch e { return cli.report(e) }
+  can_force = command is :check(..) | :plan(..) | :repair(..)
   run(command) catch failure {
     (code, message): (u8, Text) = match failure {
       commands.Problem(problem) => explain_problem(problem)
-      storage.Refusal(refusal) => explain_refusal(refusal, command)
-      diagnosis.Unrecognized(:not_a_table) => (exit_failed, "this isn't a table file")
-      diagnosis.Unrecognized(:other_version) => (exit_failed, "this is another version's table")
+      storage.Refusal(refusal) => explain_refusal(refusal, can_force)
+      diagnosis.Unrecognized(kind) => (exit_failed, explain_unrecognized(kind))
       damage.NoTarget(_) => (exit_failed, "the file has no page that this damage applies to")
       NotUtf8(_) => (exit_failed, "text has to be UTF-8")
+      BadBackup(bad) => (exit_failed, "can't read the backup: {bad.why}")
       io.Error(e) => (exit_failed, e.unquoted())
     }
 

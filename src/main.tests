@@ -601,3 +601,129 @@ test "two commands at once act as if one ran after the other" with scenarios {
 test "whatever fails, a put happens completely or not at all" with scenarios {
   with_tool(() => check_all_or_nothing("put t 5 Zed Quito", reads: ["list t"]))
 }
+
+// Since old.db was made, t.db has had rows added, changed and deleted. It then loses rows 0 to 9.
+fn with_backup(scene: fn()) {
+  with_tool(() => {
+    expect run_command("create old.db --sample 20") == printed([])
+    expect run_command("create t.db --sample 19") == printed([])
+    input = "2\tChen\tQuito\torder 2\n3\tDara\tKyoto\tpaid\n"
+      + "12\tFreya\tAccra\tpaid\n0\tZoe\tOslo\tnew\n"
+    expect run_command("load t.db", input: input) == printed([])
+    expect run_command("damage t.db wipe --seed 9") == printed(["filled page 1 with zeros"])
+    scene()
+  })
+}
+
+test "--backup fills in lost rows, as its plan says" with scenarios {
+  with_backup(() => {
+    (older, before) = (read_file_bytes("old.db"), read_file_bytes("t.db"))
+    expect run_command("plan t.db --backup old.db")
+      == CommandResult { exit_code: 1, stdout: backup_plan }
+    expect read_file_bytes("t.db") == before
+
+    expect run_command("repair t.db --backup old.db")
+      == CommandResult { stdout: "{backup_plan}repaired\n" }
+    expect run_command("list t.db") == printed([
+      "1\tBruno\tLima\torder 1",
+      "3\tDara\tKyoto\torder 3",
+      "4\tEmeka\tPerth\torder 4",
+      "5\tFreya\tOslo\torder 5",
+      "6\tGoran\tLima\torder 6",
+      "7\tAda\tAccra\torder 7",
+      "8\tBruno\tKyoto\torder 8",
+      "9\tChen\tPerth\torder 9",
+      "10\tDara\tOslo\torder 10",
+      "11\tEmeka\tLima\torder 11",
+      "12\tFreya\tAccra\tpaid",
+      "13\tGoran\tKyoto\torder 13",
+      "14\tAda\tPerth\torder 14",
+      "15\tBruno\tOslo\torder 15",
+      "16\tChen\tLima\torder 16",
+      "17\tDara\tAccra\torder 17",
+      "18\tEmeka\tKyoto\torder 18",
+      "19\tFreya\tPerth\torder 19",
+    ])
+    expect run_command("review t.db") == printed(["2\t1\tbackup\tChen\tAccra\torder 2"])
+    expect read_file_bytes("old.db") == older
+  })
+}
+
+const backup_plan = """
+  unreadable: page 1
+  entry with no row: the name index has "Ada" for row 7
+  entry with no row: the name index has "Bruno" for row 1
+  entry with no row: the name index has "Bruno" for row 8
+  entry with no row: the name index has "Chen" for row 2
+  entry with no row: the name index has "Chen" for row 9
+  entry with no row: the name index has "Dara" for row 3
+  entry with no row: the name index has "Emeka" for row 4
+  entry with no row: the name index has "Freya" for row 5
+  entry with no row: the name index has "Goran" for row 6
+  entry with no row: the name index has "Zoe" for row 0
+  entry with no row: the city index has "Accra" for row 7
+  entry with no row: the city index has "Kyoto" for row 3
+  entry with no row: the city index has "Kyoto" for row 8
+  entry with no row: the city index has "Lima" for row 1
+  entry with no row: the city index has "Lima" for row 6
+  entry with no row: the city index has "Oslo" for row 0
+  entry with no row: the city index has "Oslo" for row 5
+  entry with no row: the city index has "Perth" for row 4
+  entry with no row: the city index has "Perth" for row 9
+  entry with no row: the city index has "Quito" for row 2
+  plan:
+    backup: 9 same, 1 changed, 8 restored, 1 deleted, 1 set aside
+    restore rows 1, 3-9 from the backup
+    set aside as backup: row 2 "Chen" "Accra" "order 2" (row tree: unsure, name index: yes, city index: no)
+    give up on row 0: only index entries are left
+    rebuild the row tree: 18 entries, in 2 old and 1 new leaves
+    rebuild the name index: 18 entries, in 0 old and 1 new leaves
+    rebuild the city index: 18 entries, in 1 old and 1 new leaves
+    rebuild the review list: 1 entry, in 0 old and 1 new leaves
+    free page 10
+    write pages 0-2, 5, 7-10
+
+  """
+
+test "a backup that list would refuse stops the command before anything else" with scenarios {
+  with_backup(() => {
+    write_file("letter.txt", "Dear Ada,\nyour order 7 is on its way to Accra.\n")
+    write_file("scrap", scrap())
+    write_file("later", fixtures.later_header())
+    write_file("old.db.journal", "junk")
+    write_file("waiting", fixtures.damaged(:wipe).join([]))
+    expect run_command("repair waiting --stop-after 1").exit_code == 3
+
+    names = ["t", "t.db", "t.db.journal", "waiting", "waiting.journal", "missing"]
+    before = names.map(name => read_file_bytes(name))
+    for older in ["letter.txt", "scrap", "later", "old.db", "t.db", "missing"] {
+      why = run_command("list {older}").stderr
+      refusal = refused(2, "can't read the backup: {why.trim_prefix("tablefix: ").trim()}")
+      for command in ["plan t", "repair t", "plan t.db", "repair t.db", "repair waiting"] {
+        expect run_command("{command} --backup {older}") == refusal
+        expect run_command("{command} --backup {older} --force") == refusal
+      }
+    }
+
+    expect names.map(name => read_file_bytes(name)) == before
+  })
+}
+
+test "--force isn't named for a backup, since it wouldn't help" with scenarios {
+  with_garbled_repair(() => {
+    _ = run_command("create new")
+    expect run_command("repair new --backup t").stderr.ends_with("{journal_advice}\n")
+  })
+}
+
+test "a healthy file takes nothing from a backup" with scenarios {
+  with_tool(() => {
+    _ = run_command("create larger --sample 70")
+    for command in ["plan t", "repair t"] {
+      expect run_command("{command} --backup larger") == run_command(command)
+      expect run_command("{command} --backup t") == run_command(command)
+    }
+
+    expect read_file_bytes("t") == fixtures.healthy().join([])
+  })
+}

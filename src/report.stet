@@ -1,4 +1,5 @@
 // Puts findings and plans into words.
+import ./backup { Merge }
 import ./diagnosis { Diagnosis, Ruling }
 import ./entry { Reason }
 import ./finding { Finding, Link, Owner }
@@ -110,9 +111,11 @@ fn rebuild_line(job: Rebuild) -> Text {
   "rebuild {job.tree.title}: {entries}, in {kept} old and {job.runs.size - kept} new leaves"
 }
 
-// Returns the ids that an index remembers, but that no readable row has.
-fn lost_ids(found: Diagnosis) -> List<Id> {
-  readable = Set.of(found.kept.map(row => row.id) + found.rulings.map(ruling => ruling.id))
+// Returns the ids that an index remembers, but that no readable row has, and no backup supplies.
+fn lost_ids(found: Diagnosis, plan: Plan) -> List<Id> {
+  var readable = Set.of(found.kept.map(row => row.id) + found.rulings.map(ruling => ruling.id))
+  if plan.merge is some(merge) { readable.extend(merge.added().map(row => row.id)) }
+
   var ids = Set<Id>()
   for one in found.findings {
     if one is :entry_without_row(_, listing) and not readable.has(listing.id) {
@@ -123,12 +126,27 @@ fn lost_ids(found: Diagnosis) -> List<Id> {
   ids.keys().sorted()
 }
 
+fn totals_line(merge: Merge) -> Text {
+  "backup: {merge.same} same, {merge.changed} changed, {merge.restored.size} restored,"
+    + " {merge.deleted} deleted, {merge.set_aside.size} set aside"
+}
+
+fn merge_lines(merge: Merge) -> List<Text> {
+  var lines = List<Text>()
+  ids: List<Int> = merge.restored.map(row => row.id)
+  if not ids.is_empty() { lines.push("restore {numbered("row", ids)} from the backup") }
+  for doubt in merge.set_aside { lines.push(version_line(doubt.version, doubt.reason)) }
+  lines
+}
+
 pub fn plan_lines(found: Diagnosis, plan: Plan, change: Patch) -> List<Text> {
   var steps = List<Text>()
+  if plan.merge is some(merge) { steps.push(totals_line(merge)) }
   if not found.recovered.is_empty() { steps.push("recover {numbered("row", found.recovered)}") }
   for ruling in found.rulings { steps.append(ruling_lines(ruling)) }
+  if plan.merge is some(merge) { steps.append(merge_lines(merge)) }
 
-  lost = lost_ids(found)
+  lost = lost_ids(found, plan)
   if not lost.is_empty() {
     steps.push("give up on {numbered("row", lost)}: only index entries are left")
   }
