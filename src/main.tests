@@ -727,3 +727,94 @@ test "a healthy file takes nothing from a backup" with scenarios {
     expect read_file_bytes("t") == fixtures.healthy().join([])
   })
 }
+
+test "a backup is read as if its waiting change were finished, and without its review list"
+    with scenarios {
+  with_interrupted_repair(() => {
+    write_file("lost", fixtures.damaged(:lost_row).join([]))
+    before = (read_file_bytes("t"), read_file_bytes("t.journal"))
+    expect run_command("repair lost --backup t").stdout.contains(
+      "plan:\n  backup: 58 same, 0 changed, 1 restored, 0 deleted, 0 set aside\n"
+        + "  restore row 41 from the backup\n  rebuild"
+    )
+    expect run_command("review lost") == printed([])
+    expect (read_file_bytes("t"), read_file_bytes("t.journal")) == before
+  })
+}
+
+test "a backup that adds nothing changes only the plan's first step" with scenarios {
+  rows: u32 = each(0, 1060)
+  with_tool(() => {
+    write_file("old", fixtures.healthy(rows).join([]))
+    _ = run_command("damage t conflict")
+    counts = if rows == 0 {
+      "0 same, 0 changed, 0 restored, 0"
+    } else {
+      "60 same, 0 changed, 0 restored, 1000"
+    }
+
+    totals = "  backup: {counts} deleted, 0 set aside\n"
+    expect run_command("plan t --backup old").stdout
+      == run_command("plan t").stdout.replace("plan:\n", "plan:\n{totals}")
+  })
+}
+
+test "--backup works with --force, and its rows are reviewed like any others" with scenarios {
+  with_tool(() => {
+    write_file("f.db", scrap())
+    _ = run_command("create old --sample 2")
+    expect run_command("repair f.db --force --backup old --stop-after 1").stdout.contains(
+      "plan:\n  backup: 0 same, 0 changed, 0 restored, 0 deleted, 2 set aside\n  recover row 15\n"
+        + "  set aside as untraced: row 1 \"Bruno\" \"Lima\" \"order 1\""
+        + " (row tree: unsure, name index: unsure, city index: unsure)\n"
+        + "  set aside as untraced: row 2 "
+    )
+    expect run_command("repair f.db").exit_code == 0
+
+    // The version that's in review is a trace of its id.
+    _ = run_command("put old 1 Zed Quito")
+    _ = run_command("damage f.db header")
+    expect run_command("repair f.db --backup old").exit_code == 0
+    expect run_command("review f.db") == printed([
+      "1\t1\tbackup\tZed\tQuito\t",
+      "1\t2\tuntraced\tBruno\tLima\torder 1",
+      "2\t1\tuntraced\tChen\tAccra\torder 2",
+    ])
+
+    expect run_command("accept f.db 1 2") == printed([])
+    expect run_command("discard f.db 2") == printed([])
+    expect run_command("review f.db") == printed([])
+    expect run_command("list f.db")
+      == printed(["1\tBruno\tLima\torder 1", "15\tAda\tOslo\torder 6"])
+  })
+}
+
+test "a repair with a backup that's stopped after any page is finished with or without it"
+    with scenarios {
+  with_backup(() => {
+    damaged = read_file_bytes("t.db") else panic("it was just damaged")
+    expect run_command("repair t.db --backup old.db").exit_code == 0
+    repaired = read_file_bytes("t.db")
+    for stop_after in 0..8 {
+      for option in ["", "--backup old.db", "--backup t", "--backup t.db"] {
+        write_file("t.db", damaged)
+        expect run_command("repair t.db --backup old.db --stop-after {stop_after}").exit_code == 3
+        expect run_command("repair t.db {option}").stdout
+          .starts_with("finished the interrupted change\nhealthy")
+        expect read_file_bytes("t.db") == repaired and read_file_bytes("t.db.journal") is none
+      }
+    }
+  })
+}
+
+test "whatever fails, a repair and its backup's rows happen completely or not at all"
+    with scenarios {
+  with_backup(() => {
+    check_all_or_nothing("repair t.db --backup old.db", reads: ["list t.db", "review t.db"])
+  })
+}
+
+test "a repair with a backup can run beside a command on either file" with scenarios {
+  other = each("repair t.db", "put old.db 5 Zed Quito", "repair old.db --backup t.db")
+  with_backup(() => check_concurrent("repair t.db --backup old.db", other))
+}

@@ -59,7 +59,14 @@ mkfifo pipe
 for name in pipe tables missing; do
   expect_exit 2 check $name
   expect_exit 2 repair $name
+  expect_exit 2 repair healthy --backup $name
+  grep -q backup err
 done
+
+# A file that's its own backup isn't waited for, under any name.
+ln healthy hard
+ln -s healthy soft
+for name in healthy hard soft; do expect_exit 0 repair healthy --backup $name; done
 
 # The same goes for what's in the journal's place, and nothing is written through a link there.
 cp healthy t
