@@ -1,9 +1,14 @@
 // Decides what becomes of each row of an older backup. The backup has no vote, so this starts from
 // a finished diagnosis, and can only add to it.
+part proofs/backup
+
 import ./diagnosis { Diagnosis }
-import ./entry { Index, Reason }
+import ./entry { Index, Key, Listing, Reason }
+import ./evidence
+import ./page { Block }
 import ./row { Id, Label, Row }
-import ./verdict { Version }
+import ./survey { Survey }
+import ./verdict { Testimony, Version }
 
 pub data Doubt { version: Version, reason: Reason }
 
@@ -24,15 +29,48 @@ type Fate = same | changed | restored | deleted | set_aside(Reason)
 // A sign that the file had a row with some id: an entry with no row, or a version in review.
 type Trace = listed(Index, Label) | in_review(Row)
 
-fn find_traces(found: Diagnosis) -> Map<Id, List<Trace>> {
-  var traces = Map<Id, List<Trace>>()
-  for one in found.findings {
-    :entry_without_row(index, listing) = one else continue
-    traces.get_or_insert(listing.id, []).push(:listed(index, listing.label))
+fn add_trace(edit traces: Map<Id, List<Trace>>, id: Id, added: Trace) {
+  claim every other: Id {
+    every one: Trace {
+      has_trace(traces, other, one)
+        == (has_trace(old traces, other, one) or (other == id and one == added))
+    }
   }
 
-  for aside in found.in_review() {
-    traces.get_or_insert(aside.row.id, []).push(:in_review(aside.row))
+  traces.get_or_insert(id, []).push(added)
+}
+
+fn find_traces(found: Diagnosis) -> Map<Id, List<Trace>> {
+  claim every id: Id {
+    every one: Trace { has_trace(result, id, one) == is_trace(found, id, one) }
+  }
+
+  var traces = Map<Id, List<Trace>>()
+  for at, finding in found.findings {
+    invariant every id: Id {
+      every one: Trace {
+        has_trace(traces, id, one)
+          == (one is :listed(index, label)
+            and found.findings[..at].has(:entry_without_row(index, Listing { label, id })))
+      }
+    }
+
+    :entry_without_row(index, listing) = finding else continue
+    add_trace(edit traces, listing.id, :listed(index, listing.label))
+  }
+
+  asides = found.in_review()
+  for at, aside in asides {
+    invariant every id: Id {
+      every one: Trace {
+        has_trace(traces, id, one) == match one {
+          :listed(..) => is_trace(found, id, one)
+          :in_review(row) => row.id == id and any done in asides[..at] { done.row == row }
+        }
+      }
+    }
+
+    add_trace(edit traces, aside.row.id, :in_review(aside.row))
   }
 
   traces
@@ -55,6 +93,11 @@ fn is_vouched_for(version: Version) -> Bool {
 
 // `kept` and `traces` are what the file has of this version's id.
 fn fate(version: Version, kept: read Row?, traces: [Trace]) -> Fate {
+  claim (result == :restored)
+    == (has_enough_yeses(version.witnesses)
+      and kept is none
+      and every one in traces { agrees(one, version.row) })
+
   row = version.row
   if kept == row or traces.any(one => one is :in_review(held) and held == row) { return :same }
   if kept is not none { return :changed }
@@ -68,17 +111,48 @@ fn fate(version: Version, kept: read Row?, traces: [Trace]) -> Fate {
 
 // `rows` are the backup's, in the order of their ids.
 pub fn merge(found: Diagnosis, rows: [Row]) -> Merge {
+  // A backup's row is restored exactly if it deserves to be, and no other row is added.
+  claim every row in result.restored { rows.has(row) and deserves_restoring(found, row) }
+  claim every row in rows {
+    if deserves_restoring(found, row) { result.restored.has(row) }
+  }
+
+  claim every doubt in result.set_aside { rows.has(doubt.version.row) }
+
+  // The totals count every row.
+  claim rows.size
+    == result.same + result.changed + result.restored.size + result.deleted + result.set_aside.size
+
   // Most repairs have no backup, and needn't call the witnesses again.
   if rows.is_empty() { return Merge {} }
 
   var kept = Map<Id, read Row>()
-  for row in found.kept { kept[row.id] = row }
+  for at, row in found.kept {
+    invariant every id: Id {
+      kept.has(id) == any done in found.kept[..at] { done.id == id }
+    }
+
+    kept[row.id] = row
+  }
+
   traces = find_traces(found)
 
-  // A row that can be read in the file is the same, whatever's said of it here.
+  // Every row is heard as if it were lost. One that isn't is `same`, whatever the witnesses say.
   var merged = Merge {}
-  for version in take diagnosis.hear_lost(found.survey, rows) {
-    match fate(version, kept.get(version.row.id), traces.get(version.row.id) else []) {
+  for at, version in take diagnosis.hear_lost(found.survey, rows) {
+    invariant every row in merged.restored { rows.has(row) and deserves_restoring(found, row) }
+    invariant every row in rows[..at] {
+      if deserves_restoring(found, row) { merged.restored.has(row) }
+    }
+
+    prove version.row == rows[at]
+    decided = fate(version, kept.get(version.row.id), traces.get(version.row.id) else [])
+    prove every one: Trace {
+      (traces.get(version.row.id) else []).has(one) == is_trace(found, version.row.id, one)
+    }
+
+    prove (decided == :restored) == deserves_restoring(found, rows[at])
+    match decided {
       :same => merged.same += 1
       :changed => merged.changed += 1
       :restored => merged.restored.push(version.row)

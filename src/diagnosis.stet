@@ -38,8 +38,18 @@ pub fn Diagnosis.into_pages(take self) -> List<page.Page> { @survey.into_pages()
 
 // Returns what earlier repairs have set aside, and then what this one does.
 pub fn Diagnosis.in_review(self) -> List<Aside> {
+  claim every row: Row {
+    @is_in_review(row) == any aside in result { aside.row == row }
+  }
+
   @survey.entries(:review).map(held => entry.to_aside(held.key))
     + @rulings.flat_map(ruling => ruling.verdict.set_aside)
+}
+
+pub spec fn Diagnosis.is_in_review(self, row: Row) -> Bool {
+  is_set_aside(@rulings, row) or any key: Key {
+    evidence.is_readable(@survey, :review, key) and entry.read_aside(key)?.row == row
+  }
 }
 
 spec fn is_set_aside(rulings: [Ruling], row: Row) -> Bool {
@@ -232,6 +242,10 @@ fn hear(
 
 // Asks the three witnesses about rows from elsewhere, of which the file has no readable copy.
 pub fn hear_lost(layout: Survey, rows: [Row]) -> List<Version> {
+  claim result.size == rows.size and every at, version in result {
+    version.row == rows[at] and version.witnesses == evidence.said_of_lost(layout, version.row)
+  }
+
   var names = call_witness(layout, :name), cities = call_witness(layout, :city)
   tree = tree_testimony(layout, copies: [], has_linked_ruin: false)
   var versions = List<Version>()

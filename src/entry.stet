@@ -75,7 +75,7 @@ fn read_listing(key: [u8]) -> Listing? {
   Listing { label: try Label.of(try label.utf8()), id: try read_id(id) }
 }
 
-fn read_aside(key: [u8]) -> Aside? {
+pub fn read_aside(key: [u8]) -> Aside? {
   code = try key.get(id_size)
   reason = try Reason.all.first_where(reason => reason.code == code)
   Aside { row: try row.from_fields(try read_id(key), key[id_size + 1..]), reason }

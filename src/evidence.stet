@@ -1,6 +1,7 @@
 // What the witnesses have to say of each row, and which rows have to stay, given a survey.
 // These are for claims alone, so none of them is built.
 import ./entry { Index, Key, Tree }
+import ./row { Row }
 import ./survey { Survey }
 import ./verdict { Testimony }
 
@@ -95,4 +96,13 @@ pub spec fn is_tied(layout: Survey, key: Key) -> Bool {
         votes(layout, rival, :yes) <= votes(layout, key, :yes)
       }
     }
+}
+
+// What the row tree and the indexes say of a row that can't be read in the file.
+pub spec fn said_of_lost(layout: Survey, row: Row) -> [Testimony; 3] {
+  [
+    if layout.is_whole(:rows) { :no } else { :unsure },
+    index_says(layout, :names, entry.index_key(:name, row)),
+    index_says(layout, :cities, entry.index_key(:city, row)),
+  ]
 }

@@ -75,6 +75,14 @@ spec fn has_healthy_file() -> Bool {
     or any storage.open(_, _, _) returned writer { commands.was_found_healthy(writer.blocks) }
 }
 
+spec fn has_read_backup(command: Command) -> Bool {
+  match command {
+    :plan(_, options) => read_backup(options.backup) returned _
+    :repair(_, options) => read_backup(options.backup) returned _
+    else => true
+  }
+}
+
 type NotUtf8 {}
 
 // An argument comes with escapes in place of any bytes that aren't UTF-8.
@@ -87,6 +95,9 @@ type BadBackup { why: Text }
 // This lets go of the backup before the table is locked, since they may be one file, and another
 // command may have them the other way around.
 fn read_backup(file: File?) -> List<Row>? {
+  claim never uses files except [storage.read]
+  claim if succeeds and file is not none { result is not none and has_healthy_file() }
+
   commands.read_rows((try file).path()) catch failure {
     why = match failure {
       commands.Problem(problem) => explain_problem(problem).1
@@ -115,6 +126,10 @@ fn run(command: Command) -> u8 {
   claim before storage.open(_, _, is_forced) {
     is_forced == (command is :repair(_, options) and options.force)
   }
+
+  // Nothing is printed, and no journal is finished, until any backup has been read.
+  claim before storage.open(_, _, _) { has_read_backup(command) }
+  claim before commands.print_lines(_) { has_read_backup(command) }
 
   // The commands that only look never open a file to write.
   claim if command is :get(..)

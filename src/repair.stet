@@ -24,6 +24,15 @@ pub fn plan(blocks: [Block], found: Diagnosis, backup_rows: [Row]? = none) -> Pl
   claim found.is_healthy()
     or is_faithful(found, result.blocks, backup.merge(found, backup_rows else []))
 
+  // Whatever the backup has, the table gets each row that was to be kept, and others only if they
+  // were to be restored.
+  claim found.is_healthy()
+    or if diagnosis.examine(result.blocks) returns after {
+      (every row in found.kept { after.kept.has(row) }) and every row in after.kept {
+        found.kept.has(row) or backup.merge(found, backup_rows else []).restored.has(row)
+      }
+    }
+
   if found.is_healthy() { return Plan { blocks } }
   merge = backup.merge(found, backup_rows else [])
   var proposed = propose(found, merge)
@@ -45,8 +54,17 @@ fn is_faithful(before: Diagnosis, repaired: [Block], merge: Merge = Merge {}) ->
 
 // Whether `rows` are just those of two lists that have none in common, each list's in its order.
 fn is_interleaving(rows: [Row], first: [Row], second: [Row]) -> Bool {
+  claim if result {
+    every row: Row { rows.has(row) == (first.has(row) or second.has(row)) }
+  }
+
   var taken = 0
   for at, row in rows {
+    invariant 0 <= taken <= first.size and 0 <= at - taken <= second.size
+    invariant every done: Row {
+      rows[..at].has(done) == (first[..taken].has(done) or second[..at - taken].has(done))
+    }
+
     if first.get(taken) == row { taken += 1 } else if second.get(at - taken) != row { return false }
   }
 
