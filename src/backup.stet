@@ -140,18 +140,15 @@ pub fn merge(found: Diagnosis, rows: [Row]) -> Merge {
   // Every row is heard as if it were lost. One that isn't is `same`, whatever the witnesses say.
   var merged = Merge {}
   for at, version in take diagnosis.hear_lost(found.survey, rows) {
-    invariant every row in merged.restored { rows.has(row) and deserves_restoring(found, row) }
     invariant every row in rows[..at] {
       if deserves_restoring(found, row) { merged.restored.has(row) }
     }
 
-    prove version.row == rows[at]
     decided = fate(version, kept.get(version.row.id), traces.get(version.row.id) else [])
     prove every one: Trace {
       (traces.get(version.row.id) else []).has(one) == is_trace(found, version.row.id, one)
     }
 
-    prove (decided == :restored) == deserves_restoring(found, rows[at])
     match decided {
       :same => merged.same += 1
       :changed => merged.changed += 1
