@@ -22,8 +22,8 @@ A small paged storage engine, with a checker for files that no longer open. It b
 | `get FILE ID`, `find FILE name\|city VALUE`, `list FILE` | Prints rows, with tabs between the fields |
 | `damage FILE KIND [--seed N]` | Does one of 15 kinds of damage, which `damage --help` lists |
 | `pages FILE` | Prints each page's owner and links |
-| `check FILE [--force]`, `plan FILE [--force]` | Prints what's wrong. `plan` adds what a repair would do |
-| `repair FILE [--stop-after N] [--force]` | Prints the plan, and carries it out |
+| `check FILE [--force]`, `plan FILE [--force] [--backup OLD]` | Prints what's wrong. `plan` adds what a repair would do |
+| `repair FILE [--stop-after N] [--force] [--backup OLD]` | Prints the plan, and carries it out |
 | `review FILE` | Prints the rows that were set aside: id, version, reason, name, city and note |
 | `accept FILE ID VERSION`, `discard FILE ID` | Drops a row's versions from the review list. `accept` puts the chosen one in the table, in place of any that's there |
 
@@ -31,10 +31,39 @@ It exits with 1 if `check` or `plan` finds work to do, or the row isn't there, w
 
 A file that doesn't look like a table is refused, as one is if its first bytes have moved. `--force` says "this is my table", and waives that test alone. The file is then repaired by the usual rules, if it has a readable row and isn't a later version's. Everything else in it is wiped, so don't force an archive that holds a table. `--force` also finishes a waiting journal whose file no longer looks like a table, as after a power cut that garbled every page. It can't tell such a file from a text file that's no longer than the table was. Where `--force` would help, the refusal says so.
 
+## Filling in lost rows from a backup
+`--backup OLD` brings back rows that the damage destroyed, and keeps the changes that survived it.
+
+    ./tablefix create shop.db --sample 20
+    cp shop.db old.db                          # the backup
+    ./tablefix put shop.db 2 Chen Quito moved  # the table goes on changing
+    ./tablefix put shop.db 12 Freya Accra paid
+    ./tablefix delete shop.db 20
+    ./tablefix damage shop.db wipe --seed 9    # rows 1 to 9 are gone
+    ./tablefix plan shop.db --backup old.db    # read the totals first
+    ./tablefix repair shop.db --backup old.db
+    ./tablefix review shop.db                  # shows the backup's row 2, with its old city
+    ./tablefix accept shop.db 2 1              # or discard it, and put it as it should be
+    ./tablefix check shop.db
+
+The plan starts:
+
+    backup: 9 same, 1 changed, 8 restored, 1 deleted, 1 set aside
+    restore rows 1, 3-9 from the backup
+    set aside as backup: row 2 "Chen" "Accra" "order 2" (row tree: unsure, name index: yes, city index: no)
+
+OLD is read as `list` reads it, so its review list is ignored, and neither it nor its journal is changed. If `list` would refuse it, the command exits with 2 before it does anything else. A healthy file takes nothing from a backup. One journal covers the repair and the backup's rows, so once that's saved, `repair` finishes both, with or without the option.
+
+- A restored row's note may be out of date, and so may a name or city whose index was unsure.
+- Nothing shows that OLD is this table's backup, so read the plan's totals first.
+- A repair without the backup erases the traces, so give it the first time.
+- A deleted row can come back, if a broken index still has an old copy of its entry.
+- Earlier releases take a file with `backup` or `untraced` rows in review to be damaged, and their `repair` drops those rows.
+
 ## The file
 A row has an id from 0 to 2^63 - 1, a name and a city of up to 40 bytes, and a note of up to 64. A file is made of 512-byte pages: a header, a free list and four B+trees, for the rows, the name index, the city index and the review list. src/page.stet gives the format. While a change is under way there's also a FILE.journal, which has to stay with the file. If other pages are damaged while it waits, it's still finished, and the same `repair` then mends them.
 
-Every command reads and checks the whole file, which suits small tables. A million rows (150 MB) take about 1.5 s to check, and 4 s and 1.4 GB of memory to repair.
+Every command reads and checks the whole file, which suits small tables. A million rows (150 MB) take about 1.5 s to check, and 4 s and 1.4 GB of memory to repair. With a backup as large, a repair takes up to half as long again, and 1.6 GB.
 
 ## Limits
 - It repairs only its own format: one table to a file, with fixed columns and two indexes.
@@ -47,7 +76,19 @@ Every command reads and checks the whole file, which suits small tables. A milli
 
 **A row** is looked for in every page, even an orphaned or ruined one, since each has its own checksum. It's found even if damage has moved it across the edge of a page. Three witnesses are asked about each version of it: the row tree and the two indexes. A witness with a broken link or an unreadable page can say yes, but never no. A version stays if it has more yeses than any other, at least one, and no fewer than its noes. If it has as many noes as yeses, the row tree has to say yes. The rest are set aside as `conflict` (a tie), `outvoted` or `unconfirmed`.
 
-A row that can't be read anywhere is lost. The report gives what the indexes knew of it, and the repair then erases that, so keep a copy of a file that matters. If an older copy of the row survives, that may be recovered in its place, or set aside if a whole index contradicts it.
+A row that can't be read anywhere is lost, unless a backup has it. The report gives what the indexes knew of it, and the repair then erases that, so keep a copy of a file that matters. If an older copy of the row survives, that may be recovered in its place, or set aside if a whole index contradicts it.
+
+**A backup's row** has no vote on the file's own versions. The three witnesses are asked about it too. A *trace* of its id is an entry with no row, or a version that this repair or an earlier one sets aside. It gets the first fate that fits:
+
+| Fate | When | What's done |
+|-|-|-|
+| same | That very row is kept or is in review | Nothing |
+| changed | Another version of its id is kept | Nothing |
+| restored | Both indexes say yes, or one does and no witness says no. Also, its id has no version in review, and no trace gives it another name or city | It goes in the table |
+| deleted | Its id has no trace, and a witness says no | It's left out |
+| set aside | Otherwise | It goes in review, as `backup` if its id has a trace, and else as `untraced` |
+
+An id's `backup` versions are numbered after its others, and `untraced` ones last.
 
 ## What's proved
 The numbers are those of the rules in NOTES.md.
@@ -58,10 +99,12 @@ The numbers are those of the rules in NOTES.md.
 
 **Choosing between them (3, 9).** Each witness answers as src/evidence.stet says, a version is kept exactly when the rule above says so, and if the best two tie, no row with their id is kept. A version that a whole witness denies is kept only if the row tree or both indexes say yes. This starts from the survey's account of which pages a tree owns and whether it's whole, which is only tested, as is the form of an index's keys. It ends at the lists of rows to keep and to set aside.
 
+**Using a backup (10).** A backup's row is chosen to be restored exactly when the rule above says so, and so only if an index says yes and no version of its id can be read in the file. No row is added that isn't the backup's, and the totals add up to its number of rows. This starts from the same survey, and from the list of entries with no row, which is only tested. So is which of the other four fates a row gets. Reading a backup writes nothing and succeeds only if it's healthy, and until then no report is printed and FILE isn't opened to write. That the rows which were read are the ones that the plan is given is only tested.
+
 **Owning pages (4).** A file is called healthy only if its header and every page are readable, each page has an owner, and no link that was followed was turned down. That every link is followed is only tested. The allocator that a repair uses never hands out a page that has an owner, and lists every other page as spare exactly once.
 
-**Being interrupted (5, 7, 8).**
-- `repair` writes only the plan that it made from this file's diagnosis, checked and printed, and it doesn't succeed on a damaged file without writing it. The wording of the plan is only tested.
+**Being interrupted (5, 7, 8, 12).**
+- `repair` writes only the plan that it made from this file's diagnosis and any backup's rows, checked and printed, and it doesn't succeed on a damaged file without writing it. The wording of the plan is only tested.
 - No page is written until a journal has been saved that reads back as that very change. Exactly its pages are then written, each in its place, and the journal is removed only after they're synced.
 - A change starts only if the file is still in its place, and still holds what the change was made from.
 - A writer finishes any journal that it finds before it starts a change, and only if that journal fits the file. Readers see the file as if it were finished, which is only tested if pages have been cut off.
@@ -74,6 +117,6 @@ The numbers are those of the rules in NOTES.md.
 
 **Refusing a damaged file (6).** A query or a change prints, succeeds, says that a row is missing, or starts to write only after it has found its file healthy. Only `create`, `damage`, `pages`, `check`, `plan` and `repair` are let off. That the answers are right, that a healthy file is accepted, and that no damage makes the tool crash or hang are only tested.
 
-**Checked on every repair, before it writes:** the repaired file is diagnosed again, and has to be healthy. Its table has to hold exactly the rows that were to be kept, and the table and the review list together exactly the rows that were found before. Building the new pages isn't proved.
+**Checked on every repair, before it writes (2, 11):** the repaired file is diagnosed again, and has to be healthy. Its table has to hold exactly the rows that were to be kept or restored, and the table and the review list together exactly the rows that were found before and those that the backup adds. Building the new pages isn't proved.
 
-**Only tested,** besides the above: the page format, the B+trees, and finding keys out of order and indexes that don't match. Repairs are tried on the 15 kinds of damage, on lost and torn writes, on wild links, and on bytes that were put in, taken out or overwritten anywhere. An audit and a referee that share no code with the program then say, from the bytes alone, whether the result is sound and which side each row belongs on. Pages that are malformed under a right checksum get just the audit. A repair, a forced one, one that follows new damage and a put are tried with a kill, a power cut and a failing disk at each file operation. A repair and a put are also tried beside other commands.
+**Only tested,** besides the above: the page format, the B+trees, and finding keys out of order and indexes that don't match. Repairs are tried on the 15 kinds of damage, on lost and torn writes, on wild links, and on bytes that were put in, taken out or overwritten anywhere. An audit and a referee that share no code with the program then say, from the bytes alone, whether the result is sound and which side each row belongs on. Pages that are malformed under a right checksum get just the audit. The referee also works out the fate of each of a backup's rows, and the result has to be that of a repair without the backup, with just those rows added. A repair, a forced one, one with a backup, one that follows new damage and a put are tried with a kill, a power cut and a failing disk at each file operation. A repair, with or without a backup, and a put are also tried beside other commands.
