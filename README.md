@@ -52,7 +52,7 @@ The plan starts:
     restore rows 1, 3-9 from the backup
     set aside as backup: row 2 "Chen" "Accra" "order 2" (row tree: unsure, name index: yes, city index: no)
 
-OLD is read as `list` reads it, so its review list is ignored, and neither it nor its journal is changed. If `list` would refuse it, the command exits with 2 before it does anything else. A healthy file takes nothing from a backup. One journal covers the repair and the backup's rows, so once that's saved, `repair` finishes both, with or without the option.
+OLD is read as `list` reads it, so its review list is ignored, and neither it nor its journal is changed, unless it's also named as FILE (NOTES.md). If `list` would refuse it, the command exits with 2 before it does anything else. A healthy file takes nothing from a backup. One journal covers the repair and the backup's rows, so once that's saved, `repair` finishes both, with or without the option.
 
 - A restored row's note may be out of date, and so may a name or city whose index was unsure.
 - Nothing shows that OLD is this table's backup, so read the plan's totals first.
