@@ -1,7 +1,7 @@
 # Notes
 
 ## Open questions about the spec
-- **May a file that's given as its own backup have its journal finished?** A backup and its journal are never to be changed, but rule 12 has `repair` finish a saved journal, with or without `--backup`. Rule 12 wins: what's named as FILE is repaired as FILE, whatever else it's named as.
+- **Which version should `accept-all` take, if an id has several in review?** Only one fits in the table, and rule 3 forbids picking from a tie. So it takes one only if REASON singles it out and none of them is a `conflict`, and the others stay in review. Otherwise they all wait for `accept`. A `conflict` holds back its rivals of every reason, since a row that was in review before it tied keeps its earlier reason.
 
 ## Rules that must always hold
 1. A healthy file is left unchanged, byte for byte, whatever rows a backup has. Checking and planning never change any file, and nor does reading a backup.
@@ -17,7 +17,9 @@
 9. A version that a whole witness denies stays only if the row tree or both indexes vouch for it.
 10. A repair puts a backup's row in the table only if an index vouches for it, and no version of its id can be read in the file.
 11. A backup only adds: whatever a repair would keep or set aside without it is kept or set aside with it.
-12. Once a repair's journal is saved, and barring new damage, running `repair` again ends with the same file, with or without `--backup`.
+12. Once a repair's journal is saved, and barring new damage, running `repair` again ends with the same file, with or without `--backup`. So a file that's given as its own backup has its journal finished.
+13. `accept-all` never changes or removes a row that's in the table, and adds none that wasn't in review.
+14. `accept-all` is one change: however it's interrupted, readers see all of the rows that it accepts, or none.
 
 ## Other rules
 - A file is refused, and never written, if it has neither the header's magic word nor one undamaged page in its right place, unless it's forced and has a readable row. A waiting journal is still finished if its own change left the file that way.
@@ -39,6 +41,8 @@
 - A backup that `list` would refuse stops `plan` or `repair` before anything else, so a waiting journal stays unfinished. `--force` never applies to the backup.
 - A backup is read once, before the command waits for FILE, and isn't kept locked.
 - A backup's rows don't count as the readable row that `--force` needs.
+- `accept-all` takes an id's only version whatever its reason, even a `conflict` whose rival has since been lost.
+- If `accept-all` can't print its line, it fails, but its change has been made. It doesn't count rows that it accepts by finishing a waiting journal.
 - If `load` is given an id more than once, the last row counts.
 - Text has to be UTF-8, can't have ASCII control characters, and `find` matches it byte for byte.
 - Commands on one file wait for each other. Other programs don't, so a change is refused if its file has been changed, moved or replaced since it was read. That isn't noticed once the change has started to write.
