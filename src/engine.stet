@@ -1,6 +1,6 @@
 // Reads and changes the rows of a healthy table, and keeps its indexes in step with them.
 import ./btree { Forest }
-import ./entry { Aside, Index }
+import ./entry { Aside, Index, Reason }
 import ./row { Id, Label, Row }
 
 pub fn rows(forest: Forest) -> List<Row> { forest.scan(:rows).map(key => entry.to_row(key)) }
@@ -41,4 +41,29 @@ pub fn withdraw(edit forest: Forest, id: Id) -> List<Row> {
   keys = forest.scan(:review, entry.id_prefix(id))
   for key in keys { forest.remove(:review, key) }
   keys.map(key => entry.to_aside(key).row)
+}
+
+// Returns the one of an id's versions that can be accepted without choosing for the user. A row
+// keeps the reason that it was first set aside for, so any rival of a `conflict` may have tied.
+fn sole_candidate(versions: [Aside], reason: Reason?) -> Aside? {
+  if versions.size > 1 and versions.any(aside => aside.reason == :conflict) { return none }
+  [candidate] = versions.filter(aside => reason is none or aside.reason == reason) else return none
+  candidate
+}
+
+pub data Tally { accepted: Int, left_in_review: Int }
+
+// Fills gaps in the table from the review list, with rows that have this reason, if one is given.
+pub fn accept_all(edit forest: Forest, reason: Reason?) -> Tally {
+  waiting = review_list(forest)
+  var accepted = 0
+  for versions in waiting.chunks_by(aside => aside.row.id) {
+    candidate = sole_candidate(versions, reason) else continue
+    if get(forest, candidate.row.id) is not none { continue }
+    put(edit forest, candidate.row)
+    forest.remove(:review, entry.aside_key(candidate))
+    accepted += 1
+  }
+
+  Tally { accepted, left_in_review: waiting.size - accepted }
 }
