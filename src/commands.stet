@@ -4,7 +4,7 @@ import ./btree { Forest }
 import ./damage
 import ./diagnosis { Diagnosis }
 import ./engine
-import ./entry { Index }
+import ./entry { Index, Reason }
 import ./page { Block }
 import ./patch
 import ./repair { Plan }
@@ -115,6 +115,12 @@ pub fn settle(path: Path, id: Id, chosen: u32?) {
       engine.put(edit forest, version)
     }
   })
+}
+
+pub fn accept_all(path: Path, reason: Reason?) {
+  var tally = engine.Tally { accepted: 0, left_in_review: 0 }
+  change_table(path, (edit forest) => { tally = engine.accept_all(edit forest, reason) })
+  print_lines(["{tally.accepted} accepted, {tally.left_in_review} left in review"])
 }
 
 // Unlike the commands above, this works on a file that's damaged already.

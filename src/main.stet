@@ -5,7 +5,7 @@ import system
 import ./commands
 import ./damage
 import ./diagnosis
-import ./entry { Index }
+import ./entry { Index, Reason }
 import ./row { Id, Label, Note, Row }
 import ./storage
 
@@ -25,6 +25,7 @@ type Command =
   | repair(file: File, Repair)  // print the plan, and carry it out
   | review(file: File)  // print the rows that repairs have set aside
   | accept(file: File, id: Id, version: u32)  // put one of them in the table, and drop its rivals
+  | accept_all(file: File, reason: Text?)  // fill gaps with the rows set aside, or those for REASON
   | discard(file: File, id: Id)  // drop every version of a row that was set aside
 
 data Create {
@@ -89,6 +90,10 @@ type NotUtf8 {}
 fn as_typed(argument: Str) -> Text {
   system.raw_name_bytes(argument).into_text() else fail NotUtf8 {}
 }
+
+type UnknownReason {}
+
+fn parse_reason(word: Str?) -> Reason? { Reason.from_name(try word) else fail UnknownReason {} }
 
 type BadBackup { why: Text }
 
@@ -167,6 +172,7 @@ fn run(command: Command) -> u8 {
     }
     :review(file) => commands.review(file.path())
     :accept(file, id, version) => commands.settle(file.path(), id, chosen: version)
+    :accept_all(file, reason) => commands.accept_all(file.path(), parse_reason(reason))
     :discard(file, id) => commands.settle(file.path(), id, chosen: none)
   }
 
@@ -217,6 +223,8 @@ fn main() -> u8 {
       diagnosis.Unrecognized(kind) => (exit_failed, explain_unrecognized(kind))
       damage.NoTarget(_) => (exit_failed, "the file has no page that this damage applies to")
       NotUtf8(_) => (exit_failed, "text has to be UTF-8")
+      UnknownReason(_) =>
+        (exit_failed, "the reason has to be one of {Reason.all.map(one => one.name).join(", ")}")
       BadBackup(bad) => (exit_failed, "can't read the backup: {bad.why}")
       io.Error(e) => (exit_failed, e.unquoted())
     }

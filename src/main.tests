@@ -68,7 +68,9 @@ test "a damaged file doesn't open, and isn't changed" with scenarios {
   with_tool(() => {
     write_file("t", file)
     queries = ["get t 1", "get t 99", "find t name Ada", "list t", "review t"]
-    changes = ["put t 1 a b", "load t", "delete t 1", "accept t 37 1", "discard t 37"]
+    changes = [
+      "put t 1 a b", "load t", "delete t 1", "accept t 37 1", "accept-all t", "discard t 37",
+    ]
     for command in queries[..] + changes {
       expect run_command(command)
         == refused(2, "the file is damaged, and won't open until it's repaired")
@@ -817,4 +819,103 @@ test "whatever fails, a repair and its backup's rows happen completely or not at
 test "a repair with a backup can run beside a command on either file" with scenarios {
   other = each("repair t.db", "put old.db 5 Zed Quito", "repair old.db --backup t.db")
   with_backup(() => check_concurrent("repair t.db --backup old.db", other))
+}
+
+// f.db has only row 2. In review are row 15, as unconfirmed, and rows 1 to 4, as untraced.
+fn with_rows_in_review(scene: fn()) {
+  with_tool(() => {
+    write_file("f.db", scrap()[..31])
+    expect run_command("create old.db --sample 4") == printed([])
+    expect run_command("repair f.db --force --backup old.db")
+      == CommandResult { stdout: doubtful_report }
+    expect run_command("put f.db 2 Zoe Quito paid") == printed([])
+    scene()
+  })
+}
+
+const doubtful_report = """
+  unreadable: the header, so nothing links to the other pages
+  plan:
+    backup: 0 same, 0 changed, 0 restored, 0 deleted, 4 set aside
+    set aside as unconfirmed: row 15 "Ada" "Oslo" "order 6" (row tree: unsure, name index: unsure, city index: unsure)
+    set aside as untraced: row 1 "Bruno" "Lima" "order 1" (row tree: unsure, name index: unsure, city index: unsure)
+    set aside as untraced: row 2 "Chen" "Accra" "order 2" (row tree: unsure, name index: unsure, city index: unsure)
+    set aside as untraced: row 3 "Dara" "Kyoto" "order 3" (row tree: unsure, name index: unsure, city index: unsure)
+    set aside as untraced: row 4 "Emeka" "Perth" "order 4" (row tree: unsure, name index: unsure, city index: unsure)
+    leave the row tree empty
+    leave the name index empty
+    leave the city index empty
+    rebuild the review list: 5 entries, in 0 old and 1 new leaves
+    relink the free list
+    write pages 0-1
+  repaired
+
+  """
+
+test "accept-all fills the table's gaps, for one reason or for all" with scenarios {
+  with_rows_in_review(() => {
+    expect run_command("accept-all f.db untraced") == printed(["3 accepted, 2 left in review"])
+    expect run_command("accept-all f.db") == printed(["1 accepted, 1 left in review"])
+    expect run_command("list f.db") == printed([
+      "1\tBruno\tLima\torder 1",
+      "2\tZoe\tQuito\tpaid",
+      "3\tDara\tKyoto\torder 3",
+      "4\tEmeka\tPerth\torder 4",
+      "15\tAda\tOslo\torder 6",
+    ])
+    expect run_command("review f.db") == printed(["2\t1\tuntraced\tChen\tAccra\torder 2"])
+    for query in ["get f.db 15", "find f.db name Ada", "find f.db city Oslo"] {
+      expect run_command(query) == printed(["15\tAda\tOslo\torder 6"])
+    }
+  })
+}
+
+test "accept-all refuses an unknown reason before it touches the file" with scenarios {
+  with_interrupted_repair(() => {
+    before = (read_file_bytes("t"), read_file_bytes("t.journal"))
+    for operands in ["t lost", "t ''", "t Backup", "missing lost"] {
+      expect run_command("accept-all {operands}") == refused(
+        2,
+        "the reason has to be one of conflict, outvoted, unconfirmed, backup, untraced",
+      )
+    }
+
+    expect (read_file_bytes("t"), read_file_bytes("t.journal")) == before
+  })
+}
+
+test "accept-all finishes a waiting journal, though it has nothing to accept" with scenarios {
+  with_interrupted_repair(() => {
+    expect run_command("accept-all t") == printed(["0 accepted, 2 left in review"])
+    expect run_command("check t").exit_code == 0 and read_file_bytes("t.journal") is none
+  })
+}
+
+test "accept-all settles no conflict, and replaces no row that won its vote" with scenarios {
+  with_tool(() => {
+    expect run_command("accept-all t") == printed(["0 accepted, 0 left in review"])
+    _ = run_command("damage t stale-copy")
+    _ = run_command("damage t conflict --seed 2")
+    expect run_command("repair t").exit_code == 0
+    before = read_file_bytes("t")
+    for reason in ["", "conflict", "outvoted", "unconfirmed", "backup", "untraced"] {
+      expect run_command("accept-all t {reason}") == printed(["0 accepted, 3 left in review"])
+    }
+
+    expect read_file_bytes("t") == before
+  })
+}
+
+test "accept-all settles no conflict of which one side was in review already" with scenarios {
+  with_rows_in_review(() => {
+    _ = run_command("put f.db 2 Chen Accra 'order 2'")
+    _ = run_command("damage f.db conflict")
+    expect run_command("repair f.db").exit_code == 0
+    expect run_command("review f.db").stdout
+      .contains("2\t1\tconflict\tChen\tAccra\t?\n2\t2\tuntraced\tChen\tAccra\torder 2\n")
+
+    expect run_command("accept-all f.db conflict") == printed(["0 accepted, 6 left in review"])
+    expect run_command("accept-all f.db untraced") == printed(["3 accepted, 3 left in review"])
+    expect run_command("get f.db 2") == refused(1, "there's no row 2")
+  })
 }
