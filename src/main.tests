@@ -919,3 +919,39 @@ test "accept-all settles no conflict of which one side was in review already" wi
     expect run_command("get f.db 2") == refused(1, "there's no row 2")
   })
 }
+
+test "an accept-all that's stopped after any page is seen whole, and ends with the same file"
+    with scenarios {
+  command = each("accept-all f.db", "accept-all f.db untraced")
+  with_tool(() => {
+    write_file("f.db", scrap()[..31])
+    expect run_command("repair f.db --force --backup t").exit_code == 0
+    before = read_file_bytes("f.db") else panic("it was just repaired")
+    expect run_command(command).exit_code == 0
+    after = read_file_bytes("f.db") else panic("it was just changed")
+    (rows, left) = (run_command("list f.db"), run_command("review f.db"))
+
+    change = patch.between(storage.to_blocks(before), storage.to_blocks(after))
+    expect change.writes.size > 10
+    for stop_after in 0..=change.writes.size {
+      var file = storage.to_blocks(before)
+      write_file("f.db.journal", Journal(file, change).encode())
+      Patch { ..change, writes: change.writes[..stop_after] }.apply(edit file)
+      write_file("f.db", file.join([]))
+      expect run_command("list f.db") == rows and run_command("review f.db") == left
+      expect run_command(command).stdout.starts_with("0 accepted")
+      expect read_file_bytes("f.db") == after and read_file_bytes("f.db.journal") is none
+    }
+  })
+}
+
+test "whatever fails, accept-all takes all of its rows or none" with scenarios {
+  with_rows_in_review(() => {
+    check_all_or_nothing("accept-all f.db", reads: ["list f.db", "review f.db"])
+  })
+}
+
+test "accept-all can run beside another command" with scenarios {
+  other = each("accept-all f.db", "put f.db 3 Zed Quito", "discard f.db 3", "list f.db")
+  with_rows_in_review(() => check_concurrent("accept-all f.db", other))
+}
