@@ -118,6 +118,10 @@ pub fn settle(path: Path, id: Id, chosen: u32?) {
 }
 
 pub fn accept_all(path: Path, reason: Reason?) {
+  // It's one change, and it's reported only once it's written.
+  claim storage.Writer.commit.calls.size <= 1
+  claim before print_lines(_) { storage.Writer.commit returned _ }
+
   var tally = engine.Tally { accepted: 0, left_in_review: 0 }
   change_table(path, (edit forest) => { tally = engine.accept_all(edit forest, reason) })
   print_lines(["{tally.accepted} accepted, {tally.left_in_review} left in review"])

@@ -43,9 +43,28 @@ pub fn withdraw(edit forest: Forest, id: Id) -> List<Row> {
   keys.map(key => entry.to_aside(key).row)
 }
 
+spec fn is_asked_for(aside: Aside, reason: Reason?) -> Bool {
+  if reason is some(wanted) { aside.reason == wanted } else { true }
+}
+
 // Returns the one of an id's versions that can be accepted without choosing for the user. A row
 // keeps the reason that it was first set aside for, so any rival of a `conflict` may have tied.
 fn sole_candidate(versions: [Aside], reason: Reason?) -> Aside? {
+  claim if result is some(chosen) { versions.has(chosen) and is_asked_for(chosen, reason) }
+  claim (result is not none)
+    == (versions.count(aside => is_asked_for(aside, reason)) == 1
+      and (versions.size == 1 or every aside in versions { aside.reason != :conflict }))
+
+  // Neither side of a tie is passed off as the right one, and nor is one of two with one reason.
+  claim if result is some(chosen) {
+    every rival in versions {
+      rival == chosen
+        or (rival.reason != chosen.reason
+          and rival.reason != :conflict
+          and chosen.reason != :conflict)
+    }
+  }
+
   if versions.size > 1 and versions.any(aside => aside.reason == :conflict) { return none }
   [candidate] = versions.filter(aside => reason is none or aside.reason == reason) else return none
   candidate
@@ -55,6 +74,15 @@ pub data Tally { accepted: Int, left_in_review: Int }
 
 // Fills gaps in the table from the review list, with rows that have this reason, if one is given.
 pub fn accept_all(edit forest: Forest, reason: Reason?) -> Tally {
+  // A row is put only if the table lacks its id, and it was in review for the reason given.
+  claim before put(target, row) {
+    get(target, row.id) is none
+      and any aside in review_list(old forest) { aside.row == row and is_asked_for(aside, reason) }
+  }
+
+  // Nothing is taken out of the table or its indexes.
+  claim before Forest.remove(_, tree, _) { tree == :review }
+
   waiting = review_list(forest)
   var accepted = 0
   for versions in waiting.chunks_by(aside => aside.row.id) {

@@ -136,6 +136,11 @@ fn run(command: Command) -> u8 {
   claim before storage.open(_, _, _) { has_read_backup(command) }
   claim before commands.print_lines(_) { has_read_backup(command) }
 
+  // An unknown reason is refused before any journal is finished.
+  claim before storage.open(_, _, _) {
+    if command is :accept_all(_, some(word)) { Reason.from_name(word) is not none }
+  }
+
   // The commands that only look never open a file to write.
   claim if command is :get(..)
       | :find(..)
