@@ -26,6 +26,7 @@ A small paged storage engine, with a checker for files that no longer open. It b
 | `repair FILE [--stop-after N] [--force] [--backup OLD]` | Prints the plan, and carries it out |
 | `review FILE` | Prints the rows that were set aside: id, version, reason, name, city and note |
 | `accept FILE ID VERSION`, `discard FILE ID` | Drops a row's versions from the review list. `accept` puts the chosen one in the table, in place of any that's there |
+| `accept-all FILE [REASON]` | Fills the table's gaps from the review list, in one change |
 
 It exits with 1 if `check` or `plan` finds work to do, or the row isn't there, with 2 if the command fails or is refused, and with 3 if `--stop-after` stopped it.
 
@@ -60,10 +61,27 @@ OLD is read as `list` reads it, so its review list is ignored, and neither it no
 - A deleted row can come back, if a broken index still has an old copy of its entry.
 - Earlier releases take a file with `backup` or `untraced` rows in review to be damaged, and their `repair` drops those rows.
 
+## Accepting the rows in review in one go
+`accept-all` moves rows from the review list into the table. With a REASON, which is `conflict`, `outvoted`, `unconfirmed`, `backup` or `untraced`, it takes only those that were set aside for it.
+
+    ./tablefix create monday.db --sample 20
+    head -c 512 monday.db > today.db               # every row is lost
+    ./tablefix repair today.db --backup monday.db  # sets all 20 aside, as untraced
+    ./tablefix put today.db 2 Zoe Quito paid
+    ./tablefix accept-all today.db untraced        # prints "19 accepted, 1 left in review"
+    ./tablefix review today.db                     # shows the backup's row 2
+
+A row stays in review, with its reason, for `accept` or `discard` to settle, if:
+- its id is in the table, since that row may be newer
+- another version of its id was asked for too, as they all are if there's no REASON
+- its id has several versions, and any of them is a `conflict`.
+
+Having nothing to accept isn't a failure. The command weighs no evidence, so it can bring back a row that's out of date or was deleted, even since the repair: `delete` leaves an id's versions in review. `discard` those first.
+
 ## The file
 A row has an id from 0 to 2^63 - 1, a name and a city of up to 40 bytes, and a note of up to 64. A file is made of 512-byte pages: a header, a free list and four B+trees, for the rows, the name index, the city index and the review list. src/page.stet gives the format. While a change is under way there's also a FILE.journal, which has to stay with the file. If other pages are damaged while it waits, it's still finished, and the same `repair` then mends them.
 
-Every command reads and checks the whole file, which suits small tables. A million rows (150 MB) take about 1.5 s to check, and 4 s and 1.4 GB of memory to repair. With a backup as large, a repair takes up to half as long again, and 1.6 GB.
+Every command reads and checks the whole file, which suits small tables. A million rows (150 MB) take about 1.5 s to check, and 4 s and 1.4 GB of memory to repair. With a backup as large, a repair takes up to half as long again, and 1.6 GB. Accepting a million rows takes about 4 s and 0.8 GB.
 
 ## Limits
 - It repairs only its own format: one table to a file, with fixed columns and two indexes.
@@ -101,6 +119,8 @@ The numbers are those of the rules in NOTES.md.
 
 **Using a backup (10).** A backup's row is chosen to be restored exactly when the rule above says so, and so only if an index says yes and no version of its id can be read in the file. No row is added that isn't the backup's, and the totals add up to its number of rows. This starts from the same survey, and from the list of entries with no row, which is only tested. So is which of the other four fates a row gets. Reading a backup writes nothing and succeeds only if it's healthy, and until then no report is printed and FILE isn't opened to write. That the rows which were read are the ones that the plan is given is only tested.
 
+**Accepting in one go (3, 13, 14).** `accept-all` puts a row only if it was read from the review list, has any reason that was asked for, and a lookup of its id in the table finds nothing. It removes keys from no tree but the review list. Of an id's versions, one is a candidate exactly if it alone was asked for, and it has no rival or none of them is a `conflict`. It starts at most one change, and prints its line only after that's written. With an unknown reason, it doesn't open the file to write. Gathering an id's versions, what the B+trees do with a lookup, a put or a removal, that every candidate for a gap is moved, that the rest stay in review, and the two numbers are only tested.
+
 **Owning pages (4).** A file is called healthy only if its header and every page are readable, each page has an owner, and no link that was followed was turned down. That every link is followed is only tested. The allocator that a repair uses never hands out a page that has an owner, and lists every other page as spare exactly once.
 
 **Being interrupted (5, 7, 8, 12).**
@@ -119,4 +139,4 @@ The numbers are those of the rules in NOTES.md.
 
 **Checked on every repair, before it writes (2, 11):** the repaired file is diagnosed again, and has to be healthy. Its table has to hold exactly the rows that were to be kept or restored, and the table and the review list together exactly the rows that were found before and those that the backup adds. Building the new pages isn't proved.
 
-**Only tested,** besides the above: the page format, the B+trees, and finding keys out of order and indexes that don't match. Repairs are tried on the 15 kinds of damage, on lost and torn writes, on wild links, and on bytes that were put in, taken out or overwritten anywhere. An audit and a referee that share no code with the program then say, from the bytes alone, whether the result is sound and which side each row belongs on. Pages that are malformed under a right checksum get just the audit. The referee also works out the fate of each of a backup's rows, and the result has to be that of a repair without the backup, with just those rows added. A repair, a forced one, one with a backup, one that follows new damage and a put are tried with a kill, a power cut and a failing disk at each file operation. A repair, with or without a backup, and a put are also tried beside other commands.
+**Only tested,** besides the above: the page format, the B+trees, and finding keys out of order and indexes that don't match. Repairs are tried on the 15 kinds of damage, on lost and torn writes, on wild links, and on bytes that were put in, taken out or overwritten anywhere. An audit and a referee that share no code with the program then say, from the bytes alone, whether the result is sound and which side each row belongs on. Pages that are malformed under a right checksum get just the audit. The referee also works out the fate of each of a backup's rows, and the result has to be that of a repair without the backup, with just those rows added. A repair, a forced one, one with a backup, one that follows new damage, a put and an `accept-all` are tried with a kill, a power cut and a failing disk at each file operation. A repair, with or without a backup, a put and an `accept-all` are also tried beside other commands.
