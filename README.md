@@ -109,34 +109,45 @@ A row that can't be read anywhere is lost, unless a backup has it. The report gi
 An id's `backup` versions are numbered after its others, and `untraced` ones last.
 
 ## What's proved
-The numbers are those of the rules in NOTES.md.
+The numbers are those of the rules in NOTES.md. The proofs rest on these parts, which are only tested:
+- reading and writing the bytes of one page or one entry, and telling whether a page is undamaged
+- the B+trees, and so the answers to queries, and what a change does to the rows
+- following every link in a file, to find which pages a tree owns and whether it's whole
+- finding keys out of order, and indexes that don't match the rows.
 
-**Leaving a file alone (1).** `check`, `plan`, `pages` and the queries write nothing, and `repair` starts no change to a file that it has found healthy.
+**Leaving a file alone (1).** `check`, `plan`, `pages` and the queries write nothing. `repair` starts no change to a file that it has found healthy. That a sound file is found healthy is only tested.
 
-**Finding the rows (2).** Every whole entry that starts in an unreadable page is found, at any offset and wherever it ends, unless it lies inside another whole one. So is every entry of a readable leaf, and nothing is found that isn't there, though crafted bytes can read as a row (see Limits). Each row that's found among the row tree's entries is then either kept or set aside, and no other row is. Reading one page or one entry from its bytes is only tested. So are leaving out an entry that lies inside another, and choosing which readable branches to search too.
+**Finding the rows (2).** Every entry of a readable leaf is found. So is every whole entry that starts anywhere in an unreadable page, unless it lies inside another whole one. Nothing is found that isn't there, though crafted bytes can read as a row (see Limits). Each of the row tree's rows that's found is chosen either to stay or to be set aside, and no other row is. Leaving out an entry that lies inside another is only tested, as is choosing which readable branches to search too.
 
-**Choosing between them (3, 9).** Each witness answers as src/evidence.stet says, a version is kept exactly when the rule above says so, and if the best two tie, no row with their id is kept. A version that a whole witness denies is kept only if the row tree or both indexes say yes. This starts from the survey's account of which pages a tree owns and whether it's whole, which is only tested, as is the form of an index's keys. It ends at the lists of rows to keep and to set aside.
+**Choosing between them (3, 9).** Each witness answers as src/evidence.stet says, and a version is chosen to stay exactly when "How it decides" says so. If the best two tie, no row with their id stays. A version that a whole witness denies stays only if the row tree or both indexes say yes. The reason that a row is set aside with is only tested, and so is whether a tie is marked as a `conflict`.
 
-**Using a backup (10).** A backup's row is chosen to be restored exactly when the rule above says so, and so only if an index says yes and no version of its id can be read in the file. No row is added that isn't the backup's, and the totals add up to its number of rows. This starts from the same survey, and from the list of entries with no row, which is only tested. So is which of the other four fates a row gets. Reading a backup writes nothing and succeeds only if it's healthy, and until then no report is printed and FILE isn't opened to write. That the rows which were read are the ones that the plan is given is only tested.
+**Using a backup (10).** A backup's row is chosen to be restored exactly when the table of fates says so. That's only if an index says yes, and no version of its id can be read in the file. No row is added that isn't the backup's, and the totals add up to its number of rows. Reading a backup writes nothing, and succeeds only if it's found healthy. Until then no report is printed, and FILE isn't opened to write. It's only tested that the plan is given the rows that were read, and which of the other four fates a row gets.
 
-**Accepting in one go (3, 13, 14).** `accept-all` puts a row only if it was read from the review list, has any reason that was asked for, and a lookup of its id in the table finds nothing. It removes keys from no tree but the review list. Of an id's versions, one is a candidate exactly if it alone was asked for, and it has no rival or none of them is a `conflict`. It starts at most one change, and prints its line only after that's written. With an unknown reason, it doesn't open the file to write. Gathering an id's versions, what the B+trees do with a lookup, a put or a removal, that every candidate for a gap is moved, that the rest stay in review, and the two numbers are only tested.
+**Accepting in one go (3, 13, 14).** `accept-all` puts a row only if it was read from the review list, and a lookup of its id in the table finds nothing. It removes entries from the review list alone. It starts at most one change, and prints its line only after that's written. With an unknown reason, it doesn't open the file to write.
 
-**Owning pages (4).** A file is called healthy only if its header and every page are readable, each page has an owner, and no link that was followed was turned down. That every link is followed is only tested. The allocator that a repair uses never hands out a page that has an owner, and lists every other page as spare exactly once.
+Two of its steps are proved, but it's only tested that the command uses them rightly, and so that it obeys your REASON and leaves a tie alone:
+- Given a reason, it puts no row that has another.
+- Given an id's versions, it picks one exactly if that alone was asked for, and either it has no rival or none of them is a `conflict`.
+
+It's also only tested that every gap that can be filled is, that the other rows stay in review, and that the two numbers are right.
+
+**Owning pages (4).** A file is called healthy only if all of its pages are readable, each has an owner, and no link that was followed was turned down. A repair's allocator is told which pages stay. It hands out none of those, and no page twice, and lists each of the rest as spare exactly once.
 
 **Being interrupted (5, 7, 8, 12).**
-- `repair` writes only the plan that it made from this file's diagnosis and any backup's rows, checked and printed, and it doesn't succeed on a damaged file without writing it. The wording of the plan is only tested.
-- No page is written until a journal has been saved that reads back as that very change. Exactly its pages are then written, each in its place, and the journal is removed only after they're synced.
+- `repair` starts no change but the plan that it made for this file and any backup, checked and printed. It doesn't succeed on a damaged file without writing that. The plan's wording is only tested.
+- No page of an existing file is written until a journal has been saved that records that very change. Exactly its pages are then written, each in its place, and the journal is removed only after they're synced.
 - A change starts only if the file is still in its place, and still holds what the change was made from.
-- A writer finishes any journal that it finds before it starts a change, and only if that journal fits the file. Readers see the file as if it were finished, which is only tested if pages have been cut off.
-- A journal fits whatever its own interruption leaves, if each page that was being written is a mix of its old bytes, its new bytes and zeros, unless that's an undamaged page with an entry that neither had. Such a page may also be missing or garbled, unless that makes the file look like another (NOTES.md). Applying it again gives the intended pages.
-- It still fits if pages that it doesn't write are unreadable or cut off, so long as the others are wholly old or new, the file looks like a table of this version, and one page still starts with its old checksum. That the repair then ends as if the damage had come afterwards is only tested.
-- Forced or not, it never fits a file with an undamaged page that's no such mix, where it writes, or that lacks the old page's checksum and 64-bit fingerprint, anywhere else.
-- Those three are about pages in memory, and today's journals. What a disk keeps after a crash, recognizing a mix or an undamaged page, earlier releases' journals, the other grounds for refusing another file, and that a finished command changes nothing when it's run again are only tested.
+- A writer finishes any waiting journal before it starts a change, and only if that journal fits the file. Readers see the file as if it were finished. Where pages have been cut off, what they see is only tested.
+- A journal fits the file that its own interruption leaves, and finishing it gives the intended pages. A page that was being written may be *torn*: any mix of its old bytes, its new bytes and zeros. It may even be missing or garbled, unless the file then looks like another (NOTES.md). The one torn page that's refused is an undamaged one, with an entry that neither the old page nor the new one had.
+- It still fits if pages that it doesn't write become unreadable or are cut off. For that, the pages that it writes have to be wholly old or new, the file has to look like a table of this version, and one page has to start with its old checksum.
+- Forced or not, it never fits a file with an undamaged page that the change couldn't have left. A page that it writes has to be old, new or torn, and any other has to have its old checksum and 64-bit fingerprint.
+
+The last three are about pages in memory, and today's journals. These are only tested: what a disk keeps after a crash, recognizing a torn page, earlier releases' journals, and the other grounds for refusing another file. So is ending with the very same file, when a command is run again or when damage comes while a journal waits.
 
 **Forcing.** A file is diagnosed exactly if it isn't a later version's, and either looks like a table or is forced and has a readable row. Only `repair --force` opens a file to write as forced. Recognizing a table or a later version, that forcing changes nothing else, and when a refusal names `--force` are only tested.
 
-**Refusing a damaged file (6).** A query or a change prints, succeeds, says that a row is missing, or starts to write only after it has found its file healthy. Only `create`, `damage`, `pages`, `check`, `plan` and `repair` are let off. That the answers are right, that a healthy file is accepted, and that no damage makes the tool crash or hang are only tested.
+**Refusing a damaged file (6).** A command prints, succeeds, says that a row is missing, or starts a change only after it has found its file healthy. Only `create`, `damage`, `pages`, `check`, `plan` and `repair` are let off. A command that writes finishes any waiting journal first, even on a file that it then refuses. "Healthy" means that the pages agree with each other, so an old copy of a page isn't noticed if it differs only in a note, or in the review list. That no damage makes the tool crash or hang is only tested.
 
-**Checked on every repair, before it writes (2, 11):** the repaired file is diagnosed again, and has to be healthy. Its table has to hold exactly the rows that were to be kept or restored, and the table and the review list together exactly the rows that were found before and those that the backup adds. Building the new pages isn't proved.
+**Checked on every repair, before it writes (2, 4, 11).** Building the new pages isn't proved, so the repaired file is diagnosed again, and has to be healthy. Its table has to hold exactly the rows that were to be kept or restored. The table and the review list together have to hold exactly the rows that were found before, and those that the backup adds.
 
-**Only tested,** besides the above: the page format, the B+trees, and finding keys out of order and indexes that don't match. Repairs are tried on the 15 kinds of damage, on lost and torn writes, on wild links, and on bytes that were put in, taken out or overwritten anywhere. An audit and a referee that share no code with the program then say, from the bytes alone, whether the result is sound and which side each row belongs on. Pages that are malformed under a right checksum get just the audit. The referee also works out the fate of each of a backup's rows, and the result has to be that of a repair without the backup, with just those rows added. A repair, a forced one, one with a backup, one that follows new damage, a put and an `accept-all` are tried with a kill, a power cut and a failing disk at each file operation. A repair, with or without a backup, a put and an `accept-all` are also tried beside other commands.
+**How it's tested.** Repairs are tried on the 15 kinds of damage, on lost and torn writes, on wild links, and on bytes that were put in, taken out or overwritten anywhere. An audit and a referee that share no code with the program then say, from the bytes alone, whether the result is sound and which side each row belongs on. Pages that are malformed under a right checksum get just the audit. The referee also works out the fate of each of a backup's rows, and the result has to be that of a repair without the backup, with just those rows added. A repair, a forced one, one with a backup, one that follows new damage, a put and an `accept-all` are tried with a kill, a power cut and a failing disk at each file operation. A repair, with or without a backup, a put and an `accept-all` are also tried beside other commands.
