@@ -48,3 +48,34 @@ Each of these follows the rules as they're written, and could hurt a user. I saw
 8. **A renamed file leaves its journal behind, unnoticed.** A forced repair of 200 shifted rows, stopped after 15 pages and run again under a new name, left 11 good rows in review. NOTES.md says that rows can be lost this way too, which I didn't see.
 9. **`--force` with a waiting journal wipes a text file** that has replaced the table, and the refusal before it suggests `--force`.
 10. **`accept-all t -x`** exits with 2 as an unknown option, without the word "reason" that the ticket asks for.
+
+## 2027-01-06, at a7f9d4c
+A second review of the same code, which looked where the first didn't. One new bug. I saw no panic and no hang.
+
+### What I tried
+- Over 16,000 repairs of pages that were wrong under a right checksum: altered stamps, counts, links and dividers, and old or other pages in their place. The tables were of odd and largest rows, and each was used and repaired up to five times over, with `load`, `delete`, `find`, `accept` and `discard` checked against a model. No readable row was lost or made up, and `repair` always printed what `plan` had.
+- Most of those again, interrupted, with a page that the journal doesn't write then overwritten, shortened, cut off or lengthened. Only lengthening broke rule 7.
+- A file size limit hit in the middle of a change, a damaged journal, a journal given as FILE, a report sent into its own table or journal, closed input, `..` through a link, the longest file names, and `load` with CR LF, a byte-order mark and input cut short.
+- Half a million rows with one name and with sparse, falling or scattered ids, and a table with 200 MB of junk after it. Nothing took over 7 s.
+
+### Bugs
+**1. A waiting journal is refused if new damage makes the file longer, and following the advice loses a row.**
+
+    ./tablefix create t.db --sample 25
+    ./tablefix damage t.db conflict --seed 2
+    ./tablefix repair t.db --stop-after 2       # its pages are 0-3, 5, 8, 10 and 12
+    { head -c 6656 t.db; printf x; tail -c 512 t.db; } > new    # one byte put into page 13, the last
+    cat new > t.db
+    ./tablefix repair t.db
+
+Right: it finishes the journal and mends the rest, leaving 24 rows, and both versions of row 1 in review. That's what happens if the first repair finishes before the same damage, so rule 7 asks for it, and neither of its exceptions applies. README.md also says "If other pages are damaged while it waits, it's still finished".
+
+Seen: it exits with 2, even with `--force`, saying that the journal "is another file's, or this one was damaged since", and to copy both and move it away. Once it's moved, `repair` says `give up on row 1`, and nothing is in review. `echo >> t.db` in place of that damage does the same, though it spoils no page of the table.
+
+### For the owner to decide
+Each of these follows the rules as they're written, and could hurt a user. I saw them all.
+1. **One bad byte in a journal costs rows that are whole in it.** Run `create t --sample 60`, `damage t conflict` and `repair t --stop-after 6`, and overwrite byte 300 of the journal. It's refused, and once it's moved away, `repair` gives up on row 37. `plan --force` on the moved journal prints both versions, but nothing tells the user that.
+2. **"Give up on" can name a tiny share of what's lost.** Cut a 1000-row sample to 50,000 bytes. The plan gives up on 11 rows, though 631 are gone. It reports the wrong size, but never says that other rows may have gone along with their index entries.
+3. **An old header does more harm than none.** `create` a table, `load` 100 rows, and put the old header back, as one lost write would. The three trees still agree on every row, but `repair` empties the table, and sets all 100 aside as `unconfirmed`. With the header wiped, it keeps all 100.
+4. **A journal can be taken for a table,** as in a loop over `t.db*`. `repair t.db.journal` may suggest `--force`. And in 2 of about 15,000 journals, a saved page happened to lie at its own offset, which passes for a table. I gave one to `repair`, which rewrote it unforced, and its table's `repair` then refused it as damaged.
+5. **`load` takes a last line that's cut short.** On a sample, `list t | head -c 9 | load t` exits with 0, and row 1 now has the city "L" and no note.
