@@ -498,6 +498,28 @@ test "damage beside a waiting journal ends as if it had come after the change" (
   })
 }
 
+// Puts bytes into t, this far from its end.
+fn lengthen(added: [u8], from_end: Int = 0) {
+  file = read_file_bytes("t") else panic("the machine starts with it")
+  write_file("t", concat([file[..file.size - from_end], added, file[file.size - from_end..]]))
+}
+
+test "a repair is finished though its file was made longer while its journal waited"
+    with scenarios {
+  from_end = each(0, 512)
+  with_tool(() => {
+    write_file("t", fixtures.healthy(25).join([]))
+    _ = run_command("damage t conflict --seed 2")
+    expect run_command("repair t --stop-after 2").exit_code == 3
+    lengthen("\n", from_end)
+
+    expect run_command("repair t").exit_code == 0 and read_file_bytes("t.journal") is none
+    expect run_command("check t") == printed(["healthy: 24 rows, 2 set aside, 15 pages, 2 free"])
+    expect run_command("review t")
+      == printed(["1\t1\tconflict\tBruno\tLima\t?", "1\t2\tconflict\tBruno\tLima\torder 1"])
+  })
+}
+
 test "an interrupted repair isn't finished on another file that has no readable page"
     with scenarios {
   // This repair rewrites every page, so it leaves none to tell its file by.
