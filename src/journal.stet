@@ -285,13 +285,13 @@ pub proof fn fits_after_interruption(
   }
 }
 
-// Nor is it refused because pages that it doesn't write are unreadable or cut off, so long as the
-// file still looks like a table of this version, and some page has kept its checksum.
+// Nor is it refused because pages that it doesn't write are unreadable or cut off, or any number of
+// unreadable ones are added, so long as the file still looks like a table of this version, and some
+// page has kept its checksum.
 pub proof fn fits_after_more_damage(before: [Block], after: [Block], file: [Block], kept: Size) {
-  require file.size <= max(before.size, after.size)
   require page.is_table(file), not page.is_other_version(file[0])
   require kept < before.size, starts_with(page_at(file, kept), mark_of(before[kept]).checksum)
-  require every number in 0..max(before.size, after.size) {
+  require every number in 0..max(file.size, after.size) {
     if number < after.size and before.get(number) != after[number] {
       page_at(file, number) == page_at(before, number)
         or (page_at(file, number) == after[number] and after[number].size == page.page_size)

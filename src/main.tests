@@ -520,6 +520,54 @@ test "a repair is finished though its file was made longer while its journal wai
   })
 }
 
+// Returns a page's worth of bytes that hold a row which no sample has.
+fn stray_row() -> List<u8> {
+  page.encode(999, :node(page.Node { tree: :rows, keys: [entry.row_key(sample.sample_row(999))] }))
+}
+
+test "bytes that are added beside a waiting journal end as if they had come after the change" (
+  blows: Blows,
+  seed: u32,
+) with scenarios {
+  var rng = random.new(seed)
+  battered = fixtures.battered(fixtures.healthy(20), blows).join([])
+
+  // The repair of a file that's cut short makes it grow.
+  size = if rng.chance(0.5) { rng.below(battered.size) } else { battered.size }
+  before = storage.to_blocks(battered[..size])
+  if not audit.is_table(before) or audit.is_sound(before) { return }
+  after = repair.plan(before, diagnosis.examine(before)).blocks
+  writes = patch.between(before, after).writes.size
+  with_tool(() => {
+    write_file("t", before.join([]))
+    expect run_command("repair t --stop-after {rng.below(writes)}").exit_code == 3
+    count = 1 + rng.below([8, 1024, 20_000][rng.below(3)])
+    lengthen(
+      if rng.chance(0.7) { fixtures.noise(count, edit rng) } else { List.filled(count, u8(0)) }
+    )
+    if rng.chance(0.5) {
+      lengthen(List.filled(after.size * 512 - size, u8(0)) + stray_row())
+    }
+
+    // The change writes over any that lie in its own pages.
+    waiting = storage.to_blocks(read_file_bytes("t") else [])
+    write_file("finished", (after + waiting[min(after.size, waiting.size)..]).join([]))
+    expect run_command("list t") == run_command("list finished")
+    expect run_command("pages t") == run_command("pages finished")
+
+    // Finishing it can be interrupted too.
+    if rng.chance(0.5) {
+      expect run_command("repair t --stop-after {rng.below(writes)}").exit_code == 3
+      expect run_command("pages t") == run_command("pages finished")
+    }
+
+    expect run_command("repair t").stdout
+      == "finished the interrupted change\n{run_command("repair finished").stdout}"
+    expect read_file_bytes("t") == read_file_bytes("finished")
+    expect read_file_bytes("t.journal") is none
+  })
+}
+
 test "an interrupted repair isn't finished on another file that has no readable page"
     with scenarios {
   // This repair rewrites every page, so it leaves none to tell its file by.
