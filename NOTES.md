@@ -11,7 +11,7 @@
 5. Wherever a repair or any other change is interrupted, running it again ends with the same file as if it hadn't been. `damage` is exempt: it's finished from its journal like any change, but running it again does more damage.
 6. No damage makes the tool crash or hang, and a damaged file never answers a query.
 7. If a page that a waiting journal doesn't write becomes unreadable, and the file still looks like a table, `repair` ends with the same file as if the change had finished before that damage. There are two exceptions:
-   - An earlier release's journal isn't finished after more damage, while any page that it doesn't write can still be read. It has one fingerprint for all of those pages, so it can't tell new damage from a restored backup.
+   - An earlier release's journal isn't finished after more damage to the pages that it doesn't write, while any of them can still be read. It has one fingerprint for all of those pages, so it can't tell new damage from a restored backup.
    - A table with no page that the journal recognizes is another's, even with `--force`. That's when pages that the journal doesn't write are damaged, no page at all starts with its old or new checksum, and the file has any whole entry.
 8. A journal is never applied to a file with an undamaged page that its change couldn't have left, even with `--force`.
 9. A version that a whole witness denies stays only if the row tree or both indexes vouch for it.
@@ -20,6 +20,7 @@
 12. Once a repair's journal is saved, and barring new damage, running `repair` again ends with the same file, with or without `--backup`. So a file that's given as its own backup has its journal finished.
 13. `accept-all` never changes or removes a row that's in the table, and adds none that wasn't in review.
 14. `accept-all` is one change: however it's interrupted, readers see all of the rows that it accepts, or none.
+15. Bytes added to a table's end never cost a row that its waiting journal would have saved, unless one of the other grounds for refusal applies.
 
 ## Other rules
 - A file is refused, and never written, if it has neither the header's magic word nor one undamaged page in its right place, unless it's forced and has a readable row. A waiting journal is still finished if its own change left the file that way.
@@ -29,6 +30,9 @@
 - If any page is missing or garbled, a journal is refused unless the file looks like a table or is forced, isn't a later version's, and has no whole entry that the change didn't know of with a byte in the pages that it writes.
 - An undamaged page that's a mix of its old bytes, its new bytes and zeros is taken for a backup's if it has an entry that's in neither the old page nor the new.
 - Finishing a journal doesn't bring back pages that were cut off. Those before a page that it writes become zeros, and the rest stay missing.
+- A file with more pages than its journal's change could have left gets the journal refused only if it doesn't look like a table, forced or not, or on the other grounds. That goes for an earlier release's journal too.
+- Finishing a journal keeps those extra pages, for `repair` to mend, so an interrupted `damage truncate` then cuts nothing off. Added bytes that lie in a page that the change writes or cuts off are lost with it, as a torn write's are.
+- If the change itself adds pages, the extra ones are first saved in its journal, and then count among the pages that it writes.
 - The journal goes beside the file that a symbolic link leads to, and only its owner can read it. A second hard link to the file doesn't find it, nor does a file that's been renamed, and a repair without it can lose rows. A file whose name is too long to take `.journal` is refused.
 - `repair` writes nothing if it can't print its plan. It needs permission to write even a healthy file.
 - `--stop-after` counts from a change's first page, even when it's finishing an interrupted one.

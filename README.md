@@ -79,7 +79,7 @@ A row stays in review, with its reason, for `accept` or `discard` to settle, if:
 Having nothing to accept isn't a failure. The command weighs no evidence, so it can bring back a row that's out of date or was deleted, even since the repair: `delete` leaves an id's versions in review. `discard` those first.
 
 ## The file
-A row has an id from 0 to 2^63 - 1, a name and a city of up to 40 bytes, and a note of up to 64. A file is made of 512-byte pages: a header, a free list and four B+trees, for the rows, the name index, the city index and the review list. src/page.stet gives the format. While a change is under way there's also a FILE.journal, which has to stay with the file. If other pages are damaged while it waits, it's still finished, and the same `repair` then mends them.
+A row has an id from 0 to 2^63 - 1, a name and a city of up to 40 bytes, and a note of up to 64. A file is made of 512-byte pages: a header, a free list and four B+trees, for the rows, the name index, the city index and the review list. src/page.stet gives the format. While a change is under way there's also a FILE.journal, which has to stay with the file. If other pages are damaged while it waits, or bytes are added to the table's end, it's still finished, and the same `repair` then mends them.
 
 Every command reads and checks the whole file, which suits small tables. A million rows (150 MB) take about 1.5 s to check, and 4 s and 1.4 GB of memory to repair. With a backup as large, a repair takes up to half as long again, and 1.6 GB. Accepting a million rows takes about 4 s and 0.8 GB.
 
@@ -87,7 +87,7 @@ Every command reads and checks the whole file, which suits small tables. A milli
 - It repairs only its own format: one table to a file, with fixed columns and two indexes.
 - Someone who can put rows can craft a part of one, or the end of one and the start of the next, to read as a further row. Once that page is damaged, the made-up row turns up for review.
 - A journal can only judge a file by its pages. A backup or another table is taken for its own if each undamaged page is one that the change could have left.
-- A journal from before `--force` was added is still finished, but not after more damage (NOTES.md). Those releases can't read today's journals.
+- A journal from before `--force` was added is still finished, but not after more damage to the table's own pages (NOTES.md). Those releases can't read today's journals.
 
 ## How it decides
 **A page that's claimed twice** goes to the claim that agrees with the page's own stamp: its tree and level, or "free". Within a tree, it goes to the parent whose range holds its keys.
@@ -137,12 +137,12 @@ It's also only tested that every gap that can be filled is, that the other rows 
 - `repair` starts no change but the plan that it made for this file and any backup, checked and printed. It doesn't succeed on a damaged file without writing that. The plan's wording is only tested.
 - No page of an existing file is written until a journal has been saved that records that very change. Exactly its pages are then written, each in its place, and the journal is removed only after they're synced.
 - A change starts only if the file is still in its place, and still holds what the change was made from.
-- A writer finishes any waiting journal before it starts a change, and only if that journal fits the file. Readers see the file as if it were finished. Where pages have been cut off, what they see is only tested.
+- A writer finishes any waiting journal before it starts a change, and only if that journal fits the file. Readers see the file as if it were finished, with any pages that it has outgrown the change by. Where pages have been cut off, or the last one is short, what they see is only tested.
 - A journal fits the file that its own interruption leaves, and finishing it gives the intended pages. A page that was being written may be *torn*: any mix of its old bytes, its new bytes and zeros. It may even be missing or garbled, unless the file then looks like another (NOTES.md). The one torn page that's refused is an undamaged one, with an entry that neither the old page nor the new one had.
-- It still fits if pages that it doesn't write become unreadable or are cut off. For that, the pages that it writes have to be wholly old or new, the file has to look like a table of this version, and one page has to start with its old checksum.
+- It still fits if pages that it doesn't write become unreadable or are cut off, or if any number of unreadable pages are added. For that, the pages that it writes have to be wholly old or new, the file has to look like a table of this version, and one page has to start with its old checksum.
 - Forced or not, it never fits a file with an undamaged page that the change couldn't have left. A page that it writes has to be old, new or torn, and any other has to have its old checksum and 64-bit fingerprint.
 
-The last three are about pages in memory, and today's journals. These are only tested: what a disk keeps after a crash, recognizing a torn page, earlier releases' journals, and the other grounds for refusing another file. So is ending with the very same file, when a command is run again or when damage comes while a journal waits.
+The last three are about pages in memory, and today's journals. These are only tested: what a disk keeps after a crash, recognizing a torn page, earlier releases' journals, and the other grounds for refusing another file. So is ending with the very same file, when a command is run again or when damage comes or bytes are added while a journal waits.
 
 **Forcing.** A file is diagnosed exactly if it isn't a later version's, and either looks like a table or is forced and has a readable row. Only `repair --force` opens a file to write as forced. Recognizing a table or a later version, that forcing changes nothing else, and when a refusal names `--force` are only tested.
 

@@ -73,6 +73,37 @@ pub fn Journal.first_added_page(self) -> Size? {
   @patch.writes[try @replaced.find_where(block => block.size < page.page_size)].number
 }
 
+// Whether the file has more pages than the change could have left it with.
+pub fn Journal.is_outgrown_by(self, file: [Block]) -> Bool {
+  file.size > max(@old_page_count, @patch.page_count)
+}
+
+// Returns a journal of the same change, which keeps any pages that the file has outgrown it by. A
+// change that adds pages has to write those too, since finishing it starts by cutting them off.
+pub fn Journal.keeping_tail(take self, file: [Block]) -> Journal {
+  claim if not (old self).is_outgrown_by(file) { result == old self }
+  claim every after: [Block] {
+    if patch.leads_to(old @patch, file, after) {
+      patch.leads_to(result.patch, file, (old self).with_tail(after, file))
+    }
+  }
+
+  if not @is_outgrown_by(file) { return self }
+  tail_start = replace(edit @patch.page_count, file.size)
+  if @first_added_page() is none { return self }
+  for number in tail_start..file.size {
+    @patch.writes.push(patch.Write { number, block: file[number] })
+    @replaced.push([])
+  }
+
+  self
+}
+
+// What finishing has to leave: the pages that the change leads to, and any that have outgrown it.
+pub spec fn Journal.with_tail(self, after: [Block], file: [Block]) -> [Block] {
+  if @is_outgrown_by(file) and after.size < file.size { after + file[after.size..] } else { after }
+}
+
 pub fn Journal.encode(self) -> List<u8> {
   claim decode(result) == self
 
@@ -89,9 +120,9 @@ pub fn decode(saved: [u8]) -> Journal? {
 
 // Whether an interruption of this change, and any damage since, could have left this file. They
 // couldn't if, say, someone has restored a backup, which finishing the change would then spoil.
-// If it's forced, the file needn't look like a table.
+// If it's forced, the file needn't look like a table, unless it has outgrown the change.
 pub fn Journal.fits(self, file: [Block], is_forced: Bool = false) -> Bool {
-  if file.size > max(@old_page_count, @patch.page_count) { return false }
+  if @is_outgrown_by(file) and not page.is_table(file) { return false }
   is_intact = fingerprint(file, @patch) == @untouched
   if @has_foreign_page(file, is_intact) { return false }
   is_clean = every at in 0..@patch.writes.size { @is_explained(file, at) }
@@ -122,7 +153,12 @@ fn Journal.has_foreign_page(self, file: [Block], is_intact: Bool) -> Bool {
 // Whether this is an undamaged page that the old file didn't have in this place. Without marks, the
 // pages that aren't written can only be vouched for all together.
 fn Journal.is_new_page(self, number: Int, block: [u8], is_intact: Bool) -> Bool {
-  is_old = if @marks is some(marks) { marks.get(number) == mark_of(block) } else { is_intact }
+  is_old = if @marks is some(marks) {
+    marks.get(number) == mark_of(block)
+  } else {
+    is_intact and number < @old_page_count
+  }
+
   not is_old and page.is_undamaged(number, block)
 }
 

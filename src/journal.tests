@@ -217,6 +217,21 @@ test "an earlier release's journal still fits its file, and no other" {
   expect file == fixtures.healthy()
 }
 
+test "a journal fits a longer table, unless an added page is undamaged" {
+  file = fixtures.damaged(:free_loop)
+  earlier = decode(unmarked) else panic("it has to be read")
+  record = each(earlier, Journal(file, patch.between(file, fixtures.healthy())))
+  expect record.fits(file + ["\n"]) and record.fits(file + file)
+  expect not record.fits(file + [page.encode(file.size, :free(0))], is_forced: each(false, true))
+}
+
+test "a journal doesn't fit a longer file that doesn't look like a table, even if it's forced" {
+  before = fixtures.shifted(fixtures.healthy(), 0, 512)
+  after = repair.plan(before, diagnosis.examine(before, is_forced: true)).blocks
+  record = Journal(before, patch.between(before, after))
+  expect record.fits(before) and not record.fits(before + ["\n"], is_forced: true)
+}
+
 test "a journal knows where its file started to grow" {
   expect example().first_added_page() == 3
 

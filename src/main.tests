@@ -645,6 +645,16 @@ test "whatever fails, a repair that follows new damage can be run again" with sc
   })
 }
 
+test "whatever fails, a repair that grows the file keeps a row that was added after its end"
+    with scenarios {
+  with_damaged_table(() => {
+    expect run_command("repair t --stop-after 2").exit_code == 3
+    lengthen(List.filled(2000, u8(0)) + stray_row())
+    expect run_command("plan t").stdout.contains("set aside as unconfirmed: row 999")
+    check_all_or_nothing("repair t", reads: ["pages t", "review t"])
+  })
+}
+
 test "whatever fails, a repair happens completely or not at all" with scenarios {
   with_damaged_table(() => check_all_or_nothing("repair t", reads: ["pages t", "list t"]))
 }

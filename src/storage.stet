@@ -109,7 +109,9 @@ spec fn is_up_to_date(seen: [Block]) -> Bool {
     read_blocks returned blocks and match unfinished {
       none => seen == blocks
       some(record) => every after: [Block] {
-        if patch.leads_to(record.patch, blocks, after) { seen == as_on_disk(after) }
+        if patch.leads_to(record.patch, blocks, after) {
+          seen == as_on_disk(record.with_tail(after, blocks))
+        }
       }
     }
   }
@@ -123,8 +125,13 @@ pub fn read(path: Path, is_forced: Bool = false) -> Snapshot {
   file.lock(shared: true)
   var blocks = read_blocks(file)
   unfinished = read_journal(journal_path_for(path), blocks, is_forced)
-  if unfinished is some(record) { blocks = finished(blocks, record) }
-  Snapshot { blocks, has_unfinished_change: unfinished is not none }
+  has_unfinished_change = unfinished is not none
+  if take unfinished is some(found) {
+    record = found.keeping_tail(blocks)
+    blocks = finished(blocks, record)
+  }
+
+  Snapshot { blocks, has_unfinished_change }
 }
 
 // A file ends where its change does, unless it's shorter than that already.
@@ -140,8 +147,9 @@ pub fn open(path: Path, stop_after: Size? = none, is_forced: Bool = false) -> Wr
     any read_journal(found_at, blocks, forced) returned some(record) {
       found_at == journal_path
         and forced == is_forced
-        and record.patch == change
         and read_blocks returned blocks
+        and last Journal.keeping_tail(record, blocks) returned kept
+        and kept.patch == change
     }
   }
 
@@ -149,9 +157,18 @@ pub fn open(path: Path, stop_after: Size? = none, is_forced: Bool = false) -> Wr
 
   // The file is only cut where the change added pages, or at the size that it ends with.
   claim before io.File.resize(_, size) {
-    any read_journal(_, _, _) returned some(record) {
+    any Journal.keeping_tail(_, _) returned record {
       is_final_size(size, record.patch)
         or (record.first_added_page() is some(number) and size == number * page_size)
+    }
+  }
+
+  // The journal is only replaced by one of the same change, which has the file's tail too.
+  claim before io.save_private(target, saved) {
+    any read_journal(found_at, blocks, _) returned some(record) {
+      found_at == target
+        and last Journal.keeping_tail(record, blocks) returned kept
+        and journal.decode(saved) == kept
     }
   }
 
@@ -168,6 +185,7 @@ pub fn open(path: Path, stop_after: Size? = none, is_forced: Bool = false) -> Wr
     io.open_to_write,
     io.File.lock,
     io.sync_parent,
+    io.save_private,
     io.File.resize,
     carry_out,
   ]
@@ -178,17 +196,25 @@ pub fn open(path: Path, stop_after: Size? = none, is_forced: Bool = false) -> Wr
   journal_path = journal_path_for(path)
   var blocks = read_blocks(file)
   unfinished = read_journal(journal_path, blocks, is_forced)
-  if unfinished is some(record) {
+  has_resumed = unfinished is not none
+  if take unfinished is some(found) {
     // Whoever saved the journal may have been killed before its name was durable.
     io.sync_parent(journal_path)
 
     // If a sync failed, the space that the file had just gained stays lost until it's cut off.
-    if record.first_added_page() is some(number) { file.resize(number * page_size) }
+    // Whatever has been added after that space goes with it, so it's saved in the journal first.
+    has_tail = found.is_outgrown_by(blocks)
+    record = found.keeping_tail(blocks)
+    if record.first_added_page() is some(number) {
+      if has_tail { io.save_private(journal_path, record.encode()) }
+      file.resize(number * page_size)
+    }
+
     carry_out(file, record.patch, journal_path, stop_after)
     blocks = finished(blocks, record)
   }
 
-  Writer { path, file, journal_path, stop_after, blocks, has_resumed: unfinished is not none }
+  Writer { path, file, journal_path, stop_after, blocks, has_resumed }
 }
 
 pub fn Writer.commit(take self, after: [Block]) {

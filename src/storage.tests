@@ -1,5 +1,6 @@
 import system { FakeDisk }
 import tasks
+import ./fixtures
 
 with Fs, Disk, FileInfo, FileControl = FakeDisk.new()
 
@@ -23,6 +24,30 @@ test "a reader sees an interrupted change whole, and the next writer finishes it
 
   expect open("t").has_resumed
   expect read("t") == Snapshot { blocks: after, has_unfinished_change: false }
+}
+
+test "a change that grew its file lasts, and so do bytes that were added after its sync failed" {
+  after = fixtures.healthy()
+  create("t", fixtures.healthy(3))
+  expect open("t", stop_after: 0).commit(after) fails Refusal.stopped(0, _)
+  file = io.open_to_write("t")
+  file.write_at(0, after.join([]))
+  Disk.failing_syncs = 1
+  expect file.sync() fails io.Error { .. }
+  io.open_to_write("t").add("tail")
+
+  expect open("t").has_resumed
+  Disk.restart(0)
+  expect io.read("t") == concat([after.join([]), "tail"])
+}
+
+test "a change that shrinks its file cuts nothing off one that has outgrown it" {
+  before = fixtures.healthy(3)
+  create("t", before)
+  io.save("t.journal", Journal(before, patch.between(before, before[..3])).encode())
+  io.open_to_write("t").add("tail")
+  expect open("t").blocks == before + ["tail"]
+  expect io.read("t") == concat([before.join([]), "tail"])
 }
 
 test "a journal isn't applied to another file, or when it's damaged" {
