@@ -1000,6 +1000,60 @@ test "accept-all settles no conflict of which one side was in review already" wi
   })
 }
 
+// It has two versions of row 4 and one of row 15, each both as a row and in review, where they're
+// backup, untraced and outvoted. The name index vouches for row 15.
+fn tied_scrap() -> List<u8> {
+  four: List<u8> = [0, 0, 0, 0, 0, 0, 0, 4]
+  fifteen: List<u8> = [0, 0, 0, 0, 0, 0, 0, 15]
+  concat([
+    "x",
+    concat([[1, 36], four, "Ada\tOslo\tcancelled order 109", "irl4"]),
+    concat([[4, 37], four, [4], "Ada\tOslo\tcancelled order 109", "  Uw"]),
+    concat([[1, 26], four, "Ada\tOslo\torder 104", "-L5u"]),
+    concat([[4, 27], four, [5], "Ada\tOslo\torder 104", "<|", [6], "5"]),
+    concat([[1, 32], fifteen, "Ada\tOslo\tlate order 1007", [4], "F", [24, 26]]),
+    concat([[4, 33], fifteen, [2], "Ada\tOslo\tlate order 1007", [24, 9], "]", [30]]),
+    concat([[2, 12], "Ada", [0], fifteen, "O>hk"]),
+  ])
+}
+
+// f.db has only row 15. In review are rows 1 and 2 of old.db, both versions of row 4, and row 15.
+fn with_late_tie(scene: fn()) {
+  with_tool(() => {
+    expect run_command("create old.db --sample 2") == printed([])
+    write_file("f.db", tied_scrap())
+    expect run_command("repair f.db --force --backup old.db").exit_code == 0
+    scene()
+  })
+}
+
+test "versions that were in review before they tied become a conflict" with scenarios {
+  with_late_tie(() => {
+    expect run_command("accept-all f.db backup") == printed(["0 accepted, 5 left in review"])
+    expect run_command("review f.db") == printed([
+      "1\t1\tuntraced\tBruno\tLima\torder 1",
+      "2\t1\tuntraced\tChen\tAccra\torder 2",
+      "4\t1\tconflict\tAda\tOslo\tcancelled order 109",
+      "4\t2\tconflict\tAda\tOslo\torder 104",
+      "15\t1\toutvoted\tAda\tOslo\tlate order 1007",
+    ])
+  })
+}
+
+test "accept-all takes the survivor of a conflict only if it's asked for by name" with scenarios {
+  with_tool(() => {
+    _ = run_command("damage t conflict")
+    expect run_command("repair t").exit_code == 0
+    flip_lowest_bit((read_file_bytes("t") else []).find_bytes("order 37") else panic("it's there"))
+    expect run_command("repair t").exit_code == 0
+    expect run_command("review t") == printed(["37\t1\tconflict\tChen\tAccra\t?"])
+
+    expect run_command("accept-all t") == printed(["0 accepted, 1 left in review"])
+    expect run_command("accept-all t conflict") == printed(["1 accepted, 0 left in review"])
+    expect run_command("get t 37") == printed(["37\tChen\tAccra\t?"])
+  })
+}
+
 test "an accept-all that's stopped after any page is seen whole, and ends with the same file"
     with scenarios {
   command = each("accept-all f.db", "accept-all f.db untraced")
