@@ -43,8 +43,9 @@ pub fn withdraw(edit forest: Forest, id: Id) -> List<Row> {
   keys.map(key => entry.to_aside(key).row)
 }
 
+// A `conflict` has to be asked for by name, since losing its rival doesn't make it right.
 spec fn is_asked_for(aside: Aside, reason: Reason?) -> Bool {
-  if reason is some(wanted) { aside.reason == wanted } else { true }
+  if reason is some(wanted) { aside.reason == wanted } else { aside.reason != :conflict }
 }
 
 // Returns the one of an id's versions that can be accepted without choosing for the user. A row

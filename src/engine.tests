@@ -52,6 +52,7 @@ test chosen_version {
   [:untraced], :untraced                             => 1
   [:untraced], :backup                               => none
   [:outvoted], none                                  => 1
+  [:conflict], none                                  => none
   [:conflict], :conflict                             => 1
   [:conflict, :conflict], none                       => none
   [:conflict, :conflict], :conflict                  => none
@@ -74,7 +75,10 @@ test "accepting all agrees with plain lists of rows" (seed: u32, reason: Reason?
   }
 
   (before, waiting) = (rows(forest), review_list(forest))
-  asked_for = waiting.filter(aside => aside.reason == (reason else aside.reason))
+  asked_for = waiting.filter(aside => {
+    aside.reason == reason or (reason is none and aside.reason != :conflict)
+  })
+
   moved = asked_for.filter(aside => {
     rivals = waiting.filter(other => other.row.id == aside.row.id and other != aside)
     before.all(held => held.id != aside.row.id) and rivals.all(rival => {

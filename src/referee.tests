@@ -1,6 +1,7 @@
 // Works out from a damaged file's bytes which rows belong in the table and which in the review
-// list. It follows README.md and NOTES.md, and like the audit it calls none of the program's code.
-import ./audit { Cell, Contents }
+// list, and why. It follows README.md and NOTES.md, and like the audit it calls none of the
+// program's code.
+import ./audit { Cell }
 
 // The pages that a tree links to and that are its own. It's whole if every link led to such a page,
 // and all of them are readable.
@@ -86,11 +87,22 @@ fn Evidence.ask_for_entry(self, wanted: [u8], field: Int) -> Bool? {
 
 fn yeses(answers: Answers) -> Int { answers.count(answer => answer == true) }
 
-// Returns what a repair has to leave, with each list in the order of its text.
-pub fn ruling(file: [List<u8>]) -> Contents {
+// The rows and the review list are in the order of their text. `reasons` has the codes that a line
+// in review may be listed under, which are several only if old pages disagree about it.
+pub data Ruling { rows: List<Text>, review: List<Text>, reasons: Map<Text, List<u8>> }
+
+const conflict: u8 = 1
+const outvoted: u8 = 2
+const unconfirmed: u8 = 3
+
+// Returns what a repair has to leave.
+pub fn ruling(file: [List<u8>]) -> Ruling {
   evidence = gather(audit.padded(file))
-  var rows = List<Text>()
-  var review = Set.of(evidence.cells.filter(cell => cell.tag == 4).map(cell => cell.line()))
+  var rows = List<Text>(), reasons = Map<Text, List<u8>>()
+  for cell in evidence.cells.filter(cell => cell.tag == 4) {
+    reasons.get_or_insert(cell.line(), []).push(cell.key[8])
+  }
+
   for _, of_row in evidence.cells
       .filter(cell => cell.tag == 1)
       .group_by(cell => cell.key.load_be64(0)) {
@@ -105,14 +117,26 @@ pub fn ruling(file: [List<u8>]) -> Contents {
     })
 
     for line, answers in versions {
-      is_ahead = versions.all((rival, theirs) => rival == line or yeses(theirs) < yeses(answers))
       noes = answers.count(answer => answer == false)
       is_backed = if yeses(answers) == noes { answers[0] == true } else { yeses(answers) > noes }
-      if is_ahead and is_backed { rows.push(line) } else { review.add(line) }
+      if versions.any((_, theirs) => yeses(theirs) > yeses(answers)) {
+        _ = reasons.get_or_insert(line, [outvoted])
+      } else if versions.any((rival, theirs) => rival != line and yeses(theirs) == yeses(answers)) {
+        reasons[line] = [conflict]
+      } else if is_backed {
+        rows.push(line)
+      } else {
+        _ = reasons.get_or_insert(line, [unconfirmed])
+      }
     }
   }
 
-  Contents { rows: rows.sorted(), review: review.keys().sorted() }
+  // What has tied once stays a conflict.
+  for line in reasons.keys() {
+    if reasons[line].has(conflict) { reasons[line] = [conflict] }
+  }
+
+  Ruling { rows: rows.sorted(), review: reasons.keys().sorted(), reasons }
 }
 
 pub type Fate = same | changed | restored | deleted | backup | untraced
@@ -129,7 +153,7 @@ fn Evidence.entries_without_row(self, id: [u8]) -> List<Cell> {
 }
 
 // `own` is what a repair leaves without a backup.
-fn Evidence.fate(self, own: Contents, row: Cell) -> Fate {
+fn Evidence.fate(self, own: Ruling, row: Cell) -> Fate {
   if own.rows.has(row.line()) or own.review.has(row.line()) { return :same }
   start = "{row.key.load_be64(0)}\t"
   if own.rows.any(line => line.starts_with(start)) { return :changed }

@@ -33,6 +33,9 @@ fn expect_good_repair(file: [Block]) {
   ruling = referee.ruling(file)
   expect contents.rows.sorted() == ruling.rows
   expect contents.review.sorted() == ruling.review
+  for cell in audit.cells(after).filter(cell => cell.tag == 4) {
+    expect ruling.reasons[cell.line()].has(cell.key[8])
+  }
 
   expect diagnosis.examine(file, is_forced: true).is_healthy() == audit.is_sound(file)
   expect audit.is_sound(file) == (after == file)
@@ -75,6 +78,44 @@ test "both sides of an unsettled conflict are kept for review, and neither is in
   contents = audit.contents(repaired(fixtures.damaged(:conflict)))
   expect contents.review == ["37\tChen\tAccra\t?", "37\tChen\tAccra\torder 37"]
   expect contents.rows.size == 59 and not contents.rows.any(line => line.starts_with("37\t"))
+}
+
+// Lists some of a file's rows for review, for any reasons, in leaves that nothing links to. So one
+// row may be listed for several, as it is when old copies of the review list's pages survive.
+fn with_old_asides(take file: List<Block>, edit rng: random.Rng) -> List<Block> {
+  for cell in audit.cells(file).filter(cell => cell.tag == 1) {
+    for _ in 0..rng.below(3) {
+      key = entry.aside_key(Aside { row: entry.to_row(cell.key), reason: Reason.all[rng.below(5)] })
+      file.push(page.encode(file.size, :node(page.Node { tree: :review, keys: [key] })))
+    }
+  }
+
+  file
+}
+
+// This takes the right answer from how the file was made, and not from the rule of evidence.
+test "whatever was in review before a tie, accept-all takes neither side" (
+  seed: u16,
+  asked_for: Reason?,
+) {
+  var rng = random.new(seed)
+  tied = damage.inflict(fixtures.healthy(8), :conflict, seed).blocks
+  file = with_old_asides(tied, edit rng)
+  var forest = Forest.of_healthy(page.decode_all(repaired(file)))
+  _ = engine.accept_all(edit forest, asked_for)
+  expect engine.get(forest, 1) is none
+  expect engine.review_list(forest).filter(aside => aside.row.id == 1).map(aside => aside.reason)
+    == [:conflict, :conflict]
+}
+
+test "a row in review keeps its reason through any damage, unless it ties" (
+  seed: u32,
+  blows: Blows,
+) {
+  var rng = random.new(seed)
+  file = with_old_asides(fixtures.battered(fixtures.healthy(20), blows), edit rng)
+  expect_good_repair(file)
+  expect_good_repair(fixtures.battered(repaired(file), blows))
 }
 
 test "moving bytes along the file doesn't settle a conflict" {
