@@ -1,7 +1,7 @@
 # Notes
 
 ## Open questions about the spec
-- **Which version should `accept-all` take, if an id has several in review?** Only one fits in the table, and rule 3 forbids picking from a tie. So it takes one only if REASON singles it out and none of them is a `conflict`, and the others stay in review. Otherwise they all wait for `accept`. A `conflict` holds back its rivals of every reason, since a row that was in review before it tied keeps its earlier reason.
+None.
 
 ## Rules that must always hold
 1. A healthy file is left unchanged, byte for byte, whatever rows a backup has. Checking and planning never change any file, and nor does reading a backup.
@@ -21,6 +21,7 @@
 13. `accept-all` never changes or removes a row that's in the table, and adds none that wasn't in review.
 14. `accept-all` is one change: however it's interrupted, readers see all of the rows that it accepts, or none.
 15. Bytes added to a table's end never cost a row that its waiting journal would have saved, unless one of the other grounds for refusal applies.
+16. `accept-all` never takes a version that has tied while its rival is still in review. README.md's limits have the one exception, for ties that an earlier release didn't mark.
 
 ## Other rules
 - A file is refused, and never written, if it has neither the header's magic word nor one undamaged page in its right place, unless it's forced and has a readable row. A waiting journal is still finished if its own change left the file that way.
@@ -45,7 +46,8 @@
 - A backup that `list` would refuse stops `plan` or `repair` before anything else, so a waiting journal stays unfinished. `--force` never applies to the backup.
 - A backup is read once, before the command waits for FILE, and isn't kept locked.
 - A backup's rows don't count as the readable row that `--force` needs.
-- `accept-all` takes an id's only version whatever its reason, even a `conflict` whose rival has since been lost.
+- If an id has several versions in review, `accept-all` takes one only if REASON singles it out and none of them is a `conflict`. The others stay in review.
+- If old pages of the review list give one row several reasons, a repair lists it once, and as a `conflict` if any of them does.
 - If `accept-all` can't print its line, it fails, but its change has been made. It doesn't count rows that it accepts by finishing a waiting journal.
 - If `load` is given an id more than once, the last row counts.
 - Text has to be UTF-8, can't have ASCII control characters, and `find` matches it byte for byte.

@@ -74,7 +74,8 @@ OLD is read as `list` reads it, so its review list is ignored, and neither it no
 A row stays in review, with its reason, for `accept` or `discard` to settle, if:
 - its id is in the table, since that row may be newer
 - another version of its id was asked for too, as they all are if there's no REASON
-- its id has several versions, and any of them is a `conflict`.
+- its id has several versions, and any of them is a `conflict`
+- it's a `conflict` whose rival has been lost, and REASON isn't `conflict`.
 
 Having nothing to accept isn't a failure. The command weighs no evidence, so it can bring back a row that's out of date or was deleted, even since the repair: `delete` leaves an id's versions in review. `discard` those first.
 
@@ -88,11 +89,12 @@ Every command reads and checks the whole file, which suits small tables. A milli
 - Someone who can put rows can craft a part of one, or the end of one and the start of the next, to read as a further row. Once that page is damaged, the made-up row turns up for review.
 - A journal can only judge a file by its pages. A backup or another table is taken for its own if each undamaged page is one that the change could have left.
 - A journal from before `--force` was added is still finished, but not after more damage to the table's own pages (NOTES.md). Those releases can't read today's journals.
+- Earlier releases didn't mark a tie between versions that were all in review already. Nothing in such a file shows that they tied, so `accept-all` can take one, if REASON singles it out.
 
 ## How it decides
 **A page that's claimed twice** goes to the claim that agrees with the page's own stamp: its tree and level, or "free". Within a tree, it goes to the parent whose range holds its keys.
 
-**A row** is looked for in every page, even an orphaned or ruined one, since each has its own checksum. It's found even if damage has moved it across the edge of a page. Three witnesses are asked about each version of it: the row tree and the two indexes. A witness with a broken link or an unreadable page can say yes, but never no. A version stays if it has more yeses than any other, at least one, and no fewer than its noes. If it has as many noes as yeses, the row tree has to say yes. The rest are set aside as `conflict` (a tie), `outvoted` or `unconfirmed`.
+**A row** is looked for in every page, even an orphaned or ruined one, since each has its own checksum. It's found even if damage has moved it across the edge of a page. Three witnesses are asked about each version of it: the row tree and the two indexes. A witness with a broken link or an unreadable page can say yes, but never no. A version stays if it has more yeses than any other, at least one, and no fewer than its noes. If it has as many noes as yeses, the row tree has to say yes. The rest are set aside as `conflict` (a tie), `outvoted` or `unconfirmed`. A version that's in review already keeps its reason, unless it ties, which makes it a `conflict`.
 
 A row that can't be read anywhere is lost, unless a backup has it. The report gives what the indexes knew of it, and the repair then erases that, so keep a copy of a file that matters. If an older copy of the row survives, that may be recovered in its place, or set aside if a whole index contradicts it.
 
@@ -123,17 +125,17 @@ The numbers are those of the rules in NOTES.md. The proofs rest on these parts, 
 
 **Using a backup (10).** A backup's row is chosen to be restored exactly when the table of fates says so. That's only if an index says yes, and no version of its id can be read in the file. No row is added that isn't the backup's, and the totals add up to its number of rows. Reading a backup writes nothing, and succeeds only if it's found healthy. Until then no report is printed, and FILE isn't opened to write. It's only tested that the plan is given the rows that were read, and which of the other four fates a row gets.
 
-**Accepting in one go (3, 13, 14).** `accept-all` puts a row only if it was read from the review list, and a lookup of its id in the table finds nothing. It removes entries from the review list alone. It starts at most one change, and prints its line only after that's written. With an unknown reason, it doesn't open the file to write.
+**Accepting in one go (3, 13, 14, 16).** `accept-all` puts a row only if it was read from the review list, and a lookup of its id in the table finds nothing. It removes entries from the review list alone. It starts at most one change, and prints its line only after that's written. With an unknown reason, it doesn't open the file to write.
 
 Two of its steps are proved, but it's only tested that the command uses them rightly, and so that it obeys your REASON and leaves a tie alone:
-- Given a reason, it puts no row that has another.
+- Given a reason, it puts no row that has another. Given none, it puts no `conflict`.
 - Given an id's versions, it picks one exactly if that alone was asked for, and either it has no rival or none of them is a `conflict`.
 
 It's also only tested that every gap that can be filled is, that the other rows stay in review, and that the two numbers are right.
 
 **Owning pages (4).** A file is called healthy only if all of its pages are readable, each has an owner, and no link that was followed was turned down. A repair's allocator is told which pages stay. It hands out none of those, and no page twice, and lists each of the rest as spare exactly once.
 
-**Being interrupted (5, 7, 8, 12).**
+**Being interrupted (5, 7, 8, 12, 15).**
 - `repair` starts no change but the plan that it made for this file and any backup, checked and printed. It doesn't succeed on a damaged file without writing that. The plan's wording is only tested.
 - No page of an existing file is written until a journal has been saved that records that very change. Exactly its pages are then written, each in its place, and the journal is removed only after they're synced.
 - A change starts only if the file is still in its place, and still holds what the change was made from.
@@ -150,4 +152,4 @@ The last three are about pages in memory, and today's journals. These are only t
 
 **Checked on every repair, before it writes (2, 4, 11).** Building the new pages isn't proved, so the repaired file is diagnosed again, and has to be healthy. Its table has to hold exactly the rows that were to be kept or restored. The table and the review list together have to hold exactly the rows that were found before, and those that the backup adds.
 
-**How it's tested.** Repairs are tried on the 15 kinds of damage, on lost and torn writes, on wild links, and on bytes that were put in, taken out or overwritten anywhere. An audit and a referee that share no code with the program then say, from the bytes alone, whether the result is sound and which side each row belongs on. Pages that are malformed under a right checksum get just the audit. The referee also works out the fate of each of a backup's rows, and the result has to be that of a repair without the backup, with just those rows added. A repair, a forced one, one with a backup, one that follows new damage, a put and an `accept-all` are tried with a kill, a power cut and a failing disk at each file operation. A repair, with or without a backup, a put and an `accept-all` are also tried beside other commands.
+**How it's tested.** Repairs are tried on the 15 kinds of damage, on lost and torn writes, on wild links, and on bytes that were put in, taken out or overwritten anywhere. An audit and a referee that share no code with the program then say, from the bytes alone, whether the result is sound, which side each row belongs on, and what reason it has in review. Pages that are malformed under a right checksum get just the audit. The referee also works out the fate of each of a backup's rows, and the result has to be that of a repair without the backup, with just those rows added. A repair, a forced one, one with a backup, one that follows new damage, a put and an `accept-all` are tried with a kill, a power cut and a failing disk at each file operation. A repair, with or without a backup, a put and an `accept-all` are also tried beside other commands.

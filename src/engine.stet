@@ -48,8 +48,8 @@ spec fn is_asked_for(aside: Aside, reason: Reason?) -> Bool {
   if reason is some(wanted) { aside.reason == wanted } else { aside.reason != :conflict }
 }
 
-// Returns the one of an id's versions that can be accepted without choosing for the user. A row
-// keeps the reason that it was first set aside for, so any rival of a `conflict` may have tied.
+// Returns the one of an id's versions that can be accepted without choosing for the user. Earlier
+// releases let a row keep its reason when it tied, so any rival of a `conflict` may have tied too.
 fn sole_candidate(versions: [Aside], reason: Reason?) -> Aside? {
   claim if result is some(chosen) { versions.has(chosen) and is_asked_for(chosen, reason) }
   claim (result is not none)
@@ -66,7 +66,8 @@ fn sole_candidate(versions: [Aside], reason: Reason?) -> Aside? {
     }
   }
 
-  if versions.size > 1 and versions.any(aside => aside.reason == :conflict) { return none }
+  has_conflict = versions.any(aside => aside.reason == :conflict)
+  if has_conflict and (versions.size > 1 or reason is none) { return none }
   [candidate] = versions.filter(aside => reason is none or aside.reason == reason) else return none
   candidate
 }

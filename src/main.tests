@@ -992,7 +992,7 @@ test "accept-all settles no conflict of which one side was in review already" wi
     _ = run_command("damage f.db conflict")
     expect run_command("repair f.db").exit_code == 0
     expect run_command("review f.db").stdout
-      .contains("2\t1\tconflict\tChen\tAccra\t?\n2\t2\tuntraced\tChen\tAccra\torder 2\n")
+      .contains("2\t1\tconflict\tChen\tAccra\t?\n2\t2\tconflict\tChen\tAccra\torder 2\n")
 
     expect run_command("accept-all f.db conflict") == printed(["0 accepted, 6 left in review"])
     expect run_command("accept-all f.db untraced") == printed(["3 accepted, 3 left in review"])

@@ -81,10 +81,15 @@ fn readable_rows(found: Diagnosis) -> Set<Key> {
   keys
 }
 
-// What earlier repairs set aside stays, and no row is listed twice.
+// What earlier repairs set aside stays, and no row is listed twice. A row keeps its first reason,
+// unless it has tied, now or before.
 fn review_keys(found: Diagnosis, merge: Merge) -> List<Key> {
   var reasons = Map<Row, Reason>()
-  for aside in found.in_review() { _ = reasons.get_or_insert(aside.row, aside.reason) }
+  for aside in found.in_review() {
+    edit reason = reasons.get_or_insert(aside.row, aside.reason)
+    if aside.reason == :conflict { reason = :conflict }
+  }
+
   for doubt in merge.set_aside { _ = reasons.get_or_insert(doubt.version.row, doubt.reason) }
   reasons.map((row, reason) => entry.aside_key(Aside { row, reason }))
 }
