@@ -871,6 +871,20 @@ test "--backup works with --force, and its rows are reviewed like any others" wi
   })
 }
 
+test "a backup's rows that were lost from the review list are set aside again" with scenarios {
+  with_tool(() => {
+    expect run_command("create old --sample 8") == printed([])
+    write_file("t", fixtures.healthy(8)[0])
+    expect run_command("repair t --backup old").exit_code == 0
+    waiting = run_command("review t")
+    expect run_command("damage t wipe").exit_code == 0
+
+    expect run_command("repair t --backup old").stdout
+      .contains("backup: 0 same, 0 changed, 0 restored, 0 deleted, 8 set aside\n")
+    expect run_command("review t") == waiting
+  })
+}
+
 test "a repair with a backup that's stopped after any page is finished with or without it"
     with scenarios {
   with_backup(() => {
