@@ -119,6 +119,9 @@ pub fn merge(found: Diagnosis, rows: [Row]) -> Merge {
 
   claim every doubt in result.set_aside { rows.has(doubt.version.row) }
 
+  // No row is left out as deleted if it may have been lost from the review list.
+  claim result.deleted == 0 or found.survey.is_whole(:review)
+
   // The totals count every row.
   claim rows.size
     == result.same + result.changed + result.restored.size + result.deleted + result.set_aside.size

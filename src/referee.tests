@@ -47,7 +47,7 @@ fn Evidence.follow(self, file: [List<u8>], tag: u8, number: Int, level: u8?, edi
 fn gather(file: [List<u8>]) -> Evidence {
   is_ruined = List.filled_by(file.size, number => not audit.has_right_checksum(file, number))
   var evidence = Evidence { cells: audit.cells(file), is_ruined }
-  for tag in [u8(1), 2, 3] {
+  for tag in [u8(1), 2, 3, 4] {
     var reach = Reach { is_whole: not is_ruined[0] }
     root: Int = file[0].load_be32(14 + 4 * Int(tag))
     if reach.is_whole and root != 0 { evidence.follow(file, tag, root, none, edit reach) }
@@ -169,7 +169,7 @@ fn Evidence.fate(self, own: Ruling, row: Cell) -> Fate {
   }
 
   has_trace = is_in_review or not entries.is_empty()
-  if not has_trace and is_denied { return :deleted }
+  if not has_trace and is_denied and @trees[3].is_whole { return :deleted }
   if has_trace { :backup } else { :untraced }
 }
 

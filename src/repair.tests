@@ -394,3 +394,20 @@ test "if any one page is wiped, each unchanged row is back, and no deleted or re
   expect latest.all(row => rows.has(row) or not older.has(row))
   expect rows.all(row => latest.any(held => Row { ..held, note: row.note } == row))
 }
+
+// This takes the right answer from how the file was made too.
+test "if nobody deletes a row, a backup leaves none out, however often pages are wiped" (
+  seed: u32,
+) {
+  var rng = random.new(seed), file = fixtures.healthy(30)
+  rows = audit.readable_rows(file)
+  for _ in 0..3 {
+    share = rng.float()
+    for edit block in file[1..] {
+      if rng.chance(share) { block.fill(0) }
+    }
+
+    file = expect_good_merge(file, fixtures.healthy(30))
+    expect audit.readable_rows(file) == rows
+  }
+}
