@@ -105,7 +105,7 @@ A row that can't be read anywhere is lost, unless a backup has it. The report gi
 | same | That very row is kept or is in review | Nothing |
 | changed | Another version of its id is kept | Nothing |
 | restored | Both indexes say yes, or one does and no witness says no. Also, its id has no version in review, and no trace gives it another name or city | It goes in the table |
-| deleted | Its id has no trace, and a witness says no | It's left out |
+| deleted | Its id has no trace, a witness says no, and the review list has no broken link or unreadable page | It's left out |
 | set aside | Otherwise | It goes in review, as `backup` if its id has a trace, and else as `untraced` |
 
 An id's `backup` versions are numbered after its others, and `untraced` ones last.
@@ -123,7 +123,7 @@ The numbers are those of the rules in NOTES.md. The proofs rest on these parts, 
 
 **Choosing between them (3, 9).** Each witness answers as src/evidence.stet says, and a version is chosen to stay exactly when "How it decides" says so. If the best two tie, no row with their id stays. A version that a whole witness denies stays only if the row tree or both indexes say yes. The reason that a row is set aside with is only tested, and so is whether a tie is marked as a `conflict`.
 
-**Using a backup (10).** A backup's row is chosen to be restored exactly when the table of fates says so. That's only if an index says yes, and no version of its id can be read in the file. No row is added that isn't the backup's, and the totals add up to its number of rows. Reading a backup writes nothing, and succeeds only if it's found healthy. Until then no report is printed, and FILE isn't opened to write. It's only tested that the plan is given the rows that were read, and which of the other four fates a row gets.
+**Using a backup (10, 17).** A backup's row is chosen to be restored exactly when the table of fates says so. That's only if an index says yes, and no version of its id can be read in the file. No row is added that isn't the backup's, none is called deleted unless the review list was found whole, and the totals add up to its number of rows. Reading a backup writes nothing, and succeeds only if it's found healthy. Until then no report is printed, and FILE isn't opened to write. It's only tested that the plan is given the rows that were read, and otherwise which of the other four fates a row gets.
 
 **Accepting in one go (3, 13, 14, 16).** `accept-all` puts a row only if it was read from the review list, and a lookup of its id in the table finds nothing. It removes entries from the review list alone. It starts at most one change, and prints its line only after that's written. With an unknown reason, it doesn't open the file to write.
 

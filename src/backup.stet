@@ -92,7 +92,7 @@ fn is_vouched_for(version: Version) -> Bool {
 }
 
 // `kept` and `traces` are what the file has of this version's id.
-fn fate(version: Version, kept: read Row?, traces: [Trace]) -> Fate {
+fn fate(version: Version, kept: read Row?, traces: [Trace], is_review_whole: Bool) -> Fate {
   claim (result == :restored)
     == (has_enough_yeses(version.witnesses)
       and kept is none
@@ -106,7 +106,9 @@ fn fate(version: Version, kept: read Row?, traces: [Trace]) -> Fate {
   }
 
   if not traces.is_empty() { return :set_aside(:backup) }
-  if version.votes(:no) > 0 { :deleted } else { :set_aside(:untraced) }
+
+  // The witnesses say no to a row that was only in review, too.
+  if version.votes(:no) > 0 and is_review_whole { :deleted } else { :set_aside(:untraced) }
 }
 
 // `rows` are the backup's, in the order of their ids.
@@ -139,6 +141,7 @@ pub fn merge(found: Diagnosis, rows: [Row]) -> Merge {
   }
 
   traces = find_traces(found)
+  is_review_whole = found.survey.is_whole(:review)
 
   // Every row is heard as if it were lost. One that isn't is `same`, whatever the witnesses say.
   var merged = Merge {}
@@ -147,9 +150,10 @@ pub fn merge(found: Diagnosis, rows: [Row]) -> Merge {
       if deserves_restoring(found, row) { merged.restored.has(row) }
     }
 
-    decided = fate(version, kept.get(version.row.id), traces.get(version.row.id) else [])
+    id = version.row.id
+    decided = fate(version, kept.get(id), traces.get(id) else [], is_review_whole)
     prove every one: Trace {
-      (traces.get(version.row.id) else []).has(one) == is_trace(found, version.row.id, one)
+      (traces.get(id) else []).has(one) == is_trace(found, id, one)
     }
 
     match decided {

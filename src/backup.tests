@@ -19,7 +19,7 @@ table testimony(letter: u8) -> Testimony {
 // `letters` are what the witnesses say of the backup's row, such as "ny?".
 fn fate_of_ada(letters: Str, kept: Row?, traces: [Trace]) -> Fate {
   witnesses = [testimony(letters[0]), testimony(letters[1]), testimony(letters[2])]
-  fate(Version { row: ada, witnesses }, kept, traces)
+  fate(Version { row: ada, witnesses }, kept, traces, is_review_whole: true)
 }
 
 test fate_of_ada {
