@@ -167,6 +167,19 @@ const expected_plan = """
 
   """
 
+test "a plan says when it can't name every row that's gone" with scenarios {
+  with_tool(() => {
+    write_file("t", fixtures.healthy(1000).join([])[..50_000])
+    for command in ["plan t", "repair t"] {
+      expect run_command(command).stdout.contains(
+        ": only index entries are left\n  other rows may have been lost without a trace\n  rebuild"
+      )
+    }
+
+    expect run_command("list t").stdout.lines().size < 400
+  })
+}
+
 test "a file that isn't a table is never written" with scenarios {
   with_tool(() => {
     write_file("t", "Dear Ada")
