@@ -139,6 +139,12 @@ pub fn ruling(file: [List<u8>]) -> Ruling {
   Ruling { rows: rows.sorted(), review: reasons.keys().sorted(), reasons }
 }
 
+// Whether a row could be gone with nothing to show for it.
+pub fn may_hide_loss(file: [List<u8>]) -> Bool {
+  trees = gather(audit.padded(file)).trees
+  trees[..3].all(witness => not witness.is_whole) or not trees[3].is_whole
+}
+
 pub type Fate = same | changed | restored | deleted | backup | untraced
 
 // Returns the entries for this id that an index stands by, and that no readable row has.

@@ -2,6 +2,7 @@ import random
 import ./audit
 import ./entry { Key, Tree }
 import ./fixtures { Blows }
+import ./referee
 import ./row { Row }
 
 test numbered {
@@ -47,6 +48,84 @@ fn expect_report(file: [page.Block]) {
   change = patch.between(file, plan.blocks)
   expect not change.writes.is_empty()
   expect plan_lines(found, plan, change).last() is some(line) and line.starts_with("  write page")
+}
+
+const warning = "  other rows may have been lost without a trace"
+
+// Returns the ids that are named by the steps which start with these words.
+fn ids_named(lines: [Text], words: Str) -> Set<Int> {
+  var ids = Set<Int>()
+  for line in lines.filter(line => line.starts_with("  {words}")) {
+    list = line.cut_text(" row").1 else panic("such a step names rows")
+    for word in list.trim_prefix("s").words() {
+      (low, high) = word.trim_chars(ascii_set(",:")).cut('-')
+      first = low.to_int() else break
+      for id in first..=((high else low).to_int() else panic("a range has an end")) { ids.add(id) }
+    }
+  }
+
+  ids
+}
+
+fn id_of(line: Str) -> Int {
+  line.cut('\t').0.to_int() else panic("a row starts with its id")
+}
+
+// Returns a healthy file that has been used and repaired, and so may have a review list.
+fn seasoned(blows: Blows, edit rng: random.Rng) -> List<page.Block> {
+  file = fixtures.battered(fixtures.used(fixtures.healthy(), edit rng), blows)
+  repair.plan(file, diagnosis.examine(file), an_old_table(edit rng)).blocks
+}
+
+fn an_old_table(edit rng: random.Rng) -> List<Row>? {
+  if rng.chance(0.5) { diagnosis.examine(fixtures.healthy()).kept } else { none }
+}
+
+// Returns the plan's lines, and what's in the file that it leaves.
+fn planned(file: [page.Block], backup_rows: [Row]?) -> (List<Text>, audit.Contents) {
+  found = diagnosis.examine(file)
+  plan = repair.plan(file, found, backup_rows)
+  (plan_lines(found, plan, patch.between(file, plan.blocks)), audit.contents(plan.blocks))
+}
+
+// This takes the right answer from how the file was made.
+test "if pages are wiped or cut off, the plan names each id that's gone, or warns of others" (
+  blows: Blows,
+  seed: u32,
+) {
+  var rng = random.new(seed)
+  before = seasoned(blows, edit rng)
+  var file = copy before
+  share = rng.float() * rng.float()
+  for edit block in file {
+    if rng.chance(share) { block.fill(0) }
+  }
+
+  if rng.chance(0.3) {
+    file = fixtures.to_blocks(file.join([])[..rng.below(file.size * 512)])
+  }
+
+  if not audit.is_table(file) or audit.is_sound(file) { return }
+  (lines, after) = planned(file, an_old_table(edit rng))
+  if lines.has(warning) { return }
+
+  var named = Set<Int>()
+  for words in ["give up on", "restore", "set aside"] { named.add_all(ids_named(lines, words)) }
+  had = audit.contents(before)
+  expect had.rows.all(line => after.rows.has(line) or named.has(id_of(line)))
+  expect had.review.all(line => after.review.has(line))
+}
+
+test "after any damage, the plan warns of other rows just when the referee does" (
+  first: Blows,
+  second: Blows,
+  seed: u32,
+) {
+  var rng = random.new(seed), file = fixtures.battered(seasoned(first, edit rng), second)
+  if rng.chance(0.5) { file = fixtures.mangled(file, edit rng) }
+  if not audit.is_table(file) or audit.is_sound(file) { return }
+  (lines, _) = planned(file, an_old_table(edit rng))
+  expect lines.count(line => line == warning) == Int(referee.may_hide_loss(file))
 }
 
 // Adds a leaf that nothing links to for every ten of these keys.
