@@ -23,6 +23,7 @@ None.
 15. Bytes added to a table's end never cost a row that its waiting journal would have saved, unless one of the other grounds for refusal applies.
 16. `accept-all` never takes a version that has tied while its rival is still in review. README.md's limits have the one exception, for ties that an earlier release didn't mark.
 17. No row of a backup is left out as deleted unless the review list is whole.
+18. If a healthy file's pages are wiped or cut off, the plan names each id that's gone, or says that others may have been lost.
 
 ## Other rules
 - A file is refused, and never written, if it has neither the header's magic word nor one undamaged page in its right place, unless it's forced and has a readable row. A waiting journal is still finished if its own change left the file that way.

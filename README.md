@@ -98,6 +98,8 @@ Every command reads and checks the whole file, which suits small tables. A milli
 
 A row that can't be read anywhere is lost, unless a backup has it. The report gives what the indexes knew of it, and the repair then erases that, so keep a copy of a file that matters. If an older copy of the row survives, that may be recovered in its place, or set aside if a whole index contradicts it.
 
+A witness or the review list is *whole* if the header can be read, and it has no broken link or unreadable page. If none of the three witnesses is whole, or the review list isn't, the plan says `other rows may have been lost without a trace`. It can't tell whether any were. Nor does a plan without that step show that none were, since old pages can hide a loss: a witness that has gone back to an earlier state may look whole, and know nothing of later rows.
+
 **A backup's row** has no vote on the file's own versions. The three witnesses are asked about it too. A *trace* of its id is an entry with no row, or a version that this repair or an earlier one sets aside. It gets the first fate that fits:
 
 | Fate | When | What's done |
@@ -105,7 +107,7 @@ A row that can't be read anywhere is lost, unless a backup has it. The report gi
 | same | That very row is kept or is in review | Nothing |
 | changed | Another version of its id is kept | Nothing |
 | restored | Both indexes say yes, or one does and no witness says no. Also, its id has no version in review, and no trace gives it another name or city | It goes in the table |
-| deleted | Its id has no trace, a witness says no, and the review list has no broken link or unreadable page | It's left out |
+| deleted | Its id has no trace, a witness says no, and the review list is whole | It's left out |
 | set aside | Otherwise | It goes in review, as `backup` if its id has a trace, and else as `untraced` |
 
 An id's `backup` versions are numbered after its others, and `untraced` ones last.

@@ -221,6 +221,7 @@ const scrap_report = """
   unreadable: the header, so nothing links to the other pages
   plan:
     recover row 15
+    other rows may have been lost without a trace
     rebuild the row tree: 1 entry, in 0 old and 1 new leaves
     rebuild the name index: 1 entry, in 0 old and 1 new leaves
     rebuild the city index: 1 entry, in 0 old and 1 new leaves
@@ -949,6 +950,7 @@ const doubtful_report = """
     set aside as untraced: row 2 "Chen" "Accra" "order 2" (row tree: unsure, name index: unsure, city index: unsure)
     set aside as untraced: row 3 "Dara" "Kyoto" "order 3" (row tree: unsure, name index: unsure, city index: unsure)
     set aside as untraced: row 4 "Emeka" "Perth" "order 4" (row tree: unsure, name index: unsure, city index: unsure)
+    other rows may have been lost without a trace
     leave the row tree empty
     leave the name index empty
     leave the city index empty
@@ -1049,10 +1051,32 @@ fn with_late_tie(scene: fn()) {
   with_tool(() => {
     expect run_command("create old.db --sample 2") == printed([])
     write_file("f.db", tied_scrap())
-    expect run_command("repair f.db --force --backup old.db").exit_code == 0
+    expect run_command("repair f.db --force --backup old.db")
+      == CommandResult { stdout: late_tie_report }
     scene()
   })
 }
+
+const late_tie_report = """
+  unreadable: the header, so nothing links to the other pages
+  conflict: row 4 has 2 versions
+  plan:
+    backup: 0 same, 0 changed, 0 restored, 0 deleted, 2 set aside
+    recover row 15
+    set aside as conflict: row 4 "Ada" "Oslo" "cancelled order 109" (row tree: unsure, name index: unsure, city index: unsure)
+    set aside as conflict: row 4 "Ada" "Oslo" "order 104" (row tree: unsure, name index: unsure, city index: unsure)
+    set aside as untraced: row 1 "Bruno" "Lima" "order 1" (row tree: unsure, name index: unsure, city index: unsure)
+    set aside as untraced: row 2 "Chen" "Accra" "order 2" (row tree: unsure, name index: unsure, city index: unsure)
+    other rows may have been lost without a trace
+    rebuild the row tree: 1 entry, in 0 old and 1 new leaves
+    rebuild the name index: 1 entry, in 0 old and 1 new leaves
+    rebuild the city index: 1 entry, in 0 old and 1 new leaves
+    rebuild the review list: 5 entries, in 0 old and 1 new leaves
+    relink the free list
+    write pages 0-4
+  repaired
+
+  """
 
 test "versions that were in review before they tied become a conflict" with scenarios {
   with_late_tie(() => {
@@ -1066,6 +1090,36 @@ test "versions that were in review before they tied become a conflict" with scen
     ])
   })
 }
+
+test "a repair that has lost the review list warns of it, and calls no row deleted" with scenarios {
+  with_late_tie(() => {
+    expect run_command("damage f.db wipe --seed 2") == printed(["filled page 1 with zeros"])
+    expect run_command("damage f.db wipe --seed 1") == printed(["filled page 4 with zeros"])
+    expect run_command("repair f.db --backup old.db")
+      == CommandResult { stdout: lost_review_report }
+  })
+}
+
+const lost_review_report = """
+  unreadable: page 1
+  unreadable: page 4
+  entry with no row: the name index has "Ada" for row 15
+  entry with no row: the city index has "Oslo" for row 15
+  plan:
+    backup: 0 same, 0 changed, 0 restored, 0 deleted, 2 set aside
+    set aside as untraced: row 1 "Bruno" "Lima" "order 1" (row tree: unsure, name index: no, city index: no)
+    set aside as untraced: row 2 "Chen" "Accra" "order 2" (row tree: unsure, name index: no, city index: no)
+    give up on row 15: only index entries are left
+    other rows may have been lost without a trace
+    leave the row tree empty
+    leave the name index empty
+    leave the city index empty
+    rebuild the review list: 2 entries, in 0 old and 1 new leaves
+    free pages 2-4
+    write pages 0-4
+  repaired
+
+  """
 
 test "accept-all takes the survivor of a conflict only if it's asked for by name" with scenarios {
   with_tool(() => {

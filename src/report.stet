@@ -126,6 +126,12 @@ fn lost_ids(found: Diagnosis, plan: Plan) -> List<Id> {
   ids.keys().sorted()
 }
 
+// A whole witness remembers every id in the table, but only the review list knows its own.
+fn may_hide_loss(layout: Survey) -> Bool {
+  has_witness = layout.is_whole(:rows) or layout.is_whole(:names) or layout.is_whole(:cities)
+  not has_witness or not layout.is_whole(:review)
+}
+
 fn totals_line(merge: Merge) -> Text {
   "backup: {merge.same} same, {merge.changed} changed, {merge.restored.size} restored,"
     + " {merge.deleted} deleted, {merge.set_aside.size} set aside"
@@ -151,6 +157,7 @@ pub fn plan_lines(found: Diagnosis, plan: Plan, change: Patch) -> List<Text> {
     steps.push("give up on {numbered("row", lost)}: only index entries are left")
   }
 
+  if may_hide_loss(found.survey) { steps.push("other rows may have been lost without a trace") }
   for job in plan.rebuilds { steps.push(rebuild_line(job)) }
   if not plan.freed.is_empty() { steps.push("free {numbered("page", plan.freed)}") }
   if not found.survey.is_free_list_whole() { steps.push("relink the free list") }
