@@ -1091,6 +1091,27 @@ test "versions that were in review before they tied become a conflict" with scen
   })
 }
 
+test "the plan doesn't give up on a row that the review list has" with scenarios {
+  with_late_tie(() => {
+    expect run_command("damage f.db wipe --seed 2") == printed(["filled page 1 with zeros"])
+    expect run_command("plan f.db") == CommandResult { exit_code: 1, stdout: still_in_review_plan }
+  })
+}
+
+const still_in_review_plan = """
+  unreadable: page 1
+  entry with no row: the name index has "Ada" for row 15
+  entry with no row: the city index has "Oslo" for row 15
+  plan:
+    only the review list still has row 15
+    leave the row tree empty
+    leave the name index empty
+    leave the city index empty
+    free pages 1-3
+    write pages 0-3
+
+  """
+
 test "a repair that has lost the review list warns of it, and calls no row deleted" with scenarios {
   with_late_tie(() => {
     expect run_command("damage f.db wipe --seed 2") == printed(["filled page 1 with zeros"])
