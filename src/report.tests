@@ -110,7 +110,10 @@ test "if pages are wiped or cut off, the plan names each id that's gone, or warn
   if lines.has(warning) { return }
 
   var named = Set<Int>()
-  for words in ["give up on", "restore", "set aside"] { named.add_all(ids_named(lines, words)) }
+  for words in ["give up on", "only the review list still has", "restore", "set aside"] {
+    named.add_all(ids_named(lines, words))
+  }
+
   had = audit.contents(before)
   expect had.rows.all(line => after.rows.has(line) or named.has(id_of(line)))
   expect had.review.all(line => after.review.has(line))
@@ -126,6 +129,33 @@ test "after any damage, the plan warns of other rows just when the referee does"
   if not audit.is_table(file) or audit.is_sound(file) { return }
   (lines, _) = planned(file, an_old_table(edit rng))
   expect lines.count(line => line == warning) == Int(referee.may_hide_loss(file))
+}
+
+test "the plan gives up on just the listed ids that the repaired file has no version of" (
+  blows: Blows,
+  seed: u32,
+) {
+  // The first repair puts old versions of any rows in review, and the damage may take the new ones.
+  var rng = random.new(seed), file = fixtures.used(fixtures.healthy(), edit rng)
+  for held in page.decode_all(fixtures.healthy()) {
+    if held is :node(page.Node { tree: :rows, level: 0, .. }) and rng.chance(0.5) {
+      file.push(page.encode(file.size, held))
+    }
+  }
+
+  file = fixtures.battered(repair.plan(file, diagnosis.examine(file)).blocks, blows)
+  if audit.is_sound(file) { return }
+  (lines, after) = planned(file, an_old_table(edit rng))
+  var listed = Set<Int>()
+  for one in diagnosis.examine(file).findings {
+    if one is :entry_without_row(_, listing) { listed.add(listing.id) }
+  }
+
+  missing = listed.difference(Set.of(after.rows.map(line => id_of(line))))
+  in_review = Set.of(after.review.map(line => id_of(line)))
+  expect ids_named(lines, "give up on") == missing.difference(in_review)
+  expect ids_named(lines, "only the review list still has")
+    == missing.intersection(in_review).difference(ids_named(lines, "set aside"))
 }
 
 // Adds a leaf that nothing links to for every ten of these keys.
