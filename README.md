@@ -96,7 +96,7 @@ Every command reads and checks the whole file, which suits small tables. A milli
 
 **A row** is looked for in every page, even an orphaned or ruined one, since each has its own checksum. It's found even if damage has moved it across the edge of a page. Three witnesses are asked about each version of it: the row tree and the two indexes. A witness with a broken link or an unreadable page can say yes, but never no. A version stays if it has more yeses than any other, at least one, and no fewer than its noes. If it has as many noes as yeses, the row tree has to say yes. The rest are set aside as `conflict` (a tie), `outvoted` or `unconfirmed`. A version that's in review already keeps its reason, unless it ties, which makes it a `conflict`.
 
-A row that can't be read anywhere is lost, unless a backup has it. The report gives what the indexes knew of it, and the repair then erases that, so keep a copy of a file that matters. If an older copy of the row survives, that may be recovered in its place, or set aside if a whole index contradicts it.
+A row that can't be read anywhere is lost, unless a backup has it. The report gives what the indexes knew of it, and the repair then erases that, so keep a copy of a file that matters. If an older copy of the row survives, that may be recovered in its place, or set aside if a whole index contradicts it. Otherwise the plan says `give up on row 15`, or `only the review list still has row 15` if any version of it is in review.
 
 A witness or the review list is *whole* if the header can be read, and it has no broken link or unreadable page. If none of the three witnesses is whole, or the review list isn't, the plan says `other rows may have been lost without a trace`. It can't tell whether any were. Nor does a plan without that step show that none were, since old pages can hide a loss: a witness that has gone back to an earlier state may look whole, and know nothing of later rows.
 

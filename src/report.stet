@@ -111,7 +111,7 @@ fn rebuild_line(job: Rebuild) -> Text {
   "rebuild {job.tree.title}: {entries}, in {kept} old and {job.runs.size - kept} new leaves"
 }
 
-// Returns the ids that an index remembers, but that no readable row has, and no backup supplies.
+// Returns the ids that an index remembers, but that this repair doesn't keep, restore or set aside.
 fn lost_ids(found: Diagnosis, plan: Plan) -> List<Id> {
   var readable = Set.of(found.kept.map(row => row.id) + found.rulings.map(ruling => ruling.id))
   if plan.merge is some(merge) { readable.extend(merge.added().map(row => row.id)) }
@@ -130,6 +130,25 @@ fn lost_ids(found: Diagnosis, plan: Plan) -> List<Id> {
 fn may_hide_loss(layout: Survey) -> Bool {
   has_witness = layout.is_whole(:rows) or layout.is_whole(:names) or layout.is_whole(:cities)
   not has_witness or not layout.is_whole(:review)
+}
+
+fn loss_lines(found: Diagnosis, plan: Plan) -> List<Text> {
+  in_review = Set.of(found.survey.entries(:review).map(held => entry.id_in(held.key)))
+  lost = lost_ids(found, plan)
+  waiting = lost.filter(id => in_review.has(id))
+  gone = lost.filter(id => not in_review.has(id))
+
+  var lines = List<Text>()
+  if not waiting.is_empty() {
+    lines.push("only the review list still has {numbered("row", waiting)}")
+  }
+
+  if not gone.is_empty() {
+    lines.push("give up on {numbered("row", gone)}: only index entries are left")
+  }
+
+  if may_hide_loss(found.survey) { lines.push("other rows may have been lost without a trace") }
+  lines
 }
 
 fn totals_line(merge: Merge) -> Text {
@@ -152,12 +171,7 @@ pub fn plan_lines(found: Diagnosis, plan: Plan, change: Patch) -> List<Text> {
   for ruling in found.rulings { steps.append(ruling_lines(ruling)) }
   if plan.merge is some(merge) { steps.append(merge_lines(merge)) }
 
-  lost = lost_ids(found, plan)
-  if not lost.is_empty() {
-    steps.push("give up on {numbered("row", lost)}: only index entries are left")
-  }
-
-  if may_hide_loss(found.survey) { steps.push("other rows may have been lost without a trace") }
+  steps.append(loss_lines(found, plan))
   for job in plan.rebuilds { steps.push(rebuild_line(job)) }
   if not plan.freed.is_empty() { steps.push("free {numbered("page", plan.freed)}") }
   if not found.survey.is_free_list_whole() { steps.push("relink the free list") }
