@@ -131,7 +131,7 @@ The numbers are those of the rules in NOTES.md. The proofs rest on these parts, 
 
 Two of its steps are proved, but it's only tested that the command uses them rightly, and so that it obeys your REASON and leaves a tie alone:
 - Given a reason, it puts no row that has another. Given none, it puts no `conflict`.
-- Given an id's versions, it picks one exactly if that alone was asked for, and either it has no rival or none of them is a `conflict`.
+- Given an id's versions, it picks one exactly if that alone was asked for, and either it has no rival or none of them is a `conflict`. A `conflict` is asked for only by name.
 
 It's also only tested that every gap that can be filled is, that the other rows stay in review, and that the two numbers are right.
 
@@ -148,10 +148,12 @@ It's also only tested that every gap that can be filled is, that the other rows 
 
 The last three are about pages in memory, and today's journals. These are only tested: what a disk keeps after a crash, recognizing a torn page, earlier releases' journals, and the other grounds for refusing another file. So is ending with the very same file, when a command is run again or when damage comes or bytes are added while a journal waits.
 
+**Saying what's lost (18).** This is only tested: which ids the plan gives up on or finds only in review, and when it says that others may have been lost.
+
 **Forcing.** A file is diagnosed exactly if it isn't a later version's, and either looks like a table or is forced and has a readable row. Only `repair --force` opens a file to write as forced. Recognizing a table or a later version, that forcing changes nothing else, and when a refusal names `--force` are only tested.
 
 **Refusing a damaged file (6).** A command prints, succeeds, says that a row is missing, or starts a change only after it has found its file healthy. Only `create`, `damage`, `pages`, `check`, `plan` and `repair` are let off. A command that writes finishes any waiting journal first, even on a file that it then refuses. "Healthy" means that the pages agree with each other, so an old copy of a page isn't noticed if it differs only in a note, or in the review list. That no damage makes the tool crash or hang is only tested.
 
 **Checked on every repair, before it writes (2, 4, 11).** Building the new pages isn't proved, so the repaired file is diagnosed again, and has to be healthy. Its table has to hold exactly the rows that were to be kept or restored. The table and the review list together have to hold exactly the rows that were found before, and those that the backup adds.
 
-**How it's tested.** Repairs are tried on the 15 kinds of damage, on lost and torn writes, on wild links, and on bytes that were put in, taken out or overwritten anywhere. An audit and a referee that share no code with the program then say, from the bytes alone, whether the result is sound, which side each row belongs on, and what reason it has in review. Pages that are malformed under a right checksum get just the audit. The referee also works out the fate of each of a backup's rows, and the result has to be that of a repair without the backup, with just those rows added. A repair, a forced one, one with a backup, one that follows new damage, a put and an `accept-all` are tried with a kill, a power cut and a failing disk at each file operation. A repair, with or without a backup, a put and an `accept-all` are also tried beside other commands.
+**How it's tested.** Repairs are tried on the 15 kinds of damage, on lost and torn writes, on wild links, and on bytes that were put in, taken out or overwritten anywhere. An audit and a referee that share no code with the program then say, from the bytes alone, whether the result is sound, which side each row belongs on, and what reason it has in review. Pages that are malformed under a right checksum get just the audit. The referee also works out the fate of each of a backup's rows, and the result has to be that of a repair without the backup, with just those rows added. Where pages are wiped or cut off, the plan has to account for each row that the file had before. A repair, a forced one, one with a backup, one that follows new damage or added bytes, a put and an `accept-all` are tried with a kill, a power cut and a failing disk at each file operation. A repair, with or without a backup, a put and an `accept-all` are also tried beside other commands.
