@@ -1,40 +1,39 @@
 # Notes
 
-## Open questions about the spec
-None.
-
 ## Rules that must always hold
 1. A healthy file is left unchanged, byte for byte, whatever rows a backup has. Checking and planning never change any file, and nor does reading a backup.
 2. A repair never loses a row that can still be read, and never makes one up. Each ends up in the table or in the review list. README.md's limits have the one exception, for crafted rows.
-3. When two of the file's readable rows conflict and the evidence can't settle it, both are kept for review, and neither is passed off as the right one.
+3. When two of the file's readable rows conflict and the evidence can't settle it, both are kept for review. Neither is passed off as the right one, by a repair or, while its rival is still in review, by `accept-all`. README.md's limits have the one exception, for ties that an earlier release didn't mark.
 4. After a repair, every page has exactly one owner or is free, and the indexes match the rows.
-5. Wherever a repair or any other change is interrupted, running it again ends with the same file as if it hadn't been. `damage` is exempt: it's finished from its journal like any change, but running it again does more damage.
+5. Every change, even a repair with a backup or an `accept-all`, is seen whole or not at all. Wherever it's interrupted, running it again ends with the same file as if it hadn't been, and once a repair's journal is saved, that's so with or without `--backup`. If bytes are added to the table's end while the journal waits, or a page that it doesn't write becomes unreadable, `repair` ends with the same file as if the change had finished first. There are three exceptions:
+   - The journal may be refused, on one of the grounds below.
+   - Added bytes that lie in a page that the change writes or cuts off are lost.
+   - `damage` is finished from its journal like any change, but running it again does more damage.
 6. No damage makes the tool crash or hang, and a damaged file never answers a query.
-7. If a page that a waiting journal doesn't write becomes unreadable, and the file still looks like a table, `repair` ends with the same file as if the change had finished before that damage. There are two exceptions:
-   - An earlier release's journal isn't finished after more damage to the pages that it doesn't write, while any of them can still be read. It has one fingerprint for all of those pages, so it can't tell new damage from a restored backup.
-   - A table with no page that the journal recognizes is another's, even with `--force`. That's when pages that the journal doesn't write are damaged, no page at all starts with its old or new checksum, and the file has any whole entry.
-8. A journal is never applied to a file with an undamaged page that its change couldn't have left, even with `--force`.
-9. A version that a whole witness denies stays only if the row tree or both indexes vouch for it.
-10. A repair puts a backup's row in the table only if an index vouches for it, and no version of its id can be read in the file.
-11. A backup only adds: whatever a repair would keep or set aside without it is kept or set aside with it.
-12. Once a repair's journal is saved, and barring new damage, running `repair` again ends with the same file, with or without `--backup`. So a file that's given as its own backup has its journal finished.
-13. `accept-all` never changes or removes a row that's in the table, and adds none that wasn't in review.
-14. `accept-all` is one change: however it's interrupted, readers see all of the rows that it accepts, or none.
-15. Bytes added to a table's end never cost a row that its waiting journal would have saved, unless one of the other grounds for refusal applies.
-16. `accept-all` never takes a version that has tied while its rival is still in review. README.md's limits have the one exception, for ties that an earlier release didn't mark.
-17. No row of a backup is left out as deleted unless the review list is whole.
-18. If a healthy file's pages are wiped or cut off, the plan names each id that's gone, or says that others may have been lost.
+7. A journal is never applied to a file with an undamaged page that its change couldn't have left, even with `--force`.
+8. A version that a whole witness denies stays only if the row tree or both indexes vouch for it.
+9. A backup only adds to what a repair would keep or set aside without it. Its row goes in the table only if an index vouches for it, and no version of its id can be read in the file. Its row is left out as deleted only if the review list is whole.
+10. `accept-all` never changes or removes a row that's in the table, and adds none that wasn't in review.
+11. If a healthy file's pages are wiped or cut off, the plan names each id that's gone, or says that others may have been lost.
+
+## The grounds for refusing a journal
+A waiting journal that's damaged, isn't a plain file, or doesn't fit its file stops every command until someone moves it away. It doesn't fit if:
+- The file has more pages than the change could have left, and doesn't look like a table.
+- The file has an undamaged page that the change couldn't have left, as when a backup has replaced it. A mix of a page's old bytes, its new bytes and zeros counts as one only if it has an entry that's in neither the old page nor the new.
+
+If any page is missing or garbled, it also doesn't fit if:
+- It's from before `--force` was added, the damage is to the pages that it doesn't write, and any of those can still be read. It has one fingerprint for them all, so it can't tell new damage from a restored backup.
+- The file is a later version's.
+- The damage is to the pages that it doesn't write, and the file looks like a table and has a whole entry, but no page starts with its old or new checksum.
+- A page that it writes is garbled, and a whole entry that the change didn't know of has a byte in the pages that it writes.
+- The file doesn't look like a table. This is the only ground that `--force` waives.
 
 ## Other rules
 - A file is refused, and never written, if it has neither the header's magic word nor one undamaged page in its right place, unless it's forced and has a readable row. A waiting journal is still finished if its own change left the file that way.
 - A file whose header is a later version's is always refused. If the file doesn't look like a table, that goes for such a header at any offset.
 - While a journal is waiting, readers see the file as if the change were finished, `check` exits with 1, and the next command that writes finishes it.
-- A journal that's damaged, isn't a plain file, or no longer fits the file, as when a backup has replaced that, stops every command until someone moves it away.
-- If any page is missing or garbled, a journal is refused unless the file looks like a table or is forced, isn't a later version's, and has no whole entry that the change didn't know of with a byte in the pages that it writes.
-- An undamaged page that's a mix of its old bytes, its new bytes and zeros is taken for a backup's if it has an entry that's in neither the old page nor the new.
 - Finishing a journal doesn't bring back pages that were cut off. Those before a page that it writes become zeros, and the rest stay missing.
-- A file with more pages than its journal's change could have left gets the journal refused only if it doesn't look like a table, forced or not, or on the other grounds. That goes for an earlier release's journal too.
-- Finishing a journal keeps those extra pages, for `repair` to mend, so an interrupted `damage truncate` then cuts nothing off. Added bytes that lie in a page that the change writes or cuts off are lost with it, as a torn write's are.
+- Finishing a journal keeps any pages that the file has outgrown its change by, for `repair` to mend, so an interrupted `damage truncate` then cuts nothing off. Added bytes that lie in a page that the change writes or cuts off are lost with it, as a torn write's are.
 - If the change itself adds pages, the extra ones are first saved in its journal, and then count among the pages that it writes.
 - The journal goes beside the file that a symbolic link leads to, and only its owner can read it. A second hard link to the file doesn't find it, nor does a file that's been renamed, and a repair without it can lose rows. A file whose name is too long to take `.journal` is refused.
 - `repair` writes nothing if it can't print its plan. It needs permission to write even a healthy file.
@@ -46,7 +45,7 @@ None.
 - A version that's outvoted is set aside, and never dropped, since a vote can be wrong.
 - The review list is inside the table file, so that one journal covers both a repair and the rows that it sets aside. They stay through later repairs, and don't make a file unhealthy.
 - A backup that `list` would refuse stops `plan` or `repair` before anything else, so a waiting journal stays unfinished. `--force` never applies to the backup.
-- A backup is read once, before the command waits for FILE, and isn't kept locked.
+- A backup is read once, before the command waits for FILE, and isn't kept locked. A file that's given as its own backup still has its journal finished.
 - A backup's rows don't count as the readable row that `--force` needs.
 - If an id has several versions in review, `accept-all` takes one only if REASON singles it out and none of them is a `conflict`. The others stay in review.
 - If old pages of the review list give one row several reasons, a repair lists it once, and as a `conflict` if any of them does.

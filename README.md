@@ -123,11 +123,11 @@ The numbers are those of the rules in NOTES.md. The proofs rest on these parts, 
 
 **Finding the rows (2).** Every entry of a readable leaf is found. So is every whole entry that starts anywhere in an unreadable page, unless it lies inside another whole one. Nothing is found that isn't there, though crafted bytes can read as a row (see Limits). Each of the row tree's rows that's found is chosen either to stay or to be set aside, and no other row is. Leaving out an entry that lies inside another is only tested, as is choosing which readable branches to search too.
 
-**Choosing between them (3, 9).** Each witness answers as src/evidence.stet says, and a version is chosen to stay exactly when "How it decides" says so. If the best two tie, no row with their id stays. A version that a whole witness denies stays only if the row tree or both indexes say yes. The reason that a row is set aside with is only tested, and so is whether a tie is marked as a `conflict`.
+**Choosing between them (3, 8).** Each witness answers as src/evidence.stet says, and a version is chosen to stay exactly when "How it decides" says so. If the best two tie, no row with their id stays. A version that a whole witness denies stays only if the row tree or both indexes say yes. The reason that a row is set aside with is only tested, and so is whether a tie is marked as a `conflict`.
 
-**Using a backup (10, 17).** A backup's row is chosen to be restored exactly when the table of fates says so. That's only if an index says yes, and no version of its id can be read in the file. No row is added that isn't the backup's, none is called deleted unless the review list was found whole, and the totals add up to its number of rows. Reading a backup writes nothing, and succeeds only if it's found healthy. Until then no report is printed, and FILE isn't opened to write. It's only tested that the plan is given the rows that were read, and otherwise which of the other four fates a row gets.
+**Using a backup (9).** A backup's row is chosen to be restored exactly when the table of fates says so. That's only if an index says yes, and no version of its id can be read in the file. No row is added that isn't the backup's, none is called deleted unless the review list was found whole, and the totals add up to its number of rows. Reading a backup writes nothing, and succeeds only if it's found healthy. Until then no report is printed, and FILE isn't opened to write. It's only tested that the plan is given the rows that were read, and otherwise which of the other four fates a row gets.
 
-**Accepting in one go (3, 13, 14, 16).** `accept-all` puts a row only if it was read from the review list, and a lookup of its id in the table finds nothing. It removes entries from the review list alone. It starts at most one change, and prints its line only after that's written. With an unknown reason, it doesn't open the file to write.
+**Accepting in one go (3, 5, 10).** `accept-all` puts a row only if it was read from the review list, and a lookup of its id in the table finds nothing. It removes entries from the review list alone. It starts at most one change, and prints its line only after that's written. With an unknown reason, it doesn't open the file to write.
 
 Two of its steps are proved, but it's only tested that the command uses them rightly, and so that it obeys your REASON and leaves a tie alone:
 - Given a reason, it puts no row that has another. Given none, it puts no `conflict`.
@@ -137,7 +137,7 @@ It's also only tested that every gap that can be filled is, that the other rows 
 
 **Owning pages (4).** A file is called healthy only if all of its pages are readable, each has an owner, and no link that was followed was turned down. A repair's allocator is told which pages stay. It hands out none of those, and no page twice, and lists each of the rest as spare exactly once.
 
-**Being interrupted (5, 7, 8, 12, 15).**
+**Being interrupted (5, 7).**
 - `repair` starts no change but the plan that it made for this file and any backup, checked and printed. It doesn't succeed on a damaged file without writing that. The plan's wording is only tested.
 - No page of an existing file is written until a journal has been saved that records that very change. Exactly its pages are then written, each in its place, and the journal is removed only after they're synced.
 - A change starts only if the file is still in its place, and still holds what the change was made from.
@@ -148,12 +148,12 @@ It's also only tested that every gap that can be filled is, that the other rows 
 
 The last three are about pages in memory, and today's journals. These are only tested: what a disk keeps after a crash, recognizing a torn page, earlier releases' journals, and the other grounds for refusing another file. So is ending with the very same file, when a command is run again or when damage comes or bytes are added while a journal waits.
 
-**Saying what's lost (18).** This is only tested: which ids the plan gives up on or finds only in review, and when it says that others may have been lost.
+**Saying what's lost (11).** This is only tested: which ids the plan gives up on or finds only in review, and when it says that others may have been lost.
 
 **Forcing.** A file is diagnosed exactly if it isn't a later version's, and either looks like a table or is forced and has a readable row. Only `repair --force` opens a file to write as forced. Recognizing a table or a later version, that forcing changes nothing else, and when a refusal names `--force` are only tested.
 
 **Refusing a damaged file (6).** A command prints, succeeds, says that a row is missing, or starts a change only after it has found its file healthy. Only `create`, `damage`, `pages`, `check`, `plan` and `repair` are let off. A command that writes finishes any waiting journal first, even on a file that it then refuses. "Healthy" means that the pages agree with each other, so an old copy of a page isn't noticed if it differs only in a note, or in the review list. That no damage makes the tool crash or hang is only tested.
 
-**Checked on every repair, before it writes (2, 4, 11).** Building the new pages isn't proved, so the repaired file is diagnosed again, and has to be healthy. Its table has to hold exactly the rows that were to be kept or restored. The table and the review list together have to hold exactly the rows that were found before, and those that the backup adds.
+**Checked on every repair, before it writes (2, 4, 9).** Building the new pages isn't proved, so the repaired file is diagnosed again, and has to be healthy. Its table has to hold exactly the rows that were to be kept or restored. The table and the review list together have to hold exactly the rows that were found before, and those that the backup adds.
 
 **How it's tested.** Repairs are tried on the 15 kinds of damage, on lost and torn writes, on wild links, and on bytes that were put in, taken out or overwritten anywhere. An audit and a referee that share no code with the program then say, from the bytes alone, whether the result is sound, which side each row belongs on, and what reason it has in review. Pages that are malformed under a right checksum get just the audit. The referee also works out the fate of each of a backup's rows, and the result has to be that of a repair without the backup, with just those rows added. Where pages are wiped or cut off, the plan has to account for each row that the file had before. A repair, a forced one, one with a backup, one that follows new damage or added bytes, a put and an `accept-all` are tried with a kill, a power cut and a failing disk at each file operation. A repair, with or without a backup, a put and an `accept-all` are also tried beside other commands.
