@@ -109,52 +109,77 @@ pub fn decode(saved: [u8]) -> Journal? {
   bytes.try_decode<Journal>(body)
 }
 
-// Whether an interruption of this change, and any damage since, could have left this file. They
-// couldn't if, say, someone has restored a backup, which finishing the change would then spoil.
-// If it's forced, the file needn't look like a table, unless it has outgrown the change.
+// The grounds for refusing to finish a change on a file. NOTES.md lists them in this order.
+pub type Objection =
+  | longer_non_table    // It has outgrown the change, and doesn't look like a table.
+  | foreign_page        // It has an undamaged page that the change couldn't have left.
+  | unmarked_page       // It has an undamaged page that a journal without marks can't vouch for.
+  | other_version       // It has a later version's header.
+  | unrecognized_table  // It has entries to lose, and no page says that it's this table.
+  | unknown_entry       // Finishing would write over an entry that the change didn't know of.
+  | not_a_table         // It would fit if it were forced.
+
 pub fn Journal.fits(self, file: [Block], is_forced: Bool = false) -> Bool {
-  if @is_outgrown_by(file) and not page.is_table(file) { return false }
-  is_intact = fingerprint(file, @patch) == @untouched
-  if @has_foreign_page(file, is_intact) { return false }
-  is_clean = every at in 0..@patch.writes.size { @is_explained(file, at) }
-  if is_intact and is_clean { return true }
-  (is_forced or page.is_table(file)) and not @is_stranger(file, is_intact, is_clean)
+  @objection_to(file, is_forced) is none
 }
 
+// Returns none if an interruption of this change, and any damage since, could have left this file.
+// They couldn't if, say, someone has restored a backup, which finishing would then spoil.
+pub fn Journal.objection_to(self, file: [Block], is_forced: Bool = false) -> Objection? {
+  if @is_outgrown_by(file) and not page.is_table(file) { return :longer_non_table }
+  if @has_foreign_page(file) { return :foreign_page }
+
+  is_changed_elsewhere = fingerprint(file, @patch) != @untouched
+  has_garbled_write = any at in 0..@patch.writes.size { @is_write_garbled(file, at) }
+  if not is_changed_elsewhere and not has_garbled_write { return none }
+
+  // A power cut can garble the pages that are being written, and a disk any others, so such pages
+  // say nothing about whose file it is. What's left of the file has to.
+  if is_changed_elsewhere and @has_unmarked_page(file) { return :unmarked_page }
+  if page.has_other_version(file) { return :other_version }
+  if is_changed_elsewhere and page.is_table(file) and not @recognizes_a_page(file) {
+    return if cells_in(file).is_empty() { none } else { :unrecognized_table }
+  }
+
+  if has_garbled_write and @has_unknown_entry(file) { return :unknown_entry }
+  if is_forced or page.is_table(file) { none } else { :not_a_table }
+}
+
+fn Journal.written_pages(self) -> List<Size> { @patch.writes.map(write => write.number) }
+
 // Whether the file has an undamaged page that the change couldn't have left.
-fn Journal.has_foreign_page(self, file: [Block], is_intact: Bool) -> Bool {
+fn Journal.has_foreign_page(self, file: [Block]) -> Bool {
   claim result
     == ((any at in 0..@patch.writes.size {
-      is_foreign(@patch.writes[at], @replaced[at], page_at(file, @patch.writes[at].number))
+      is_foreign_to_write(@patch.writes[at], @replaced[at], page_at(file, @patch.writes[at].number))
     })
       or any number in 0..file.size {
-        not is_written(@patch, number) and @is_new_page(number, file[number], is_intact)
+        not is_written(@patch, number) and @is_foreign_to_old_file(number, file[number])
       })
 
   for at, write in @patch.writes {
-    if is_foreign(write, @replaced[at], page_at(file, write.number)) { return true }
+    if is_foreign_to_write(write, @replaced[at], page_at(file, write.number)) { return true }
   }
 
-  written = Set.of(@patch.writes.map(write => write.number))
+  written = Set.of(@written_pages())
   any number, block in file {
-    not written.has(number) and @is_new_page(number, block, is_intact)
+    not written.has(number) and @is_foreign_to_old_file(number, block)
   }
 }
 
-// Whether this is an undamaged page that the old file didn't have in this place. Without marks, the
-// pages that aren't written can only be vouched for all together.
-fn Journal.is_new_page(self, number: Int, block: [u8], is_intact: Bool) -> Bool {
-  is_old = if @marks is some(marks) {
+// Whether this is an undamaged page that the old file is known not to have had in this place.
+fn Journal.is_foreign_to_old_file(self, number: Int, block: [u8]) -> Bool {
+  may_be_old = if @marks is some(marks) {
     marks.get(number) == mark_of(block)
   } else {
-    is_intact and number < @old_page_count
+    number < @old_page_count
   }
 
-  not is_old and page.is_undamaged(number, block)
+  not may_be_old and page.is_undamaged(number, block)
 }
 
 // Whether `held` is an undamaged page that this write couldn't have left.
-fn is_foreign(write: patch.Write, replaced: Block, held: Block) -> Bool {
+fn is_foreign_to_write(write: patch.Write, replaced: Block, held: Block) -> Bool {
   claim if result and is_between(held, replaced, write.block) {
     regains_cell(page.padded(held), page.padded(replaced), write.block)
   }
@@ -171,10 +196,10 @@ fn regains_cell(block: Block, old_block: Block, new_block: Block) -> Bool {
   not cells_in([old_block, new_block]).has_all(cells_in([block]))
 }
 
-// Whether the change alone explains what the file holds in the place of this one of its writes.
-fn Journal.is_explained(self, file: [Block], at: Int) -> Bool {
+// Whether the page that this one of the writes goes to is worse than torn.
+fn Journal.is_write_garbled(self, file: [Block], at: Int) -> Bool {
   write = @patch.writes[at]
-  is_between(page_at(file, write.number), @replaced[at], write.block)
+  not is_between(page_at(file, write.number), @replaced[at], write.block)
 }
 
 fn page_at(file: [Block], number: Int) -> [u8] { file.get(number) else [] }
@@ -186,20 +211,19 @@ fn is_between(block: [u8], old_block: [u8], new_block: [u8]) -> Bool {
   }
 }
 
-// A power cut can garble the pages that are being written, and a disk any others, so they say
-// nothing about whose file it is. But neither makes a later version's header, and a power cut
-// doesn't make a whole entry that was never there.
-fn Journal.is_stranger(self, file: [Block], is_intact: Bool, is_clean: Bool) -> Bool {
-  if page.has_other_version(file) { return true }
+// Whether the journal has no marks, and the file has an undamaged page that isn't to be written.
+// Such a journal can only vouch for those pages all together, by their fingerprint.
+fn Journal.has_unmarked_page(self, file: [Block]) -> Bool {
+  if @marks is not none { return false }
+  written = Set.of(@written_pages())
+  any number, block in file { not written.has(number) and page.is_undamaged(number, block) }
+}
 
-  // It's some table, with entries to lose, and nothing in it says that it's this one.
-  if not is_intact and page.is_table(file) and not @recognizes_a_page(file) {
-    return not cells_in(file).is_empty()
-  }
-
-  if is_clean { return false }
+// Whether the pages to be written hold any of a whole entry that's in neither their old bytes nor
+// their new ones. A power cut doesn't make one.
+fn Journal.has_unknown_entry(self, file: [Block]) -> Bool {
   known = cells_in(@replaced).union(cells_in(@patch.writes.map(write => write.block)))
-  not known.has_all(cells_touching(file, @patch.writes.map(write => write.number)))
+  not known.has_all(cells_touching(file, @written_pages()))
 }
 
 // Whether any page still starts with its old checksum, or with its new one.

@@ -232,6 +232,26 @@ test "a journal doesn't fit a longer file that doesn't look like a table, even i
   expect record.fits(before) and not record.fits(before + ["\n"], is_forced: true)
 }
 
+test "each ground for refusal has its own objection, and forcing waives only the last" {
+  file = fixtures.damaged(:free_loop)
+  earlier = decode(unmarked) else panic("it has to be read")
+  record = Journal(file, earlier.patch)
+  var rng = random.new(1), wiped = copy file, overwritten = copy file
+  wiped[1].fill(0)
+  overwritten[record.patch.writes[0].number] = file[1]
+  (journal, held, objection) = each(
+    (record, fixtures.to_blocks(noise(30 * 512, edit rng)), Objection.longer_non_table),
+    (record, fixtures.healthy(40), Objection.foreign_page),
+    (earlier, wiped, Objection.unmarked_page),
+    (record, fixtures.shifted([fixtures.later_header()], 0, 1), Objection.other_version),
+    (record, fixtures.shifted(fixtures.healthy(40), 20, -7), Objection.unrecognized_table),
+    (record, overwritten, Objection.unknown_entry),
+    (record, fixtures.to_blocks("Dear Ada"), Objection.not_a_table),
+  )
+  expect journal.objection_to(held) == objection
+  expect journal.fits(held, is_forced: true) == (objection == :not_a_table)
+}
+
 test "a journal knows where its file started to grow" {
   expect example().first_added_page() == 3
 

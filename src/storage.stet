@@ -69,8 +69,8 @@ fn read_journal(journal_path: Path, blocks: [Block], is_forced: Bool) -> Journal
 
   saved = io.read(journal_path) catch io.Error { reason: :missing, .. } { return none }
   found = journal.decode(saved) else fail Refusal.damaged_journal("{journal_path}")
-  if found.fits(blocks, is_forced) { return found }
-  if found.fits(blocks, is_forced: true) { fail Refusal.unforced_journal("{journal_path}") }
+  objection = found.objection_to(blocks, is_forced) else return found
+  if objection == :not_a_table { fail Refusal.unforced_journal("{journal_path}") }
   fail Refusal.foreign_journal("{journal_path}")
 }
 

@@ -41,7 +41,7 @@ spec fn is_old_or_damaged(before: [Block], file: [Block], number: Int) -> Bool {
 
 // A journal is never refused on the file that its own change left behind, so long as each page that
 // was being written is between its old and new bytes. Such a page may even be missing or
-// unreadable, unless that makes the file look like a stranger. The one mix that's refused is an
+// unreadable, unless that makes the file look like another. The one mix that's refused is an
 // undamaged page with an entry that neither the old page nor the new one has.
 pub proof fn fits_after_interruption(
   before: [Block],
@@ -69,7 +69,8 @@ pub proof fn fits_after_interruption(
     if record.fits(interrupted, is_forced) returns is_accepted {
       is_accepted
         or ((not (is_forced or page.is_table(interrupted))
-            or record.is_stranger(interrupted, is_intact: true, is_clean: false))
+            or page.has_other_version(interrupted)
+            or record.has_unknown_entry(interrupted))
           and any number in 0..after.size {
             not is_page_between(before, after, interrupted, number)
           })
@@ -81,11 +82,12 @@ pub proof fn fits_after_interruption(
   spec record = Journal(before, patch.between(before, after))
   prove fingerprint(interrupted, record.patch) == record.untouched
   prove every number in 0..interrupted.size {
-    is_written(record.patch, number) or not record.is_new_page(number, interrupted[number], true)
+    is_written(record.patch, number)
+      or not record.is_foreign_to_old_file(number, interrupted[number])
   }
 
   prove every at, write in record.patch.writes {
-    if is_foreign(write, record.replaced[at], page_at(interrupted, write.number)) {
+    if is_foreign_to_write(write, record.replaced[at], page_at(interrupted, write.number)) {
       is_restored(before, after, interrupted, write.number)
     }
   }
@@ -113,8 +115,8 @@ pub proof fn fits_after_more_damage(before: [Block], after: [Block], file: [Bloc
   }
 
   spec record = Journal(before, patch.between(before, after))
-  prove every at in 0..record.patch.writes.size { record.is_explained(file, at) }
-  prove not record.has_foreign_page(file, true) and not record.has_foreign_page(file, false)
+  prove every at in 0..record.patch.writes.size { not record.is_write_garbled(file, at) }
+  prove not record.has_foreign_page(file)
 }
 
 // An undamaged page has to have its old mark, or be between its old and new bytes, forced or not.
@@ -139,8 +141,11 @@ pub proof fn refuses_foreign_page(
   }
 
   claim if Journal(before, patch.between(before, after)) returns record {
-    not record.fits(file, is_forced)
+    if record.fits(file, is_forced) returns is_accepted { not is_accepted }
   }
+
+  spec record = Journal(before, patch.between(before, after))
+  prove if record.has_foreign_page(file) returns is_foreign { is_foreign }
 }
 
 // Whoever finishes a change first cuts the file off at `first_added_page`, which loses nothing.
