@@ -64,33 +64,40 @@ pub fn Journal.first_added_page(self) -> Size? {
   @patch.writes[try @replaced.find_where(block => block.size < page.page_size)].number
 }
 
-// Whether the file has more pages than the change could have left it with.
-pub fn Journal.is_outgrown_by(self, file: [Block]) -> Bool {
+// Whether the file has a tail, which is any pages past those that the change could have left.
+fn Journal.is_outgrown_by(self, file: [Block]) -> Bool {
   file.size > max(@old_page_count, @patch.page_count)
 }
 
-// Returns a journal of the same change, which keeps any pages that the file has outgrown it by. A
-// change that adds pages has to write those too, since finishing it starts by cutting them off.
-pub fn Journal.keeping_tail(take self, file: [Block]) -> Journal {
-  claim if not (old self).is_outgrown_by(file) { result == old self }
+// An interrupted change, as it has to be finished on the file as that is now.
+pub data Unfinished {
+  record: Journal,
+  needs_saving: Bool = false,  // The record has writes that the saved journal lacks.
+}
+
+// Extends the change to keep any tail. One that adds pages has to write the tail too, since
+// finishing it starts by cutting the file off at `first_added_page`.
+pub fn Journal.resume(take self, file: [Block]) -> Unfinished {
+  claim if not (old self).is_outgrown_by(file) { result.record == old self }
+  claim result.needs_saving or result.record.patch.writes == old @patch.writes
   claim every after: [Block] {
     if patch.leads_to(old @patch, file, after) {
-      patch.leads_to(result.patch, file, (old self).with_tail(after, file))
+      patch.leads_to(result.record.patch, file, (old self).with_tail(after, file))
     }
   }
 
-  if not @is_outgrown_by(file) { return self }
+  if not @is_outgrown_by(file) { return Unfinished { record: self } }
   tail_start = replace(edit @patch.page_count, file.size)
-  if @first_added_page() is none { return self }
+  if @first_added_page() is none { return Unfinished { record: self } }
   for number in tail_start..file.size {
     @patch.writes.push(patch.Write { number, block: file[number] })
     @replaced.push([])
   }
 
-  self
+  Unfinished { record: self, needs_saving: true }
 }
 
-// What finishing has to leave: the pages that the change leads to, and any that have outgrown it.
+// What finishing has to leave: the pages that the change leads to, and any tail.
 pub spec fn Journal.with_tail(self, after: [Block], file: [Block]) -> [Block] {
   if @is_outgrown_by(file) and after.size < file.size { after + file[after.size..] } else { after }
 }

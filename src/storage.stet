@@ -4,7 +4,7 @@
 // file as if the change were finished, and the next writer finishes it.
 import io
 import system
-import ./journal { Journal }
+import ./journal { Journal, Unfinished }
 import ./page { Block, page_size }
 import ./patch { Patch }
 
@@ -85,10 +85,16 @@ fn as_on_disk(take blocks: List<Block>) -> List<Block> {
   blocks
 }
 
-// Returns what the file will hold once the change is finished.
-fn finished(take blocks: List<Block>, record: Journal) -> List<Block> {
-  record.patch.apply(edit blocks)
-  as_on_disk(blocks)
+// What a file will hold once any interrupted change has been finished, and that change.
+data Outlook { blocks: List<Block>, unfinished: Unfinished? }
+
+fn look_ahead(take blocks: List<Block>, journal_path: Path, is_forced: Bool) -> Outlook {
+  record = read_journal(journal_path, blocks, is_forced)
+    else return Outlook { blocks, unfinished: none }
+
+  unfinished = record.resume(blocks)
+  unfinished.record.patch.apply(edit blocks)
+  Outlook { blocks: as_on_disk(blocks), unfinished }
 }
 
 pub fn create(path: Path, blocks: [Block]) {
@@ -123,15 +129,8 @@ pub fn read(path: Path, is_forced: Bool = false) -> Snapshot {
 
   file = io.open(path)
   file.lock(shared: true)
-  var blocks = read_blocks(file)
-  unfinished = read_journal(journal_path_for(path), blocks, is_forced)
-  has_unfinished_change = unfinished is not none
-  if take unfinished is some(found) {
-    record = found.keeping_tail(blocks)
-    blocks = finished(blocks, record)
-  }
-
-  Snapshot { blocks, has_unfinished_change }
+  Outlook { blocks, unfinished } = look_ahead(read_blocks(file), journal_path_for(path), is_forced)
+  Snapshot { blocks, has_unfinished_change: unfinished is not none }
 }
 
 // A file ends where its change does, unless it's shorter than that already.
@@ -148,8 +147,8 @@ pub fn open(path: Path, stop_after: Size? = none, is_forced: Bool = false) -> Wr
       found_at == journal_path
         and forced == is_forced
         and read_blocks returned blocks
-        and last Journal.keeping_tail(record, blocks) returned kept
-        and kept.patch == change
+        and last Journal.resume(record, blocks) returned resumed
+        and resumed.record.patch == change
     }
   }
 
@@ -157,9 +156,9 @@ pub fn open(path: Path, stop_after: Size? = none, is_forced: Bool = false) -> Wr
 
   // The file is only cut where the change added pages, or at the size that it ends with.
   claim before io.File.resize(_, size) {
-    any Journal.keeping_tail(_, _) returned record {
-      is_final_size(size, record.patch)
-        or (record.first_added_page() is some(number) and size == number * page_size)
+    any Journal.resume(_, _) returned resumed {
+      is_final_size(size, resumed.record.patch)
+        or (resumed.record.first_added_page() is some(number) and size == number * page_size)
     }
   }
 
@@ -167,8 +166,8 @@ pub fn open(path: Path, stop_after: Size? = none, is_forced: Bool = false) -> Wr
   claim before io.save_private(target, saved) {
     any read_journal(found_at, blocks, _) returned some(record) {
       found_at == target
-        and last Journal.keeping_tail(record, blocks) returned kept
-        and journal.decode(saved) == kept
+        and last Journal.resume(record, blocks) returned resumed
+        and journal.decode(saved) == resumed.record
     }
   }
 
@@ -194,27 +193,20 @@ pub fn open(path: Path, stop_after: Size? = none, is_forced: Bool = false) -> Wr
   file.lock()
   check_in_place(file, path)
   journal_path = journal_path_for(path)
-  var blocks = read_blocks(file)
-  unfinished = read_journal(journal_path, blocks, is_forced)
-  has_resumed = unfinished is not none
-  if take unfinished is some(found) {
-    // Whoever saved the journal may have been killed before its name was durable.
-    io.sync_parent(journal_path)
+  Outlook { blocks, unfinished } = look_ahead(read_blocks(file), journal_path, is_forced)
+  if unfinished is some(change) { finish(file, change, journal_path, stop_after) }
+  Writer { path, file, journal_path, stop_after, blocks, has_resumed: unfinished is not none }
+}
 
-    // If a sync failed, the space that the file had just gained stays lost until it's cut off.
-    // Whatever has been added after that space goes with it, so it's saved in the journal first.
-    has_tail = found.is_outgrown_by(blocks)
-    record = found.keeping_tail(blocks)
-    if record.first_added_page() is some(number) {
-      if has_tail { io.save_private(journal_path, record.encode()) }
-      file.resize(number * page_size)
-    }
+fn finish(file: io.File, change: Unfinished, journal_path: Path, stop_after: Size?) {
+  // Whoever saved the journal may have been killed before its name was durable.
+  io.sync_parent(journal_path)
 
-    carry_out(file, record.patch, journal_path, stop_after)
-    blocks = finished(blocks, record)
-  }
-
-  Writer { path, file, journal_path, stop_after, blocks, has_resumed }
+  // If a sync failed, the space that the file had just gained stays lost until it's cut off.
+  // Any tail goes with that space, so the journal has to have it first.
+  if change.needs_saving { io.save_private(journal_path, change.record.encode()) }
+  if change.record.first_added_page() is some(number) { file.resize(number * page_size) }
+  carry_out(file, change.record.patch, journal_path, stop_after)
 }
 
 pub fn Writer.commit(take self, after: [Block]) {

@@ -148,7 +148,9 @@ pub proof fn refuses_foreign_page(
   prove if record.has_foreign_page(file) returns is_foreign { is_foreign }
 }
 
-// Whoever finishes a change first cuts the file off at `first_added_page`, which loses nothing.
+// Whoever finishes a change first cuts the file off at `first_added_page`. That costs none of the
+// change's own pages, since it writes them again. This doesn't cover a tail, which survives the cut
+// only because `resume` adds it to the writes, and `storage.finish` saves those first.
 pub proof fn added_pages_are_written(before: [Block], after: [Block]) {
   require every number in 0..before.size - 1 { before[number].size == page.page_size }
 
