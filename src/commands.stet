@@ -11,7 +11,7 @@ import ./repair { Plan }
 import ./report
 import ./row { Id, Label, Row }
 import ./sample
-import ./storage
+import ./storage { Snapshot }
 
 pub type Problem =
   | damaged
@@ -105,16 +105,23 @@ pub fn review(path: Path) {
   print_lines(lines)
 }
 
-// Ends a row's review, and puts the version with this number in the table, if one is chosen.
-pub fn settle(path: Path, id: Id, chosen: u32?) {
+// Takes a row's versions off the review list, and returns them.
+fn end_review(edit forest: Forest, id: Id) -> List<Row> {
+  versions = engine.withdraw(edit forest, id)
+  if versions.is_empty() { fail Problem.not_in_review(id) }
+  versions
+}
+
+pub fn accept(path: Path, id: Id, number: u32) {
   change_table(path, (edit forest) => {
-    versions = engine.withdraw(edit forest, id)
-    if versions.is_empty() { fail Problem.not_in_review(id) }
-    if chosen is some(number) {
-      version = versions.get(Int(number) - 1) else fail Problem.no_such_version(id, number)
-      engine.put(edit forest, version)
-    }
+    versions = end_review(edit forest, id)
+    version = versions.get(Int(number) - 1) else fail Problem.no_such_version(id, number)
+    engine.put(edit forest, version)
   })
+}
+
+pub fn discard(path: Path, id: Id) {
+  change_table(path, (edit forest) => { _ = end_review(edit forest, id) })
 }
 
 pub fn accept_all(path: Path, reason: Reason?) {
@@ -160,29 +167,42 @@ fn print_plan(blocks: [Block], found: Diagnosis, plan: Plan) {
   print_lines(report.plan_lines(found, plan, patch.between(blocks, plan.blocks)))
 }
 
-// Returns true if the file is healthy. What's found is what will be left to repair once any
-// interrupted change has been finished.
-pub fn check(
-  path: Path,
-  is_forced: Bool,
-  backup_rows: [Row]? = none,
-  shows_plan: Bool = false,
-) -> Bool {
+fn needs_no_work(snapshot: Snapshot, found: Diagnosis) -> Bool {
+  found.is_healthy() and not snapshot.has_unfinished_change
+}
+
+// What's found is what will be left to repair once any interrupted change has been finished.
+fn print_findings(snapshot: Snapshot, found: Diagnosis) {
+  if snapshot.has_unfinished_change {
+    print_lines(["interrupted: the journal has a change that repair will finish"])
+    if found.is_healthy() { return }
+  }
+
+  print_lines(report.diagnosis_lines(found))
+}
+
+// Returns true if `repair` would have nothing to do.
+pub fn check(path: Path, is_forced: Bool) -> Bool {
   claim never uses files except [storage.read]
 
   snapshot = storage.read(path, is_forced)
   found = diagnose(snapshot.blocks, is_forced)
-  if snapshot.has_unfinished_change {
-    print_lines(["interrupted: the journal has a change that repair will finish"])
-    if found.is_healthy() { return false }
-  }
+  print_findings(snapshot, found)
+  needs_no_work(snapshot, found)
+}
 
-  print_lines(report.diagnosis_lines(found))
-  if shows_plan and not found.is_healthy() {
+// Returns true if `repair` would have nothing to do.
+pub fn show_plan(path: Path, is_forced: Bool, backup_rows: [Row]?) -> Bool {
+  claim never uses files except [storage.read]
+
+  snapshot = storage.read(path, is_forced)
+  found = diagnose(snapshot.blocks, is_forced)
+  print_findings(snapshot, found)
+  if not found.is_healthy() {
     print_plan(snapshot.blocks, found, repair.plan(snapshot.blocks, found, backup_rows))
   }
 
-  found.is_healthy()
+  needs_no_work(snapshot, found)
 }
 
 pub fn apply_repair(path: Path, stop_after: Size?, is_forced: Bool, backup_rows: [Row]?) {

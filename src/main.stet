@@ -168,17 +168,16 @@ fn run(command: Command) -> u8 {
     :check(file, options) => if not commands.check(file.path(), options.force) { return exit_no }
     :plan(file, options) => {
       backup_rows = read_backup(options.backup)
-      is_healthy = commands.check(file.path(), options.force, backup_rows, shows_plan: true)
-      if not is_healthy { return exit_no }
+      if not commands.show_plan(file.path(), options.force, backup_rows) { return exit_no }
     }
     :repair(file, options) => {
       backup_rows = read_backup(options.backup)
       commands.apply_repair(file.path(), options.stop_after, options.force, backup_rows)
     }
     :review(file) => commands.review(file.path())
-    :accept(file, id, version) => commands.settle(file.path(), id, chosen: version)
+    :accept(file, id, version) => commands.accept(file.path(), id, version)
     :accept_all(file, reason) => commands.accept_all(file.path(), parse_reason(reason))
-    :discard(file, id) => commands.settle(file.path(), id, chosen: none)
+    :discard(file, id) => commands.discard(file.path(), id)
   }
 
   0
