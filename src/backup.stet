@@ -128,7 +128,7 @@ pub fn merge(found: Diagnosis, rows: [Row]) -> Merge {
   claim rows.size
     == result.same + result.changed + result.restored.size + result.deleted + result.set_aside.size
 
-  // Most repairs have no backup, and needn't call the witnesses again.
+  // An empty backup needn't call the witnesses again.
   if rows.is_empty() { return Merge {} }
 
   var kept = Map<Id, read Row>()

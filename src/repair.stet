@@ -18,37 +18,49 @@ pub data Plan {
   merge: Merge? = none,   // What becomes of the backup's rows, if there's a backup.
 }
 
-// `found` is the diagnosis of `blocks`.
+// `found` is the diagnosis of `blocks`. `backup_rows` is none if there's no backup.
 pub fn plan(blocks: [Block], found: Diagnosis, backup_rows: [Row]? = none) -> Plan {
   claim if found.is_healthy() { result.blocks == blocks }
-  claim found.is_healthy()
-    or is_faithful(found, result.blocks, backup.merge(found, backup_rows else []))
+  claim found.is_healthy() or is_faithful(found, result.blocks, merge_backup(found, backup_rows))
 
   // Whatever the backup has, the table gets each row that was to be kept, and others only if they
   // were to be restored.
   claim found.is_healthy()
     or if diagnosis.examine(result.blocks) returns after {
       (every row in found.kept { after.kept.has(row) }) and every row in after.kept {
-        found.kept.has(row) or backup.merge(found, backup_rows else []).restored.has(row)
+        found.kept.has(row)
+          or (backup_rows is some(rows) and backup.merge(found, rows).restored.has(row))
       }
     }
 
   if found.is_healthy() { return Plan { blocks } }
-  merge = backup.merge(found, backup_rows else [])
-  var proposed = propose(found, merge)
-  if not is_faithful(found, proposed.blocks, merge) { panic("the repair failed its own check") }
-  if backup_rows is not none { proposed.merge = merge }
+  proposed = propose(found, merge_backup(found, backup_rows))
+  if not is_faithful(found, proposed.blocks, proposed.merge) {
+    panic("the repair failed its own check")
+  }
+
   proposed
+}
+
+fn merge_backup(found: Diagnosis, backup_rows: [Row]?) -> Merge? {
+  backup.merge(found, try backup_rows)
+}
+
+fn restored_rows(merge: Merge?) -> [Row] {
+  if merge is some(merged) { merged.restored } else { [] }
 }
 
 // Whether the repaired file is healthy, and holds exactly the rows that could be read before,
 // and those that the backup adds.
-fn is_faithful(before: Diagnosis, repaired: [Block], merge: Merge = Merge {}) -> Bool {
+fn is_faithful(before: Diagnosis, repaired: [Block], merge: Merge?) -> Bool {
   after = diagnosis.examine(repaired) catch _ { return false }
   var wanted = readable_rows(before)
-  for row in merge.added() { wanted.add(entry.row_key(row)) }
+  if merge is some(merged) {
+    for row in merged.added() { wanted.add(entry.row_key(row)) }
+  }
+
   after.is_healthy()
-    and is_interleaving(after.kept, before.kept, merge.restored)
+    and is_interleaving(after.kept, before.kept, restored_rows(merge))
     and readable_rows(after) == wanted
 }
 
@@ -83,22 +95,25 @@ fn readable_rows(found: Diagnosis) -> Set<Key> {
 
 // What earlier repairs set aside stays, and no row is listed twice. A row keeps its first reason,
 // unless it has tied, now or before.
-fn review_keys(found: Diagnosis, merge: Merge) -> List<Key> {
+fn review_keys(found: Diagnosis, merge: Merge?) -> List<Key> {
   var reasons = Map<Row, Reason>()
   for aside in found.in_review() {
     edit reason = reasons.get_or_insert(aside.row, aside.reason)
     if aside.reason == :conflict { reason = :conflict }
   }
 
-  for doubt in merge.set_aside { _ = reasons.get_or_insert(doubt.version.row, doubt.reason) }
+  if merge is some(merged) {
+    for doubt in merged.set_aside { _ = reasons.get_or_insert(doubt.version.row, doubt.reason) }
+  }
+
   reasons.map((row, reason) => entry.aside_key(Aside { row, reason }))
 }
 
-fn table_keys(found: Diagnosis, merge: Merge, key: fn(Row) -> Key) -> List<Key> {
-  found.kept.map(key) + merge.restored.map(key)
+fn table_keys(found: Diagnosis, merge: Merge?, key: fn(Row) -> Key) -> List<Key> {
+  found.kept.map(key) + restored_rows(merge).map(key)
 }
 
-fn wanted_keys(found: Diagnosis, merge: Merge, tree: Tree) -> List<Key> {
+fn wanted_keys(found: Diagnosis, merge: Merge?, tree: Tree) -> List<Key> {
   var keys = match tree {
     :rows => table_keys(found, merge, row => entry.row_key(row))
     :names => table_keys(found, merge, row => entry.index_key(Index.name, row))
@@ -121,7 +136,7 @@ fn use_last(layout: Survey) -> List<Size> {
   branches.sorted().map(branch => branch.2) + layout.free_list
 }
 
-fn propose(found: Diagnosis, merge: Merge) -> Plan {
+fn propose(found: Diagnosis, take merge: Merge?) -> Plan {
   layout = found.survey
 
   // Every page that stays has to be known before any is handed out.
@@ -153,5 +168,5 @@ fn propose(found: Diagnosis, merge: Merge) -> Plan {
   }
 
   draft.pages[0] = :header(Header { page_count: draft.pages.size, roots, first_free })
-  Plan { blocks: page.encode_all(draft.pages), rebuilds, freed: freed.sorted() }
+  Plan { blocks: page.encode_all(draft.pages), rebuilds, freed: freed.sorted(), merge }
 }

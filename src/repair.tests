@@ -289,16 +289,16 @@ test "a row in the review list is enough for a file to be forced" {
 test "a repair's own check refuses a row that's on the wrong side" {
   file = fixtures.damaged(:conflict)
   var forest = Forest.of_healthy(page.decode_all(repaired(file)))
-  expect is_faithful(diagnosis.examine(file), page.encode_all((copy forest).into_pages()))
+  expect is_faithful(diagnosis.examine(file), page.encode_all((copy forest).into_pages()), none)
   engine.put(edit forest, sample.sample_row(37))
-  expect not is_faithful(diagnosis.examine(file), page.encode_all(forest.into_pages()))
+  expect not is_faithful(diagnosis.examine(file), page.encode_all(forest.into_pages()), none)
 }
 
 test "a repair's own check refuses a file that's damaged or has lost a row" {
   found = diagnosis.examine(fixtures.damaged(:orphan))
-  expect is_faithful(found, fixtures.healthy())
-  expect not is_faithful(found, fixtures.damaged(:orphan))
-  expect not is_faithful(found, fixtures.healthy(59))
+  expect is_faithful(found, fixtures.healthy(), none)
+  expect not is_faithful(found, fixtures.damaged(:orphan), none)
+  expect not is_faithful(found, fixtures.healthy(59), none)
 }
 
 test "a repair's own check refuses a file that lacks a backup's row, or has it on the wrong side" {
@@ -306,7 +306,7 @@ test "a repair's own check refuses a file that lacks a backup's row, or has it o
   row = sample.sample_row(61)
   expect is_faithful(found, fixtures.healthy(61), Merge { restored: [row] })
   expect not is_faithful(found, fixtures.healthy(60), Merge { restored: [row] })
-  expect not is_faithful(found, fixtures.healthy(61))
+  expect not is_faithful(found, fixtures.healthy(61), none)
 
   doubt = backup.Doubt { version: Version { row, witnesses: [:unsure; 3] }, reason: :untraced }
   expect not is_faithful(found, fixtures.healthy(each(60, 61)), Merge { set_aside: [doubt] })
