@@ -8,9 +8,7 @@ import ./evidence
 import ./page { Block }
 import ./row { Id, Label, Row }
 import ./survey { Survey }
-import ./verdict { Testimony, Version }
-
-pub data Doubt { version: Version, reason: Reason }
+import ./verdict { Ruling, Testimony, Version }
 
 // What became of a backup's rows. The lists are in the backup's order.
 pub data Merge {
@@ -18,11 +16,11 @@ pub data Merge {
   changed: Int = 0,
   restored: List<Row> = [],
   deleted: Int = 0,
-  set_aside: List<Doubt> = [],
+  set_aside: List<Ruling> = [],
 }
 
 // Returns the rows that go into the file, for its table or for review.
-pub fn Merge.added(self) -> List<Row> { @restored + @set_aside.map(doubt => doubt.version.row) }
+pub fn Merge.added(self) -> List<Row> { @restored + @set_aside.map(ruling => ruling.version.row) }
 
 type Fate = same | changed | restored | deleted | set_aside(Reason)
 
@@ -119,7 +117,9 @@ pub fn merge(found: Diagnosis, rows: [Row]) -> Merge {
     if deserves_restoring(found, row) { result.restored.has(row) }
   }
 
-  claim every doubt in result.set_aside { rows.has(doubt.version.row) }
+  claim every ruling in result.set_aside {
+    rows.has(ruling.version.row) and ruling.reason is not none
+  }
 
   // No row is left out as deleted if it may have been lost from the review list.
   claim result.deleted == 0 or found.survey.is_whole(:review)
@@ -161,7 +161,7 @@ pub fn merge(found: Diagnosis, rows: [Row]) -> Merge {
       :changed => merged.changed += 1
       :restored => merged.restored.push(version.row)
       :deleted => merged.deleted += 1
-      :set_aside(reason) => merged.set_aside.push(Doubt { version, reason })
+      :set_aside(reason) => merged.set_aside.push(Ruling { version, reason })
     }
   }
 

@@ -55,7 +55,7 @@ test "a lost row is restored, unless an earlier repair set a version of it aside
   rival = Aside { row: Row { ..sample_row(7), note: "paid" }, reason }
   version = Version { row: sample_row(7), witnesses: [:no, :yes, :yes] }
   expect merge_after((edit forest) => forest.insert(:review, entry.aside_key(rival)))
-    == Merge { set_aside: [Doubt { version, reason: :backup }] }
+    == Merge { set_aside: [Ruling { version, reason: :backup }] }
 }
 
 test "old, unlinked entries of whole indexes don't bring a deleted row back" {
@@ -71,5 +71,5 @@ test "old, unlinked entries of whole indexes don't bring a deleted row back" {
 test "with the header lost, no witness can say that a row was deleted" {
   version = Version { row: sample_row(70), witnesses: [:unsure, :unsure, :unsure] }
   expect merge(diagnosis.examine(fixtures.damaged(:header)), [sample_row(7), sample_row(70)])
-    == Merge { same: 1, set_aside: [Doubt { version, reason: :untraced }] }
+    == Merge { same: 1, set_aside: [Ruling { version, reason: :untraced }] }
 }

@@ -7,19 +7,17 @@ import ./finding { Finding }
 import ./page { Block }
 import ./row { Id, Row }
 import ./survey { Survey }
-import ./verdict { Testimony, Verdict, Version }
+import ./verdict { Ruling, Testimony, Version }
 
 // These files aren't diagnosed, since a repair would wipe them.
 pub type Unrecognized = not_a_table | other_version
-
-pub data Ruling { id: Id, versions: List<Version>, verdict: Verdict }
 
 pub type Diagnosis {
   pub readonly survey: Survey,
   pub readonly findings: List<Finding>,
   pub readonly kept: List<Row> = [],  // The rows that belong in the table, in order.
   pub readonly recovered: List<Id> = [],  // Those that weren't in a readable page of the row tree.
-  pub readonly rulings: List<Ruling> = [],  // Each verdict that sets something aside.
+  pub readonly rulings: List<Ruling> = [],  // On each version of the rows with any set aside.
 }
 
 // A row's id and key, and the page that it was read from.
@@ -43,7 +41,7 @@ pub fn Diagnosis.in_review(self) -> List<Aside> {
   }
 
   @survey.entries(:review).map(held => entry.to_aside(held.key))
-    + @rulings.flat_map(ruling => ruling.verdict.set_aside)
+    + @rulings.filter_map(ruling => ruling.aside())
 }
 
 pub spec fn Diagnosis.is_in_review(self, row: Row) -> Bool {
@@ -53,9 +51,7 @@ pub spec fn Diagnosis.is_in_review(self, row: Row) -> Bool {
 }
 
 spec fn is_set_aside(rulings: [Ruling], row: Row) -> Bool {
-  any ruling in rulings {
-    any aside in ruling.verdict.set_aside { aside.row == row }
-  }
+  any ruling in rulings { ruling.reason is not none and ruling.version.row == row }
 }
 
 // Whether this version of a row is on the side that the evidence puts it on.
@@ -79,7 +75,7 @@ spec fn was_read(layout: Survey, row: Row, stays: Bool) -> Bool {
 
 spec fn are_justified(layout: Survey, kept: [Row], rulings: [Ruling]) -> Bool {
   (every row in kept { was_read(layout, row, stays: true) }) and every ruling in rulings {
-    every aside in ruling.verdict.set_aside { was_read(layout, aside.row, stays: false) }
+    ruling.reason is none or was_read(layout, ruling.version.row, stays: false)
   }
 }
 
@@ -277,19 +273,18 @@ fn hear_all(layout: Survey, sightings: [Sighting], edit witnesses: [Witness; 2])
 }
 
 // `sightings` are those of one row.
-fn try_row(layout: Survey, sightings: [Sighting], edit witnesses: [Witness; 2]) -> Ruling {
+fn try_row(layout: Survey, sightings: [Sighting], edit witnesses: [Witness; 2]) -> List<Ruling> {
   proved require are_sworn(layout, witnesses)
     and are_of_one_row(layout, sightings)
     and is_in_order(sightings)
 
   claim are_sworn(layout, witnesses)
-  claim follows_evidence(layout, sightings[0].id, result.verdict)
+  claim follows_evidence(layout, sightings[0].id, result)
 
-  id = sightings[0].id
   versions = hear_all(layout, sightings, edit witnesses)
   proof runs_are_versions(layout, sightings)
-  proof verdict_follows_evidence(layout, id, distinct_keys(sightings), versions)
-  Ruling { id, verdict: verdict.judge(versions), versions }
+  proof verdict_follows_evidence(layout, sightings[0].id, distinct_keys(sightings), versions)
+  verdict.judge(versions)
 }
 
 fn find_rows(layout: Survey) -> List<Sighting> {
@@ -327,26 +322,29 @@ fn Diagnosis.try_rows(edit self, edit witnesses: [Witness; 2]) {
   }
 }
 
-fn Diagnosis.record(edit self, take ruling: Ruling, sightings: [Sighting]) {
+fn Diagnosis.record(edit self, take rulings: List<Ruling>, sightings: [Sighting]) {
   claim identical(@survey, old @survey)
-  claim @kept == if (old ruling).verdict.kept is some(row) { old @kept + [row] } else { old @kept }
+  claim @kept
+    == if verdict.winner(old rulings) is some(kept) { old @kept + [kept.row] } else { old @kept }
   claim @rulings
-    == if (old ruling).verdict.set_aside.is_empty() {
+    == if (old rulings).all(ruling => ruling.reason is none) {
       old @rulings
     } else {
-      old @rulings + [old ruling]
+      old @rulings + old rulings
     }
 
-  (id, versions) = (ruling.id, ruling.versions[..])
-  if versions.size > 1 { @findings.push(:conflict(id, versions.size)) }
+  id = sightings[0].id
+  if rulings.size > 1 { @findings.push(:conflict(id, rulings.size)) }
   for at, index in Index.all {
-    if versions.any(version => version.witnesses[0] == :yes and version.witnesses[at + 1] == :no) {
+    if rulings.any(ruling => {
+      ruling.version.witnesses[0] == :yes and ruling.version.witnesses[at + 1] == :no
+    }) {
       @findings.push(:row_without_entry(index, id))
     }
   }
 
-  if ruling.verdict.kept is some(row) {
-    @kept.push(row)
+  if verdict.winner(rulings) is some(kept) {
+    @kept.push(kept.row)
     is_in_place = sightings.any(seen => {
       @survey.owns(:rows, seen.number) and @survey.salvaged[seen.number].is_empty()
     })
@@ -354,5 +352,5 @@ fn Diagnosis.record(edit self, take ruling: Ruling, sightings: [Sighting]) {
     if not is_in_place { @recovered.push(id) }
   }
 
-  if not ruling.verdict.set_aside.is_empty() { @rulings.push(ruling) }
+  if rulings.any(ruling => ruling.reason is not none) { @rulings.append(rulings) }
 }

@@ -10,9 +10,7 @@ fn examine_edited(change: fn(edit Forest)) -> Diagnosis {
   examine(page.encode_all(forest.into_pages()))
 }
 
-fn Diagnosis.set_aside(self) -> List<Aside> {
-  @rulings.flat_map(ruling => ruling.verdict.set_aside)
-}
+fn Diagnosis.set_aside(self) -> List<Aside> { @rulings.filter_map(ruling => ruling.aside()) }
 
 test "a file is called healthy exactly if the audit finds it sound" (blows: Blows) {
   file = fixtures.battered(fixtures.healthy(), blows)

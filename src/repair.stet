@@ -103,7 +103,9 @@ fn review_keys(found: Diagnosis, merge: Merge?) -> List<Key> {
   }
 
   if merge is some(merged) {
-    for doubt in merged.set_aside { _ = reasons.get_or_insert(doubt.version.row, doubt.reason) }
+    for ruling in merged.set_aside {
+      if ruling.reason is some(reason) { _ = reasons.get_or_insert(ruling.version.row, reason) }
+    }
   }
 
   reasons.map((row, reason) => entry.aside_key(Aside { row, reason }))

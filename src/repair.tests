@@ -8,7 +8,7 @@ import ./fixtures { Blows }
 import ./patch
 import ./referee
 import ./sample
-import ./verdict { Version }
+import ./verdict { Ruling, Version }
 
 fn repaired(file: [Block]) -> List<Block> {
   plan(file, diagnosis.examine(file, is_forced: true)).blocks
@@ -308,8 +308,8 @@ test "a repair's own check refuses a file that lacks a backup's row, or has it o
   expect not is_faithful(found, fixtures.healthy(60), Merge { restored: [row] })
   expect not is_faithful(found, fixtures.healthy(61), none)
 
-  doubt = backup.Doubt { version: Version { row, witnesses: [:unsure; 3] }, reason: :untraced }
-  expect not is_faithful(found, fixtures.healthy(each(60, 61)), Merge { set_aside: [doubt] })
+  ruling = Ruling { version: Version { row, witnesses: [:unsure; 3] }, reason: :untraced }
+  expect not is_faithful(found, fixtures.healthy(each(60, 61)), Merge { set_aside: [ruling] })
 }
 
 // Judges a repair that's given a backup, and returns the file that it leaves.

@@ -1,14 +1,14 @@
 // Puts findings and plans into words.
 import ./backup { Merge }
-import ./diagnosis { Diagnosis, Ruling }
-import ./entry { Reason }
+import ./diagnosis { Diagnosis }
+import ./entry
 import ./finding { Finding, Link, Owner }
 import ./page { Page, page_size }
 import ./patch { Patch }
 import ./repair { Plan, Rebuild }
 import ./row { Id }
 import ./survey { Survey }
-import ./verdict { Version }
+import ./verdict { Ruling }
 
 table title(owner: Owner) -> Str {
   :header     => "the header"
@@ -91,15 +91,10 @@ pub fn diagnosis_lines(found: Diagnosis) -> List<Text> {
   ["healthy: {rows}, {waiting} set aside, {pages}, {found.survey.free_list.size} free"]
 }
 
-fn ruling_lines(ruling: Ruling) -> List<Text> {
-  reasons = Map.of(ruling.verdict.set_aside, aside => (aside.row, aside.reason))
-  ruling.versions.map(version => version_line(version, reasons.get(version.row)))
-}
-
-fn version_line(version: Version, doubt: Reason?) -> Text {
-  row = version.row
-  action = if doubt is some(reason) { "set aside as {reason.name}" } else { "keep" }
-  [tree, names, cities] = version.witnesses
+fn ruling_line(ruling: Ruling) -> Text {
+  row = ruling.version.row
+  action = if ruling.reason is some(reason) { "set aside as {reason.name}" } else { "keep" }
+  [tree, names, cities] = ruling.version.witnesses
   "{action}: row {row.id} \"{row.name}\" \"{row.city}\" \"{row.note}\""
     + " (row tree: {tree.name}, name index: {names.name}, city index: {cities.name})"
 }
@@ -113,7 +108,8 @@ fn rebuild_line(job: Rebuild) -> Text {
 
 // Returns the ids that an index remembers, but that this repair doesn't keep, restore or set aside.
 fn lost_ids(found: Diagnosis, plan: Plan) -> List<Id> {
-  var readable = Set.of(found.kept.map(row => row.id) + found.rulings.map(ruling => ruling.id))
+  var readable =
+    Set.of(found.kept.map(row => row.id) + found.rulings.map(ruling => ruling.version.row.id))
   if plan.merge is some(merge) { readable.extend(merge.added().map(row => row.id)) }
 
   var ids = Set<Id>()
@@ -160,7 +156,7 @@ fn merge_lines(merge: Merge) -> List<Text> {
   var lines = List<Text>()
   ids: List<Int> = merge.restored.map(row => row.id)
   if not ids.is_empty() { lines.push("restore {numbered("row", ids)} from the backup") }
-  for doubt in merge.set_aside { lines.push(version_line(doubt.version, doubt.reason)) }
+  for ruling in merge.set_aside { lines.push(ruling_line(ruling)) }
   lines
 }
 
@@ -168,7 +164,7 @@ pub fn plan_lines(found: Diagnosis, plan: Plan, change: Patch) -> List<Text> {
   var steps = List<Text>()
   if plan.merge is some(merge) { steps.push(totals_line(merge)) }
   if not found.recovered.is_empty() { steps.push("recover {numbered("row", found.recovered)}") }
-  for ruling in found.rulings { steps.append(ruling_lines(ruling)) }
+  for ruling in found.rulings { steps.push(ruling_line(ruling)) }
   if plan.merge is some(merge) { steps.append(merge_lines(merge)) }
 
   steps.append(loss_lines(found, plan))

@@ -8,7 +8,16 @@ pub type Testimony = yes | no | unsure
 // The witnesses are the row tree, the name index and the city index.
 pub data Version { row: Row, witnesses: [Testimony; 3] }
 
-pub data Verdict { kept: Row?, set_aside: List<Aside> }
+// A version, and the reason that it's set aside for, or none if it stays.
+pub data Ruling { version: Version, reason: Reason? }
+
+// Returns what this ruling puts in the review list, if anything.
+pub fn Ruling.aside(self) -> Aside? { Aside { reason: try @reason, row: @version.row } }
+
+// Returns the version that stays, given the rulings on one row.
+pub fn winner(rulings: [Ruling]) -> read Version? {
+  (try rulings.first_where(ruling => ruling.reason is none)).version
+}
 
 pub fn Version.votes(self, answer: Testimony) -> Int {
   claim result
@@ -50,35 +59,26 @@ fn has_equal(versions: [Version], at: Int) -> Bool {
 }
 
 // Weighs the different versions that were found of one row.
-pub fn judge(versions: [Version]) -> Verdict {
-  // A version stays exactly if it has more witnesses than any other, and they outweigh its noes.
-  claim every at in 0..versions.size {
-    if deserves_to_stay(versions, at) { result.kept == versions[at].row }
+pub fn judge(versions: [Version]) -> List<Ruling> {
+  // Each version gets a ruling, and nothing else does. It stays exactly if it has more witnesses
+  // than any other, and they outweigh its noes.
+  claim result.size == versions.size and every at, ruling in result {
+    ruling.version == versions[at] and (ruling.reason is none) == deserves_to_stay(versions, at)
   }
 
-  claim if result.kept is some(kept) {
-    any at in 0..versions.size { deserves_to_stay(versions, at) and versions[at].row == kept }
+  claim every at in 0..versions.size {
+    if deserves_to_stay(versions, at) { winner(result) == versions[at] }
+  }
+
+  claim if winner(result) is some(kept) {
+    any at in 0..versions.size { deserves_to_stay(versions, at) and versions[at] == kept }
   }
 
   // A version that a witness denies stays only if the row tree or both indexes vouch for it.
-  claim if result.kept is some(kept) {
-    any version in versions {
-      version.row == kept and match version.witnesses {
-        [:yes, _, _] | [_, :yes, :yes] => true
-        [tree, names, cities] => tree != :no and names != :no and cities != :no
-      }
-    }
-  }
-
-  // Each of the others is set aside, and nothing else is.
-  claim every at in 0..versions.size {
-    deserves_to_stay(versions, at)
-      or any aside in result.set_aside { aside.row == versions[at].row }
-  }
-
-  claim every aside in result.set_aside {
-    any at in 0..versions.size {
-      not deserves_to_stay(versions, at) and versions[at].row == aside.row
+  claim if winner(result) is some(kept) {
+    match kept.witnesses {
+      [:yes, _, _] | [_, :yes, :yes] => true
+      [tree, names, cities] => tree != :no and names != :no and cities != :no
     }
   }
 
@@ -88,21 +88,15 @@ pub fn judge(versions: [Version]) -> Verdict {
       if every version in versions {
         version.votes(:yes) <= min(versions[first].votes(:yes), versions[second].votes(:yes))
       } {
-        result.kept is none
+        winner(result) is none
       }
     }
   }
 
-  var verdict = Verdict { kept: none, set_aside: [] }
-  leader = versions.find_max_by(version => version.votes(:yes)) else return verdict
+  leader = versions.find_max_by(version => version.votes(:yes)) else return []
   is_tied = has_equal(versions, leader)
-  for at, version in versions {
-    if doubt_about(versions, at, leader, is_tied) is some(reason) {
-      verdict.set_aside.push(Aside { row: version.row, reason })
-    } else {
-      verdict.kept = version.row
-    }
-  }
-
-  verdict
+  List.filled_by(versions.size, at => Ruling {
+    version: versions[at],
+    reason: doubt_about(versions, at, leader, is_tied),
+  })
 }

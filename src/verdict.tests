@@ -5,10 +5,8 @@ fn fates(testimonies: [Str]) -> Text {
     witnesses: [testimony(letters[0]), testimony(letters[1]), testimony(letters[2])],
   })
 
-  verdict = judge(versions)
-  versions
-    .map(version => verdict.set_aside.first_where(aside => aside.row == version.row)?.reason)
-    .map(doubt => if doubt is some(reason) { "{reason.name}" } else { "kept" })
+  judge(versions)
+    .map(ruling => if ruling.reason is some(reason) { "{reason.name}" } else { "kept" })
     .join(" ")
 }
 

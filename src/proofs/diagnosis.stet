@@ -173,16 +173,18 @@ proof fn verdict_follows_evidence(layout: Survey, id: Id, keys: [Key], versions:
   }
 }
 
-spec fn follows_evidence(layout: Survey, id: Id, decided: Verdict) -> Bool {
-  (decided.kept is not some(row) or was_read(layout, row, stays: true))
-    and (every aside in decided.set_aside { was_read(layout, aside.row, stays: false) })
+spec fn follows_evidence(layout: Survey, id: Id, rulings: [Ruling]) -> Bool {
+  (verdict.winner(rulings) is not some(kept) or was_read(layout, kept.row, stays: true))
+    and (every ruling in rulings {
+      ruling.reason is none or was_read(layout, ruling.version.row, stays: false)
+    })
     and every key: Key {
       if entry.read_id(key) == id and evidence.is_readable(layout, :rows, key) {
         entry.read_row(key) is some(row)
           and if evidence.deserves_to_stay(layout, key) {
-            decided.kept == row
+            verdict.winner(rulings) is some(kept) and kept.row == row
           } else {
-            any aside in decided.set_aside { aside.row == row }
+            is_set_aside(rulings, row)
           }
       }
     }
