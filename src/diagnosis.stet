@@ -318,39 +318,34 @@ fn Diagnosis.try_rows(edit self, edit witnesses: [Witness; 2]) {
       }
     }
 
-    @record(try_row(@survey, of_one_id, edit witnesses), of_one_id)
+    rulings = try_row(@survey, of_one_id, edit witnesses)
+    @findings.append(disagreements(of_one_id[0].id, rulings))
+    if verdict.winner(rulings) is some(kept) { @keep(kept.row, of_one_id) }
+    if rulings.any(ruling => ruling.reason is not none) { @rulings.append(rulings) }
   }
 }
 
-fn Diagnosis.record(edit self, take rulings: List<Ruling>, sightings: [Sighting]) {
-  claim identical(@survey, old @survey)
-  claim @kept
-    == if verdict.winner(old rulings) is some(kept) { old @kept + [kept.row] } else { old @kept }
-  claim @rulings
-    == if (old rulings).all(ruling => ruling.reason is none) {
-      old @rulings
-    } else {
-      old @rulings + old rulings
-    }
-
-  id = sightings[0].id
-  if rulings.size > 1 { @findings.push(:conflict(id, rulings.size)) }
-  for at, index in Index.all {
-    if rulings.any(ruling => {
-      ruling.version.witnesses[0] == :yes and ruling.version.witnesses[at + 1] == :no
-    }) {
-      @findings.push(:row_without_entry(index, id))
+// Returns what's wrong with one row, given the rulings on its versions.
+fn disagreements(id: Id, rulings: [Ruling]) -> List<Finding> {
+  var findings = List<Finding>()
+  if rulings.size > 1 { findings.push(:conflict(id, rulings.size)) }
+  for index in Index.all {
+    if rulings.any(ruling => ruling.version.is_missing_from(index)) {
+      findings.push(:row_without_entry(index, id))
     }
   }
 
-  if verdict.winner(rulings) is some(kept) {
-    @kept.push(kept.row)
-    is_in_place = sightings.any(seen => {
-      @survey.owns(:rows, seen.number) and @survey.salvaged[seen.number].is_empty()
-    })
+  findings
+}
 
-    if not is_in_place { @recovered.push(id) }
-  }
+fn Diagnosis.keep(edit self, row: Row, sightings: [Sighting]) {
+  claim identical(@survey, old @survey) and @rulings == old @rulings and @findings == old @findings
+  claim @kept == old @kept + [row]
 
-  if rulings.any(ruling => ruling.reason is not none) { @rulings.append(rulings) }
+  @kept.push(row)
+  is_in_place = sightings.any(seen => {
+    @survey.owns(:rows, seen.number) and @survey.salvaged[seen.number].is_empty()
+  })
+
+  if not is_in_place { @recovered.push(row.id) }
 }

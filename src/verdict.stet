@@ -1,5 +1,5 @@
 // Decides which version of a row stays in the table, if any.
-import ./entry { Aside, Reason }
+import ./entry { Aside, Index, Reason }
 import ./row { Row }
 
 // Whether a witness has this version of a row. One that's damaged can't say no.
@@ -24,6 +24,15 @@ pub fn Version.votes(self, answer: Testimony) -> Int {
     == Int(@witnesses[0] == answer) + Int(@witnesses[1] == answer) + Int(@witnesses[2] == answer)
 
   @witnesses.count(witness => witness == answer)
+}
+
+// Whether the row tree has this version, and the index denies it.
+pub fn Version.is_missing_from(self, index: Index) -> Bool {
+  [tree, names, cities] = @witnesses
+  tree == :yes and match index {
+    :name => names == :no
+    :city => cities == :no
+  }
 }
 
 pub spec fn deserves_to_stay(versions: [Version], at: Int) -> Bool {
