@@ -3,6 +3,7 @@ import ./backup { Merge }
 import ./diagnosis { Diagnosis }
 import ./entry { Aside, Index, Key, Reason, Tree }
 import ./ledger { Ledger }
+import ./loss { Loss }
 import ./page { Block, Header, no_page }
 import ./rebuild { Draft, Run }
 import ./row { Row }
@@ -16,6 +17,7 @@ pub data Plan {
   rebuilds: List<Rebuild> = [],
   freed: List<Int> = [],  // The pages that join the free list.
   merge: Merge? = none,   // What becomes of the backup's rows, if there's a backup.
+  loss: Loss = Loss {},
 }
 
 // `found` is the diagnosis of `blocks`. `backup_rows` is none if there's no backup.
@@ -86,16 +88,13 @@ fn is_interleaving(rows: [Row], first: [Row], second: [Row]) -> Bool {
 fn readable_rows(found: Diagnosis) -> Set<Key> {
   var keys = Set<Key>()
   for held in found.survey.entries(:rows) { keys.add(held.key) }
-  for held in found.survey.entries(:review) {
-    keys.add(entry.row_key(entry.to_aside(held.key).row))
-  }
-
+  for aside in found.earlier_asides() { keys.add(entry.row_key(aside.row)) }
   keys
 }
 
 // What earlier repairs set aside stays, and no row is listed twice. A row keeps its first reason,
 // unless it has tied, now or before.
-fn review_keys(found: Diagnosis, merge: Merge?) -> List<Key> {
+fn review_list(found: Diagnosis, merge: Merge?) -> List<Aside> {
   var reasons = Map<Row, Reason>()
   for aside in found.in_review() {
     edit reason = reasons.get_or_insert(aside.row, aside.reason)
@@ -108,19 +107,19 @@ fn review_keys(found: Diagnosis, merge: Merge?) -> List<Key> {
     }
   }
 
-  reasons.map((row, reason) => entry.aside_key(Aside { row, reason }))
+  reasons.map((row, reason) => Aside { row, reason })
 }
 
 fn table_keys(found: Diagnosis, merge: Merge?, key: fn(Row) -> Key) -> List<Key> {
   found.kept.map(key) + restored_rows(merge).map(key)
 }
 
-fn wanted_keys(found: Diagnosis, merge: Merge?, tree: Tree) -> List<Key> {
+fn wanted_keys(found: Diagnosis, merge: Merge?, review: [Aside], tree: Tree) -> List<Key> {
   var keys = match tree {
     :rows => table_keys(found, merge, row => entry.row_key(row))
     :names => table_keys(found, merge, row => entry.index_key(Index.name, row))
     :cities => table_keys(found, merge, row => entry.index_key(Index.city, row))
-    :review => review_keys(found, merge)
+    :review => review.map(aside => entry.aside_key(aside))
   }
 
   keys.sort()
@@ -140,11 +139,13 @@ fn use_last(layout: Survey) -> List<Size> {
 
 fn propose(found: Diagnosis, take merge: Merge?) -> Plan {
   layout = found.survey
+  review = review_list(found, merge)
+  lost = loss.assess(found, merge, review)
 
   // Every page that stays has to be known before any is handed out.
   var stays = List.filled_by(layout.pages.size, number => number == 0), rebuilds = List<Rebuild>()
   for tree in Tree.all {
-    keys = wanted_keys(found, merge, tree)
+    keys = wanted_keys(found, merge, review, tree)
     if rebuild.is_right(layout, tree, keys) {
       for number in 0..stays.size {
         if layout.owns(tree, number) { stays[number] = true }
@@ -170,5 +171,5 @@ fn propose(found: Diagnosis, take merge: Merge?) -> Plan {
   }
 
   draft.pages[0] = :header(Header { page_count: draft.pages.size, roots, first_free })
-  Plan { blocks: page.encode_all(draft.pages), rebuilds, freed: freed.sorted(), merge }
+  Plan { blocks: page.encode_all(draft.pages), rebuilds, freed: freed.sorted(), merge, loss: lost }
 }

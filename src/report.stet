@@ -1,12 +1,11 @@
 // Puts findings and plans into words.
 import ./backup { Merge }
 import ./diagnosis { Diagnosis }
-import ./entry
 import ./finding { Finding, Link, Owner }
+import ./loss { Loss }
 import ./page { Page, page_size }
 import ./patch { Patch }
 import ./repair { Plan, Rebuild }
-import ./row { Id }
 import ./survey { Survey }
 import ./verdict { Ruling }
 
@@ -106,44 +105,17 @@ fn rebuild_line(job: Rebuild) -> Text {
   "rebuild {job.tree.title}: {entries}, in {kept} old and {job.runs.size - kept} new leaves"
 }
 
-// Returns the ids that an index remembers, but that this repair doesn't keep, restore or set aside.
-fn lost_ids(found: Diagnosis, plan: Plan) -> List<Id> {
-  var readable =
-    Set.of(found.kept.map(row => row.id) + found.rulings.map(ruling => ruling.version.row.id))
-  if plan.merge is some(merge) { readable.extend(merge.added().map(row => row.id)) }
-
-  var ids = Set<Id>()
-  for one in found.findings {
-    if one is :entry_without_row(_, listing) and not readable.has(listing.id) {
-      ids.add(listing.id)
-    }
-  }
-
-  ids.keys().sorted()
-}
-
-// A whole witness remembers every id in the table, but only the review list knows its own.
-fn may_hide_loss(layout: Survey) -> Bool {
-  has_witness = layout.is_whole(:rows) or layout.is_whole(:names) or layout.is_whole(:cities)
-  not has_witness or not layout.is_whole(:review)
-}
-
-fn loss_lines(found: Diagnosis, plan: Plan) -> List<Text> {
-  in_review = Set.of(found.survey.entries(:review).map(held => entry.id_in(held.key)))
-  lost = lost_ids(found, plan)
-  waiting = lost.filter(id => in_review.has(id))
-  gone = lost.filter(id => not in_review.has(id))
-
+fn loss_lines(loss: Loss) -> List<Text> {
   var lines = List<Text>()
-  if not waiting.is_empty() {
-    lines.push("only the review list still has {numbered("row", waiting)}")
+  if not loss.only_in_review.is_empty() {
+    lines.push("only the review list still has {numbered("row", loss.only_in_review)}")
   }
 
-  if not gone.is_empty() {
-    lines.push("give up on {numbered("row", gone)}: only index entries are left")
+  if not loss.gone.is_empty() {
+    lines.push("give up on {numbered("row", loss.gone)}: only index entries are left")
   }
 
-  if may_hide_loss(found.survey) { lines.push("other rows may have been lost without a trace") }
+  if loss.may_be_larger { lines.push("other rows may have been lost without a trace") }
   lines
 }
 
@@ -167,7 +139,7 @@ pub fn plan_lines(found: Diagnosis, plan: Plan, change: Patch) -> List<Text> {
   for ruling in found.rulings { steps.push(ruling_line(ruling)) }
   if plan.merge is some(merge) { steps.append(merge_lines(merge)) }
 
-  steps.append(loss_lines(found, plan))
+  steps.append(loss_lines(plan.loss))
   for job in plan.rebuilds { steps.push(rebuild_line(job)) }
   if not plan.freed.is_empty() { steps.push("free {numbered("page", plan.freed)}") }
   if not found.survey.is_free_list_whole() { steps.push("relink the free list") }
