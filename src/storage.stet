@@ -85,16 +85,16 @@ fn as_on_disk(take blocks: List<Block>) -> List<Block> {
   blocks
 }
 
-// What a file will hold once any interrupted change has been finished, and that change.
-data Outlook { blocks: List<Block>, unfinished: Unfinished? }
+// Returns any interrupted change, ready to be finished on these blocks.
+fn find_unfinished(journal_path: Path, blocks: [Block], is_forced: Bool) -> Unfinished? {
+  (try read_journal(journal_path, blocks, is_forced)).resume(blocks)
+}
 
-fn look_ahead(take blocks: List<Block>, journal_path: Path, is_forced: Bool) -> Outlook {
-  record = read_journal(journal_path, blocks, is_forced)
-    else return Outlook { blocks, unfinished: none }
-
-  unfinished = record.resume(blocks)
-  unfinished.record.patch.apply(edit blocks)
-  Outlook { blocks: as_on_disk(blocks), unfinished }
+// Returns what the file will hold once any interrupted change is finished.
+fn finished(take blocks: List<Block>, unfinished: Unfinished?) -> List<Block> {
+  change = unfinished else return blocks
+  change.record.patch.apply(edit blocks)
+  as_on_disk(blocks)
 }
 
 pub fn create(path: Path, blocks: [Block]) {
@@ -129,8 +129,9 @@ pub fn read(path: Path, is_forced: Bool = false) -> Snapshot {
 
   file = io.open(path)
   file.lock(shared: true)
-  Outlook { blocks, unfinished } = look_ahead(read_blocks(file), journal_path_for(path), is_forced)
-  Snapshot { blocks, has_unfinished_change: unfinished is not none }
+  blocks = read_blocks(file)
+  unfinished = find_unfinished(journal_path_for(path), blocks, is_forced)
+  Snapshot { blocks: finished(blocks, unfinished), has_unfinished_change: unfinished is not none }
 }
 
 // A file ends where its change does, unless it's shorter than that already.
@@ -193,9 +194,11 @@ pub fn open(path: Path, stop_after: Size? = none, is_forced: Bool = false) -> Wr
   file.lock()
   check_in_place(file, path)
   journal_path = journal_path_for(path)
-  Outlook { blocks, unfinished } = look_ahead(read_blocks(file), journal_path, is_forced)
+  blocks = read_blocks(file)
+  unfinished = find_unfinished(journal_path, blocks, is_forced)
   if unfinished is some(change) { finish(file, change, journal_path, stop_after) }
-  Writer { path, file, journal_path, stop_after, blocks, has_resumed: unfinished is not none }
+  has_resumed = unfinished is not none
+  Writer { path, file, journal_path, stop_after, blocks: finished(blocks, unfinished), has_resumed }
 }
 
 fn finish(file: io.File, change: Unfinished, journal_path: Path, stop_after: Size?) {
