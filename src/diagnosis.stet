@@ -34,18 +34,14 @@ pub fn Diagnosis.is_healthy(self) -> Bool { @findings.is_empty() }
 
 pub fn Diagnosis.into_pages(take self) -> List<page.Page> { @survey.into_pages() }
 
-// Returns what earlier repairs have set aside, from every page of the review list that can be read.
-pub fn Diagnosis.earlier_asides(self) -> List<Aside> {
-  @survey.entries(:review).map(held => entry.to_aside(held.key))
-}
-
 // Returns what earlier repairs have set aside, and then what this one does.
 pub fn Diagnosis.in_review(self) -> List<Aside> {
   claim every row: Row {
     @is_in_review(row) == any aside in result { aside.row == row }
   }
 
-  @earlier_asides() + @rulings.filter_map(ruling => ruling.aside())
+  @survey.entries(:review).map(held => entry.to_aside(held.key))
+    + @rulings.filter_map(ruling => ruling.aside())
 }
 
 pub spec fn Diagnosis.is_in_review(self, row: Row) -> Bool {

@@ -61,6 +61,9 @@ pub fn aside_key(aside: Aside) -> Key {
   concat([id_prefix(aside.row.id), [aside.reason.code], aside.row.fields()])
 }
 
+// Turns a key of the review list into its row's key.
+pub fn without_reason(key: [u8]) -> Key { concat([key[..id_size], key[id_size + 1..]]) }
+
 pub fn read_id(bytes: [u8]) -> Id? { Id.of(try Int.of(try bytes.be64(0))) }
 
 pub fn read_row(key: [u8]) -> Row? {

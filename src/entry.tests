@@ -32,3 +32,7 @@ test "no tree accepts a malformed key" {
   expect not tree.accepts([]) and not tree.accepts([255; 12])
   expect not tree.accepts(concat([id_prefix(1), "Ada\tOslo"]))
 }
+
+test "a key of the review list is its row's key, but for the reason" (aside: Aside) {
+  expect without_reason(aside_key(aside)) == row_key(aside.row)
+}

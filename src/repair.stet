@@ -88,7 +88,7 @@ fn is_interleaving(rows: [Row], first: [Row], second: [Row]) -> Bool {
 fn readable_rows(found: Diagnosis) -> Set<Key> {
   var keys = Set<Key>()
   for held in found.survey.entries(:rows) { keys.add(held.key) }
-  for aside in found.earlier_asides() { keys.add(entry.row_key(aside.row)) }
+  for held in found.survey.entries(:review) { keys.add(entry.without_reason(held.key)) }
   keys
 }
 
@@ -107,7 +107,10 @@ fn review_list(found: Diagnosis, merge: Merge?) -> List<Aside> {
     }
   }
 
-  reasons.map((row, reason) => Aside { row, reason })
+  var asides = List<Aside>()
+  asides.reserve(reasons.size)
+  for (row, reason) in take reasons.into_list() { asides.push(Aside { row, reason }) }
+  asides
 }
 
 fn table_keys(found: Diagnosis, merge: Merge?, key: fn(Row) -> Key) -> List<Key> {
