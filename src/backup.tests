@@ -3,22 +3,15 @@ import ./entry { Aside }
 import ./fixtures
 import ./page
 import ./sample { sample_row }
-import ./verdict { Testimony }
 
 const ada = Row { id: 1, name: "Ada", city: "Oslo", note: "old" }
 const newer = Row { ..ada, note: "new" }
 const her_name: Trace = :listed(:name, "Ada")
 const her_city: Trace = :listed(:city, "Oslo")
 
-table testimony(letter: u8) -> Testimony {
-  'y'  => :yes
-  'n'  => :no
-  else => :unsure
-}
-
 // `letters` are what the witnesses say of the backup's row, such as "ny?".
 fn fate_of_ada(letters: Str, kept: Row?, traces: [Trace]) -> Fate {
-  witnesses = [testimony(letters[0]), testimony(letters[1]), testimony(letters[2])]
+  witnesses = fixtures.witnesses(letters)
   fate(Version { row: ada, witnesses }, kept, traces, is_review_whole: true)
 }
 
@@ -46,7 +39,7 @@ fn merge_after(change: fn(edit Forest)) -> Merge {
   var forest = sample.build(60)
   forest.remove(:rows, entry.row_key(sample_row(7)))
   change(edit forest)
-  merge(diagnosis.examine(page.encode_all(forest.into_pages())), [sample_row(7)])
+  merge(diagnosis.examine(fixtures.file_of(forest)), [sample_row(7)])
 }
 
 test "a lost row is restored, unless an earlier repair set a version of it aside" (reason: Reason) {

@@ -7,7 +7,7 @@ import ./sample { sample_row }
 fn examine_edited(change: fn(edit Forest)) -> Diagnosis {
   var forest = sample.build(60)
   change(edit forest)
-  examine(page.encode_all(forest.into_pages()))
+  examine(fixtures.file_of(forest))
 }
 
 fn Diagnosis.set_aside(self) -> List<Aside> { @rulings.filter_map(ruling => ruling.aside()) }

@@ -1,6 +1,6 @@
 import random
 import ./audit
-import ./page
+import ./fixtures
 import ./sample
 
 const labels: List<Label> = ["", "A", "Ab", "é", "Llanfairpwllgwyngyllgogerychwyrndrobwlll"]
@@ -92,5 +92,5 @@ test "accepting all agrees with plain lists of rows" (seed: u32, reason: Reason?
   expect rows(forest) == (before + moved.map(aside => aside.row)).sorted_by(held => held.id)
   expect review_list(forest) == left
   expect accept_all(edit forest, reason) == Tally { accepted: 0, left_in_review: left.size }
-  expect audit.is_sound(page.encode_all(forest.into_pages()))
+  expect audit.is_sound(fixtures.file_of(forest))
 }

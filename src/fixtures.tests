@@ -1,22 +1,55 @@
-// Files that the tests of several modules start from.
+// The files, and the steps on them, that the tests of several modules share.
 import crc
 import random { Rng }
 import ./btree { Forest }
 import ./damage
+import ./diagnosis { Diagnosis }
 import ./engine
 import ./page { Block }
+import ./repair { Plan }
+import ./row { Row }
 import ./sample
+import ./storage
+import ./verdict { Testimony }
 
 pub data Blow { kind: damage.Kind, seed: u16 }
 pub type Blows = List<Blow> where it.size <= 8
 
-pub fn healthy(row_count: u32 = 60) -> List<Block> {
-  page.encode_all(sample.build(row_count).into_pages())
+pub fn forest_of(file: [Block]) -> Forest { Forest.of_healthy(page.decode_all(file)) }
+
+pub fn file_of(take forest: Forest) -> List<Block> { page.encode_all(forest.into_pages()) }
+
+pub fn healthy(row_count: u32 = 60) -> List<Block> { file_of(sample.build(row_count)) }
+
+// Examines a file, and plans its repair.
+pub fn planned(
+  file: [Block],
+  backup_rows: [Row]? = none,
+  is_forced: Bool = false,
+) -> (Diagnosis, Plan) {
+  found = diagnosis.examine(file, is_forced)
+  plan = repair.plan(file, found, backup_rows)
+  (found, plan)
+}
+
+pub fn repaired(file: [Block], backup_rows: [Row]? = none, is_forced: Bool = false) -> List<Block> {
+  planned(file, backup_rows, is_forced).1.blocks
+}
+
+table testimony(letter: u8) -> Testimony {
+  'y'  => :yes
+  'n'  => :no
+  else => :unsure
+}
+
+// `letters` are what the row tree, the name index and the city index say, such as "yn?".
+pub fn witnesses(letters: Str) -> [Testimony; 3] {
+  [testimony(letters[0]), testimony(letters[1]), testimony(letters[2])]
 }
 
 // Returns a sample table after some rows have been added, deleted or changed in one field.
 pub fn used(file: [Block], edit rng: Rng) -> List<Block> {
-  var forest = Forest.of_healthy(page.decode_all(file))
+  var forest = forest_of(file)
   for _ in 0..30 {
     var row = sample.sample_row(rng.below(70))
     match rng.below(3) {
@@ -32,7 +65,7 @@ pub fn used(file: [Block], edit rng: Rng) -> List<Block> {
     }
   }
 
-  page.encode_all(forest.into_pages())
+  file_of(forest)
 }
 
 // The first page of a later version's table.
@@ -56,8 +89,6 @@ pub fn battered(take file: List<Block>, blows: [Blow]) -> List<Block> {
   file
 }
 
-pub fn to_blocks(bytes: [u8]) -> List<Block> { bytes.chunks(512).map(part => copy part) }
-
 pub fn noise(size: Size, edit rng: Rng) -> List<u8> {
   List.filled_by(size, _ => u8(rng.below(256)))
 }
@@ -78,7 +109,7 @@ pub fn ruined(file: [Block], number: Int, edit rng: Rng) -> Block {
 // Puts in zeros at an offset, or takes out bytes there if `count` is negative.
 pub fn shifted(file: [Block], at: Int, count: Int) -> List<Block> {
   bytes = file.join([])
-  to_blocks(concat([
+  storage.to_blocks(concat([
     bytes[..at],
     List.filled(max(count, 0), u8(0)),
     bytes[min(at + max(-count, 0), bytes.size)..],
@@ -102,7 +133,7 @@ pub fn mangled(file: [Block], edit rng: Rng) -> List<Block> {
     }
   }
 
-  to_blocks(bytes)
+  storage.to_blocks(bytes)
 }
 
 // Changes a few bytes near the start of some pages, and gives those pages the right checksums, as

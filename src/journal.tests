@@ -1,9 +1,8 @@
 import random { Rng }
 import ./audit
 import ./damage
-import ./diagnosis
 import ./fixtures { Blows, noise }
-import ./repair
+import ./storage
 
 fn free_pages(links: [Int]) -> List<Block> {
   List.filled_by(links.size, number => page.encode(number, :free(links[number])))
@@ -59,15 +58,15 @@ fn a_repair(blows: Blows, edit rng: Rng) -> (List<Block>, List<Block>) {
   at = [100, battered.size * 256][rng.below(2)]
   shifted = fixtures.shifted(battered, at, rng.below(3))
   before = if audit.is_table(shifted) { shifted } else { battered }
-  (before, repair.plan(before, diagnosis.examine(before)).blocks)
+  (before, fixtures.repaired(before))
 }
 
 // Another table that's damaged, a later version's, or something else altogether.
 fn a_stranger(edit rng: Rng) -> List<Block> {
   match rng.below(3) {
     0 => fixtures.shifted(fixtures.healthy(60), 20, -1 - rng.below(9000))
-    1 => [fixtures.later_header()] + fixtures.to_blocks(noise(rng.below(5000), edit rng))
-    else => fixtures.to_blocks(noise(1 + rng.below(5000), edit rng))
+    1 => [fixtures.later_header()] + storage.to_blocks(noise(rng.below(5000), edit rng))
+    else => storage.to_blocks(noise(1 + rng.below(5000), edit rng))
   }
 }
 
@@ -120,7 +119,7 @@ test "finishing a journal never takes a row from a backup" (seed: u32) {
   backup = fixtures.healthy(20)
   for kind in damage.Kind.all {
     before = fixtures.battered(backup, [fixtures.Blow { kind, seed: u16(rng.below(65536)) }])
-    after = repair.plan(before, diagnosis.examine(before)).blocks
+    after = fixtures.repaired(before)
     if Journal(before, patch.between(before, after)).fits(backup) {
       expect audit.readable_rows(after).has_all(audit.readable_rows(backup))
     }
@@ -150,7 +149,7 @@ test "a journal never fits a file with an undamaged page that its change couldn'
   }
 
   if planted > 0 and rng.chance(0.3) {
-    file = fixtures.to_blocks(file.join([])[..planted * 512 + 99])
+    file = storage.to_blocks(file.join([])[..planted * 512 + 99])
   }
 
   expect not record.fits(file) and not record.fits(file, is_forced: true)
@@ -227,7 +226,7 @@ test "a journal fits a longer table, unless an added page is undamaged" {
 
 test "a journal doesn't fit a longer file that doesn't look like a table, even if it's forced" {
   before = fixtures.shifted(fixtures.healthy(), 0, 512)
-  after = repair.plan(before, diagnosis.examine(before, is_forced: true)).blocks
+  after = fixtures.repaired(before, is_forced: true)
   record = Journal(before, patch.between(before, after))
   expect record.fits(before) and not record.fits(before + ["\n"], is_forced: true)
 }
@@ -240,13 +239,13 @@ test "each ground for refusal has its own objection, and forcing waives only the
   wiped[1].fill(0)
   overwritten[record.patch.writes[0].number] = file[1]
   (journal, held, objection) = each(
-    (record, fixtures.to_blocks(noise(30 * 512, edit rng)), Objection.longer_non_table),
+    (record, storage.to_blocks(noise(30 * 512, edit rng)), Objection.longer_non_table),
     (record, fixtures.healthy(40), Objection.foreign_page),
     (earlier, wiped, Objection.unmarked_page),
     (record, fixtures.shifted([fixtures.later_header()], 0, 1), Objection.other_version),
     (record, fixtures.shifted(fixtures.healthy(40), 20, -7), Objection.unrecognized_table),
     (record, overwritten, Objection.unknown_entry),
-    (record, fixtures.to_blocks("Dear Ada"), Objection.not_a_table),
+    (record, storage.to_blocks("Dear Ada"), Objection.not_a_table),
   )
   expect journal.objection_to(held) == objection
   expect journal.fits(held, is_forced: true) == (objection == :not_a_table)

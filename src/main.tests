@@ -9,7 +9,6 @@ import ./fixtures { Blow, Blows }
 import ./journal { Journal }
 import ./page
 import ./patch { Patch }
-import ./repair
 import ./sample
 
 // The machine starts with a healthy table of 60 rows, named t.
@@ -539,7 +538,7 @@ test "damage beside a waiting journal ends as if it had come after the change" (
   var rng = random.new(seed)
   before = fixtures.battered(fixtures.healthy(20), blows)
   if not audit.is_table(before) or audit.is_sound(before) { return }
-  after = repair.plan(before, diagnosis.examine(before)).blocks
+  after = fixtures.repaired(before)
   written = patch.between(before, after).writes.map(write => write.number)
   with_tool(() => {
     write_file("t", before.join([]))
@@ -608,7 +607,7 @@ test "bytes that are added beside a waiting journal end as if they had come afte
   size = if rng.chance(0.5) { rng.below(battered.size) } else { battered.size }
   before = storage.to_blocks(battered[..size])
   if not audit.is_table(before) or audit.is_sound(before) { return }
-  after = repair.plan(before, diagnosis.examine(before)).blocks
+  after = fixtures.repaired(before)
   writes = patch.between(before, after).writes.size
   with_tool(() => {
     write_file("t", before.join([]))
@@ -690,9 +689,9 @@ test "--force doesn't finish a journal that's refused for another reason" with s
   engine.put(edit other, sample.sample_row(99))
   file = each(
     fixtures.healthy(40),
-    fixtures.shifted(page.encode_all(other.into_pages()), 0, 1),
+    fixtures.shifted(fixtures.file_of(other), 0, 1),
     fixtures.shifted([fixtures.later_header()], 0, 1),
-    fixtures.to_blocks("Dear Ada".repeat(2000)),
+    storage.to_blocks("Dear Ada".repeat(2000)),
   ).join([])
   with_garbled_repair(() => {
     write_file("t", file)

@@ -8,11 +8,11 @@ import ./fixtures { Blows }
 import ./patch
 import ./referee
 import ./sample
+import ./storage
 import ./verdict { Ruling, Version }
 
-fn repaired(file: [Block]) -> List<Block> {
-  plan(file, diagnosis.examine(file, is_forced: true)).blocks
-}
+// Forcing lets in the files whose first bytes have moved, and changes nothing for the rest.
+fn repaired(file: [Block]) -> List<Block> { fixtures.repaired(file, is_forced: true) }
 
 // The rules of a repair, as the audit and the referee see them.
 fn expect_good_repair(file: [Block]) {
@@ -101,7 +101,7 @@ test "whatever was in review before a tie, accept-all takes neither side" (
   var rng = random.new(seed)
   tied = damage.inflict(fixtures.healthy(8), :conflict, seed).blocks
   file = with_old_asides(tied, edit rng)
-  var forest = Forest.of_healthy(page.decode_all(repaired(file)))
+  var forest = fixtures.forest_of(repaired(file))
   _ = engine.accept_all(edit forest, asked_for)
   expect engine.get(forest, 1) is none
   expect engine.review_list(forest).filter(aside => aside.row.id == 1).map(aside => aside.reason)
@@ -148,7 +148,7 @@ fn history(edit rng: random.Rng) -> List<List<Block>> {
       if rng.chance(0.3) { _ = engine.delete(edit forest, rng.below(30)) }
     }
 
-    files.push(page.encode_all((copy forest).into_pages()))
+    files.push(fixtures.file_of(forest))
   }
 
   files
@@ -246,7 +246,7 @@ test "a leaf that's stamped as a branch loses no row" {
 test "a file that ends anywhere is repaired" (size: u16) {
   bytes = fixtures.healthy().join([])
   kept = bytes[..13 + Int(size) % (bytes.size - 13)]  // Any less isn't recognized as a table.
-  expect_good_repair(fixtures.to_blocks(kept))
+  expect_good_repair(storage.to_blocks(kept))
 }
 
 test "rows that have slid across the edges of pages are all found" {
@@ -288,10 +288,10 @@ test "a row in the review list is enough for a file to be forced" {
 
 test "a repair's own check refuses a row that's on the wrong side" {
   file = fixtures.damaged(:conflict)
-  var forest = Forest.of_healthy(page.decode_all(repaired(file)))
-  expect is_faithful(diagnosis.examine(file), page.encode_all((copy forest).into_pages()), none)
+  var forest = fixtures.forest_of(repaired(file))
+  expect is_faithful(diagnosis.examine(file), fixtures.file_of(forest), none)
   engine.put(edit forest, sample.sample_row(37))
-  expect not is_faithful(diagnosis.examine(file), page.encode_all(forest.into_pages()), none)
+  expect not is_faithful(diagnosis.examine(file), fixtures.file_of(forest), none)
 }
 
 test "a repair's own check refuses a file that's damaged or has lost a row" {
@@ -319,7 +319,7 @@ fn expect_good_merge(file: [Block], older: [Block]) -> List<Block> {
     return file
   }
 
-  planned = plan(file, found, engine.rows(Forest.of_healthy(page.decode_all(older))))
+  planned = plan(file, found, engine.rows(fixtures.forest_of(older)))
   if audit.is_sound(file) {
     expect planned.blocks == file
     return file
@@ -336,8 +336,8 @@ fn expect_good_merge(file: [Block], older: [Block]) -> List<Block> {
   expect merge.deleted == fated(fates, :deleted).size
 
   // The file's own versions keep their reasons.
-  own = engine.review_list(Forest.of_healthy(page.decode_all(repaired(file))))
-  for aside in engine.review_list(Forest.of_healthy(page.decode_all(planned.blocks))) {
+  own = engine.review_list(fixtures.forest_of(repaired(file)))
+  for aside in engine.review_list(fixtures.forest_of(planned.blocks)) {
     expect own.has(aside) or fates.get(aside.row.line())?.name == aside.reason.name
   }
 
@@ -390,7 +390,7 @@ test "if any one page is wiped, each unchanged row is back, and no deleted or re
   var rng = random.new(seed), file = fixtures.used(fixtures.healthy(), edit rng)
   (older, latest) = (diagnosis.examine(fixtures.healthy()).kept, diagnosis.examine(file).kept)
   file[rng.below(file.size)].fill(0)
-  rows = diagnosis.examine(plan(file, diagnosis.examine(file), older).blocks).kept
+  rows = diagnosis.examine(fixtures.repaired(file, older)).kept
   expect latest.all(row => rows.has(row) or not older.has(row))
   expect rows.all(row => latest.any(held => Row { ..held, note: row.note } == row))
 }

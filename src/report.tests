@@ -4,6 +4,7 @@ import ./entry { Key, Tree }
 import ./fixtures { Blows }
 import ./referee
 import ./row { Row }
+import ./storage
 
 test numbered {
   "page", [4]                 => "page 4"
@@ -36,7 +37,7 @@ test "any damage can be put into words, and its plan writes something" (blows: B
 }
 
 fn expect_report(file: [page.Block]) {
-  found = diagnosis.examine(file)
+  (found, plan) = fixtures.planned(file)
   for number in 0..file.size {
     expect page_line(found.survey, number).starts_with("{number}\t")
   }
@@ -44,7 +45,6 @@ fn expect_report(file: [page.Block]) {
   expect diagnosis_lines(found)[0].starts_with("healthy") == found.is_healthy()
   if found.is_healthy() { return }
 
-  plan = repair.plan(file, found)
   change = patch.between(file, plan.blocks)
   expect not change.writes.is_empty()
   expect plan_lines(found, plan, change).last() is some(line) and line.starts_with("  write page")
@@ -74,7 +74,7 @@ fn id_of(line: Str) -> Int {
 // Returns a healthy file that has been used and repaired, and so may have a review list.
 fn seasoned(blows: Blows, edit rng: random.Rng) -> List<page.Block> {
   file = fixtures.battered(fixtures.used(fixtures.healthy(), edit rng), blows)
-  repair.plan(file, diagnosis.examine(file), an_old_table(edit rng)).blocks
+  fixtures.repaired(file, an_old_table(edit rng))
 }
 
 fn an_old_table(edit rng: random.Rng) -> List<Row>? {
@@ -83,8 +83,7 @@ fn an_old_table(edit rng: random.Rng) -> List<Row>? {
 
 // Returns the plan's lines, and what's in the file that it leaves.
 fn planned(file: [page.Block], backup_rows: [Row]?) -> (List<Text>, audit.Contents) {
-  found = diagnosis.examine(file)
-  plan = repair.plan(file, found, backup_rows)
+  (found, plan) = fixtures.planned(file, backup_rows)
   (plan_lines(found, plan, patch.between(file, plan.blocks)), audit.contents(plan.blocks))
 }
 
@@ -102,7 +101,7 @@ test "if pages are wiped or cut off, the plan names each id that's gone, or warn
   }
 
   if rng.chance(0.3) {
-    file = fixtures.to_blocks(file.join([])[..rng.below(file.size * 512)])
+    file = storage.to_blocks(file.join([])[..rng.below(file.size * 512)])
   }
 
   if not audit.is_table(file) or audit.is_sound(file) { return }
@@ -143,7 +142,7 @@ test "the plan gives up on just the listed ids that the repaired file has no ver
     }
   }
 
-  file = fixtures.battered(repair.plan(file, diagnosis.examine(file)).blocks, blows)
+  file = fixtures.battered(fixtures.repaired(file), blows)
   if audit.is_sound(file) { return }
   (lines, after) = planned(file, an_old_table(edit rng))
   var listed = Set<Int>()

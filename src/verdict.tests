@@ -1,19 +1,15 @@
+import ./fixtures
+
 // Each argument is a version's testimony, such as "yn?". Returns what becomes of each.
 fn fates(testimonies: [Str]) -> Text {
   versions = testimonies.map(letters => Version {
     row: Row { id: 1, name: "Ada", city: "Oslo", note: letters },
-    witnesses: [testimony(letters[0]), testimony(letters[1]), testimony(letters[2])],
+    witnesses: fixtures.witnesses(letters),
   })
 
   judge(versions)
     .map(ruling => if ruling.reason is some(reason) { "{reason.name}" } else { "kept" })
     .join(" ")
-}
-
-table testimony(letter: u8) -> Testimony {
-  'y'  => :yes
-  'n'  => :no
-  else => :unsure
 }
 
 test fates {
