@@ -1,7 +1,6 @@
 import ./btree { Forest }
 import ./entry { Aside }
 import ./fixtures
-import ./page
 import ./sample { sample_row }
 
 const ada = Row { id: 1, name: "Ada", city: "Oslo", note: "old" }
@@ -52,13 +51,12 @@ test "a lost row is restored, unless an earlier repair set a version of it aside
 }
 
 test "old, unlinked entries of whole indexes don't bring a deleted row back" {
-  var pages = sample.build(60).into_pages()
+  var file = fixtures.healthy()
   for index in Index.all {
-    key = entry.index_key(index, sample_row(70))
-    pages.push(:node(page.Node { tree: index.tree, keys: [key] }))
+    fixtures.add_unlinked_leaf(edit file, index.tree, [entry.index_key(index, sample_row(70))])
   }
 
-  expect merge(diagnosis.examine(page.encode_all(pages)), [sample_row(70)]) == Merge { deleted: 1 }
+  expect merge(diagnosis.examine(file), [sample_row(70)]) == Merge { deleted: 1 }
 }
 
 test "with the header lost, no witness can say that a row was deleted" {

@@ -1,4 +1,3 @@
-import crc
 import random
 import ./audit
 import ./fixtures
@@ -38,7 +37,7 @@ test "any kind of damage can be done to a file with wild numbers under right che
 
   // The header's count or one of its links is at an end of its range.
   file[0].store_be32(14 + 4 * rng.below(6), [0, u32.max_value()][rng.below(2)])
-  file[0].store_be32(0, crc.crc32c(0, file[0][4..]))
+  fixtures.reseal(edit file[0], 0)
   for kind in Kind.all {
     damaged = inflict(file, kind, seed) catch NoTarget(_) { continue }
     expect damaged.blocks.all(block => block.size == page_size)

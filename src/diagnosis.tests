@@ -64,16 +64,13 @@ test "indexes that disagree settle nothing" {
 }
 
 test "deleted rows in an old, unlinked page don't come back" {
-  var pages = sample.build(60).into_pages()
-  pages.push(:node(page.Node { tree: :rows, keys: [entry.row_key(sample_row(70))] }))
+  var file = fixtures.healthy()
+  fixtures.add_unlinked_leaf(edit file, :rows, [entry.row_key(sample_row(70))])
   for index in Index.all {
-    pages.push(:node(page.Node {
-      tree: index.tree,
-      keys: [entry.index_key(index, sample_row(70))],
-    }))
+    fixtures.add_unlinked_leaf(edit file, index.tree, [entry.index_key(index, sample_row(70))])
   }
 
-  found = examine(page.encode_all(pages))
+  found = examine(file)
   expect found.set_aside() == [Aside { row: sample_row(70), reason: :unconfirmed }]
 }
 

@@ -5,6 +5,7 @@ import ./btree { Forest }
 import ./damage
 import ./diagnosis { Diagnosis }
 import ./engine
+import ./entry { Key, Tree }
 import ./page { Block }
 import ./repair { Plan }
 import ./row { Row }
@@ -68,11 +69,32 @@ pub fn used(file: [Block], edit rng: Rng) -> List<Block> {
   file_of(forest)
 }
 
+// Gives a page that has been edited the right checksum for its place.
+pub fn reseal(edit block: Block, number: Int) {
+  block.store_be32(0, crc.crc32c(u32(number), block[4..]))
+}
+
+pub fn leaf(number: Int, tree: Tree, keys: [Key]) -> Block {
+  page.encode(number, :node(page.Node { tree, keys: copy keys }))
+}
+
+// Nothing links to the leaf, and the header doesn't count it.
+pub fn add_unlinked_leaf(edit file: List<Block>, tree: Tree, keys: [Key]) {
+  file.push(leaf(file.size, tree, keys))
+}
+
+// Each page has this chance of being filled with zeros.
+pub fn wipe_share(edit pages: [Block], share: F64, edit rng: Rng) {
+  for edit block in pages {
+    if rng.chance(share) { block.fill(0) }
+  }
+}
+
 // The first page of a later version's table.
 pub fn later_header() -> Block {
   var block = copy healthy(0)[0]
   block[13] = 2
-  block.store_be32(0, crc.crc32c(0, block[4..]))
+  reseal(edit block, 0)
   block
 }
 
@@ -144,7 +166,7 @@ pub fn resealed(take file: List<Block>, edit rng: Rng) -> List<Block> {
     edit block = file[number]
     at = if number == 0 { 14 + rng.below(30) } else { 4 + rng.below([4, 40, 508][rng.below(3)]) }
     block[at] = u8(rng.below([5, 256][rng.below(2)]))
-    block.store_be32(0, crc.crc32c(u32(number), block[4..]))
+    reseal(edit block, number)
   }
 
   file

@@ -7,7 +7,6 @@ import ./audit
 import ./engine
 import ./fixtures { Blow, Blows }
 import ./journal { Journal }
-import ./page
 import ./patch { Patch }
 import ./sample
 
@@ -593,7 +592,7 @@ test "a repair is finished though its file was made longer while its journal wai
 
 // Returns a page's worth of bytes that hold a row which no sample has.
 fn stray_row() -> List<u8> {
-  page.encode(999, :node(page.Node { tree: :rows, keys: [entry.row_key(sample.sample_row(999))] }))
+  fixtures.leaf(999, :rows, [entry.row_key(sample.sample_row(999))])
 }
 
 test "bytes that are added beside a waiting journal end as if they had come after the change" (

@@ -1,3 +1,4 @@
+import ./fixtures
 import ./row { Row }
 
 type Offset = Int where 0 <= it < page_size
@@ -38,7 +39,7 @@ test "an edit that's hidden by a new checksum reads back exactly" (at: Offset, b
   for (number, page) in examples() {
     var block = encode(number, page)
     block[at] = byte
-    block.store_be32(0, checksum(number, block))
+    fixtures.reseal(edit block, number)
     expect encode(number, decode(number, block)) == block
   }
 }
@@ -54,6 +55,6 @@ test "a later version's header isn't taken for damage" {
   expect not is_other_version(block)
   block[13] = 2
   expect not is_other_version(block)
-  block.store_be32(0, checksum(0, block))
+  fixtures.reseal(edit block, 0)
   expect is_other_version(block)
 }

@@ -1,4 +1,3 @@
-import crc
 import random
 import ./audit
 import ./btree { Forest }
@@ -86,7 +85,7 @@ fn with_old_asides(take file: List<Block>, edit rng: random.Rng) -> List<Block> 
   for cell in audit.cells(file).filter(cell => cell.tag == 1) {
     for _ in 0..rng.below(3) {
       key = entry.aside_key(Aside { row: entry.to_row(cell.key), reason: Reason.all[rng.below(5)] })
-      file.push(page.encode(file.size, :node(page.Node { tree: :review, keys: [key] })))
+      fixtures.add_unlinked_leaf(edit file, :review, [key])
     }
   }
 
@@ -238,7 +237,7 @@ test "a leaf that's stamped as a branch loses no row" {
     if held is not :node(page.Node { level: 0, .. }) { continue }
     var damaged = copy file
     damaged[number][6] = 1
-    damaged[number].store_be32(0, crc.crc32c(u32(number), damaged[number][4..]))
+    fixtures.reseal(edit damaged[number], number)
     expect audit.contents(repaired(damaged)) == audit.contents(file)
   }
 }
@@ -282,7 +281,7 @@ test "a file whose first bytes have moved is repaired if it's forced" (blows: Bl
 
 test "a row in the review list is enough for a file to be forced" {
   aside = Aside { row: sample.sample_row(1), reason: :conflict }
-  leaf = page.encode(1, :node(page.Node { tree: :review, keys: [entry.aside_key(aside)] }))
+  leaf = fixtures.leaf(1, :review, [entry.aside_key(aside)])
   expect audit.contents(repaired([leaf])).review == [aside.row.line()]
 }
 
@@ -368,10 +367,7 @@ test "a backup fills in for any share of wiped pages" (seed: u32) {
   var rng = random.new(seed), file = fixtures.used(fixtures.healthy(), edit rng)
   for _ in 0..2 {
     share = rng.float() / 2.0
-    for edit block in file {
-      if rng.chance(share) { block.fill(0) }
-    }
-
+    fixtures.wipe_share(edit file, share, edit rng)
     file = expect_good_merge(file, fixtures.healthy())
   }
 }
@@ -403,10 +399,7 @@ test "if nobody deletes a row, a backup leaves none out, however often pages are
   rows = audit.readable_rows(file)
   for _ in 0..3 {
     share = rng.float()
-    for edit block in file[1..] {
-      if rng.chance(share) { block.fill(0) }
-    }
-
+    fixtures.wipe_share(edit file[1..], share, edit rng)
     file = expect_good_merge(file, fixtures.healthy(30))
     expect audit.readable_rows(file) == rows
   }

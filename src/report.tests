@@ -96,10 +96,7 @@ test "if pages are wiped or cut off, the plan names each id that's gone, or warn
   before = seasoned(blows, edit rng)
   var file = copy before
   share = rng.float() * rng.float()
-  for edit block in file {
-    if rng.chance(share) { block.fill(0) }
-  }
-
+  fixtures.wipe_share(edit file, share, edit rng)
   if rng.chance(0.3) {
     file = storage.to_blocks(file.join([])[..rng.below(file.size * 512)])
   }
@@ -137,8 +134,8 @@ test "the plan gives up on just the listed ids that the repaired file has no ver
   // The first repair puts old versions of any rows in review, and the damage may take the new ones.
   var rng = random.new(seed), file = fixtures.used(fixtures.healthy(), edit rng)
   for held in page.decode_all(fixtures.healthy()) {
-    if held is :node(page.Node { tree: :rows, level: 0, .. }) and rng.chance(0.5) {
-      file.push(page.encode(file.size, held))
+    if held is :node(page.Node { tree: :rows, level: 0, keys, .. }) and rng.chance(0.5) {
+      fixtures.add_unlinked_leaf(edit file, :rows, keys)
     }
   }
 
@@ -160,10 +157,7 @@ test "the plan gives up on just the listed ids that the repaired file has no ver
 // Adds a leaf that nothing links to for every ten of these keys.
 fn with_orphans(tree: Tree, keys: [Key]) -> List<page.Block> {
   var file = fixtures.healthy()
-  for part in keys.chunks(10) {
-    file.push(page.encode(file.size, :node(page.Node { tree, keys: copy part })))
-  }
-
+  for part in keys.chunks(10) { fixtures.add_unlinked_leaf(edit file, tree, part) }
   file
 }
 
