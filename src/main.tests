@@ -9,6 +9,7 @@ import ./fixtures { Blow, Blows }
 import ./journal { Journal }
 import ./patch { Patch }
 import ./sample
+import ./scraps
 
 // The machine starts with a healthy table of 60 rows, named t.
 fn with_tool(scene: fn()) {
@@ -201,15 +202,9 @@ test "--force repairs a table whose first bytes have moved" with scenarios {
   })
 }
 
-// It has a stray byte, row 15, and that row's entry in the name index.
-fn scrap() -> List<u8> {
-  id: List<u8> = [0, 0, 0, 0, 0, 0, 0, 15]
-  concat(["x", [1, 24], id, "Ada\tOslo\torder 6", [0, 16], "ZY", [2, 12], "Ada", [0], id, "O>hk"])
-}
-
 test "--force recovers a row from a scrap of a table" with scenarios {
   with_tool(() => {
-    write_file("f.db", scrap())
+    write_file("f.db", scraps.row_and_entry())
     expect run_command("repair f.db --force") == CommandResult { stdout: scrap_report }
     expect run_command("list f.db") == printed(["15\tAda\tOslo\torder 6"])
   })
@@ -232,7 +227,7 @@ const scrap_report = """
 
 test "the commands that take --force name it, if the file has a row" with scenarios {
   with_tool(() => {
-    write_file("t", scrap())
+    write_file("t", scraps.row_and_entry())
     for command in ["check t", "plan t", "repair t"] {
       expect run_command(command) == refused(
         2,
@@ -244,13 +239,13 @@ test "the commands that take --force name it, if the file has a row" with scenar
       expect run_command(command) == refused(2, "this isn't a table file")
     }
 
-    expect read_file_bytes("t") == scrap()
+    expect read_file_bytes("t") == scraps.row_and_entry()
   })
 }
 
 test "--force doesn't write a file that has no row" with scenarios {
   letter = copy "Dear Ada,\nyour order 6 is on its way to Oslo.\n".bytes
-  file = each(letter, List<u8>(), copy scrap()[31..])
+  file = each(letter, List<u8>(), scraps.entry_alone())
   with_tool(() => {
     write_file("t", file)
     for command in ["check t", "plan t", "repair t"] {
@@ -840,7 +835,7 @@ const backup_plan = """
 test "a backup that list would refuse stops the command before anything else" with scenarios {
   with_backup(() => {
     write_file("letter.txt", "Dear Ada,\nyour order 7 is on its way to Accra.\n")
-    write_file("scrap", scrap())
+    write_file("scrap", scraps.row_and_entry())
     write_file("later", fixtures.later_header())
     write_file("old.db.journal", "junk")
     write_file("waiting", fixtures.damaged(:wipe).join([]))
@@ -913,7 +908,7 @@ test "a backup that adds nothing changes only the plan's first step" with scenar
 
 test "--backup works with --force, and its rows are reviewed like any others" with scenarios {
   with_tool(() => {
-    write_file("f.db", scrap())
+    write_file("f.db", scraps.row_and_entry())
     _ = run_command("create old --sample 2")
     expect run_command("repair f.db --force --backup old --stop-after 1").stdout.contains(
       "plan:\n  backup: 0 same, 0 changed, 0 restored, 0 deleted, 2 set aside\n  recover row 15\n"
@@ -988,7 +983,7 @@ test "a repair with a backup can run beside a command on either file" with scena
 // f.db has only row 2. In review are row 15, as unconfirmed, and rows 1 to 4, as untraced.
 fn with_rows_in_review(scene: fn()) {
   with_tool(() => {
-    write_file("f.db", scrap()[..31])
+    write_file("f.db", scraps.row_alone())
     expect run_command("create old.db --sample 4") == printed([])
     expect run_command("repair f.db --force --backup old.db")
       == CommandResult { stdout: doubtful_report }
@@ -1085,28 +1080,11 @@ test "accept-all settles no conflict of which one side was in review already" wi
   })
 }
 
-// It has two versions of row 4 and one of row 15, each both as a row and in review, where they're
-// backup, untraced and outvoted. The name index vouches for row 15.
-fn tied_scrap() -> List<u8> {
-  four: List<u8> = [0, 0, 0, 0, 0, 0, 0, 4]
-  fifteen: List<u8> = [0, 0, 0, 0, 0, 0, 0, 15]
-  concat([
-    "x",
-    concat([[1, 36], four, "Ada\tOslo\tcancelled order 109", "irl4"]),
-    concat([[4, 37], four, [4], "Ada\tOslo\tcancelled order 109", "  Uw"]),
-    concat([[1, 26], four, "Ada\tOslo\torder 104", "-L5u"]),
-    concat([[4, 27], four, [5], "Ada\tOslo\torder 104", "<|", [6], "5"]),
-    concat([[1, 32], fifteen, "Ada\tOslo\tlate order 1007", [4], "F", [24, 26]]),
-    concat([[4, 33], fifteen, [2], "Ada\tOslo\tlate order 1007", [24, 9], "]", [30]]),
-    concat([[2, 12], "Ada", [0], fifteen, "O>hk"]),
-  ])
-}
-
 // f.db has only row 15. In review are rows 1 and 2 of old.db, both versions of row 4, and row 15.
 fn with_late_tie(scene: fn()) {
   with_tool(() => {
     expect run_command("create old.db --sample 2") == printed([])
-    write_file("f.db", tied_scrap())
+    write_file("f.db", scraps.late_tie())
     expect run_command("repair f.db --force --backup old.db")
       == CommandResult { stdout: late_tie_report }
     scene()
@@ -1216,7 +1194,7 @@ test "an accept-all that's stopped after any page is seen whole, and ends with t
     with scenarios {
   command = each("accept-all f.db", "accept-all f.db untraced")
   with_tool(() => {
-    write_file("f.db", scrap()[..31])
+    write_file("f.db", scraps.row_alone())
     expect run_command("repair f.db --force --backup t").exit_code == 0
     before = read_file_bytes("f.db") else panic("it was just repaired")
     expect run_command(command).exit_code == 0
