@@ -2,11 +2,12 @@
 import server/scenarios {
   CommandResult, check_all_or_nothing, check_concurrent, read_file_bytes, run_command, write_file,
 }
-import random
+import random { Rng }
 import ./audit
 import ./engine
 import ./fixtures { Blow, Blows }
 import ./journal { Journal }
+import ./page { Block }
 import ./patch { Patch }
 import ./sample
 import ./scraps
@@ -17,6 +18,10 @@ fn with_tool(scene: fn()) {
     write_file("t", fixtures.healthy().join([]))
     scene()
   })
+}
+
+fn read_pages(name: Str) -> List<Block> {
+  storage.to_blocks(read_file_bytes(name) else panic("the test has made it"))
 }
 
 fn printed(lines: [Str]) -> CommandResult {
@@ -301,8 +306,7 @@ test "both rows of a conflict wait for review, until one is accepted" with scena
 
     expect run_command("accept t 37 2") == printed([])
     expect run_command("review t") == printed([])
-    expect audit.contents(storage.to_blocks(read_file_bytes("t") else []))
-      == audit.contents(fixtures.healthy())
+    expect audit.contents(read_pages("t")) == audit.contents(fixtures.healthy())
   })
 }
 
@@ -442,6 +446,22 @@ const stopped_plan = """
 
   """
 
+// Runs `check` on each state that an interruption could leave this change in: with its journal and
+// any number of its pages written, and just after the journal was removed.
+fn after_each_page(name: Str, before: [Block], after: [Block], check: fn()) {
+  change = patch.between(before, after)
+  for count in 0..=change.writes.size {
+    var file = copy before
+    Patch { ..change, writes: change.writes[..count] }.apply(edit file)
+    write_file(name, file.join([]))
+    write_file("{name}.journal", Journal(before, change).encode())
+    check()
+  }
+
+  write_file(name, after.join([]))
+  check()
+}
+
 // It gives each of eight ids a long row and then a short one.
 fn repeating_input() -> Text {
   long = "{"n".repeat(40)}\t{"c".repeat(40)}\t{"x".repeat(64)}"
@@ -453,20 +473,14 @@ test "a change that's run again after an interruption ends with the same file" w
   with_tool(() => {
     _ = run_command("damage t conflict")
     _ = run_command("repair t")
-    before = read_file_bytes("t") else panic("it was just repaired")
+    before = read_pages("t")
     expect run_command(command, input: repeating_input()).exit_code == 0
-    after = read_file_bytes("t") else panic("it was just changed")
+    after = read_pages("t")
 
-    // The change may have been interrupted at any page, or just after it was finished.
-    change = patch.between(storage.to_blocks(before), storage.to_blocks(after))
-    for stop_after in 0..=change.writes.size {
-      var file = storage.to_blocks(before)
-      if stop_after < change.writes.size { write_file("t.journal", Journal(file, change).encode()) }
-      Patch { ..change, writes: change.writes[..stop_after] }.apply(edit file)
-      write_file("t", file.join([]))
+    after_each_page("t", before, after, () => {
       _ = run_command(command, input: repeating_input())
-      expect read_file_bytes("t") == after and read_file_bytes("t.journal") is none
-    }
+      expect read_pages("t") == after and read_file_bytes("t.journal") is none
+    })
   })
 }
 
@@ -525,26 +539,58 @@ test "a repair is finished though another page was damaged while its journal wai
   })
 }
 
+// A repair of t that has been stopped: what it will leave, and the pages that it writes.
+data Stopped { after: List<Block>, written: List<Size> }
+
+// Stops the repair of this file at any page. Does nothing if it isn't a damaged table.
+fn with_stopped_repair(before: [Block], edit rng: Rng, scene: fn(Stopped, edit Rng)) {
+  if not audit.is_table(before) or audit.is_sound(before) { return }
+  after = fixtures.repaired(before)
+  stopped = Stopped {
+    written: patch.between(before, after).writes.map(write => write.number),
+    after,
+  }
+
+  with_tool(() => {
+    write_file("t", before.join([]))
+    stop_at_any_page(stopped, edit rng)
+    scene(stopped, edit rng)
+  })
+}
+
+fn stop_at_any_page(repair: Stopped, edit rng: Rng) {
+  expect run_command("repair t --stop-after {rng.below(repair.written.size)}").exit_code == 3
+}
+
+// The file named finished is what t would be, had its change ended before it was disturbed.
+fn expect_to_read_as_finished() {
+  expect run_command("list t") == run_command("list finished")
+  expect run_command("pages t") == run_command("pages finished")
+}
+
+fn expect_to_end_as_finished() {
+  expect run_command("repair t").stdout
+    == "finished the interrupted change\n{run_command("repair finished").stdout}"
+  expect read_file_bytes("t") == read_file_bytes("finished")
+  expect read_file_bytes("t.journal") is none
+}
+
 test "damage beside a waiting journal ends as if it had come after the change" (
   blows: Blows,
   seed: u32,
 ) with scenarios {
   var rng = random.new(seed)
   before = fixtures.battered(fixtures.healthy(20), blows)
-  if not audit.is_table(before) or audit.is_sound(before) { return }
-  after = fixtures.repaired(before)
-  written = patch.between(before, after).writes.map(write => write.number)
-  with_tool(() => {
-    write_file("t", before.join([]))
-    expect run_command("repair t --stop-after {rng.below(written.size)}").exit_code == 3
+  with_stopped_repair(before, edit rng, (repair, edit dice) => {
+    Stopped { after, written } = repair
 
     // Any share of the other pages is ruined, and the file may be cut off anywhere.
-    var waiting = storage.to_blocks(read_file_bytes("t") else []), finished = copy after
-    share = rng.float()
-    end = if rng.chance(0.5) { rng.below(waiting.size * 512) } else { waiting.size * 512 }
+    var waiting = read_pages("t"), finished = copy after
+    share = dice.float()
+    end = if dice.chance(0.5) { dice.below(waiting.size * 512) } else { waiting.size * 512 }
     for number in 0..after.size {
       if written.has(number) { continue }
-      if rng.chance(share) { waiting[number] = fixtures.ruined(after, number, edit rng) }
+      if dice.chance(share) { waiting[number] = fixtures.ruined(after, number, edit dice) }
       finished[number] = copy waiting[number]
       finished[number][(end - number * 512).clamp(0, 512)..].fill(0)
     }
@@ -553,13 +599,8 @@ test "damage beside a waiting journal ends as if it had come after the change" (
     if not audit.is_table(storage.to_blocks(left)) { return }
     write_file("t", left)
     write_file("finished", finished.join([])[..max(end, written[written.size - 1] * 512 + 512)])
-
-    expect run_command("list t") == run_command("list finished")
-    expect run_command("pages t") == run_command("pages finished")
-    expect run_command("repair t").stdout
-      == "finished the interrupted change\n{run_command("repair finished").stdout}"
-    expect read_file_bytes("t") == read_file_bytes("finished")
-    expect read_file_bytes("t.journal") is none
+    expect_to_read_as_finished()
+    expect_to_end_as_finished()
   })
 }
 
@@ -599,37 +640,28 @@ test "bytes that are added beside a waiting journal end as if they had come afte
 
   // The repair of a file that's cut short makes it grow.
   size = if rng.chance(0.5) { rng.below(battered.size) } else { battered.size }
-  before = storage.to_blocks(battered[..size])
-  if not audit.is_table(before) or audit.is_sound(before) { return }
-  after = fixtures.repaired(before)
-  writes = patch.between(before, after).writes.size
-  with_tool(() => {
-    write_file("t", before.join([]))
-    expect run_command("repair t --stop-after {rng.below(writes)}").exit_code == 3
-    count = 1 + rng.below([8, 1024, 20_000][rng.below(3)])
+  with_stopped_repair(storage.to_blocks(battered[..size]), edit rng, (repair, edit dice) => {
+    after = repair.after
+    count = 1 + dice.below([8, 1024, 20_000][dice.below(3)])
     lengthen(
-      if rng.chance(0.7) { fixtures.noise(count, edit rng) } else { List.filled(count, u8(0)) }
+      if dice.chance(0.7) { fixtures.noise(count, edit dice) } else { List.filled(count, u8(0)) }
     )
-    if rng.chance(0.5) {
+    if dice.chance(0.5) {
       lengthen(List.filled(after.size * 512 - size, u8(0)) + stray_row())
     }
 
     // The change writes over any that lie in its own pages.
-    waiting = storage.to_blocks(read_file_bytes("t") else [])
+    waiting = read_pages("t")
     write_file("finished", (after + waiting[min(after.size, waiting.size)..]).join([]))
-    expect run_command("list t") == run_command("list finished")
-    expect run_command("pages t") == run_command("pages finished")
+    expect_to_read_as_finished()
 
     // Finishing it can be interrupted too.
-    if rng.chance(0.5) {
-      expect run_command("repair t --stop-after {rng.below(writes)}").exit_code == 3
-      expect run_command("pages t") == run_command("pages finished")
+    if dice.chance(0.5) {
+      stop_at_any_page(repair, edit dice)
+      expect_to_read_as_finished()
     }
 
-    expect run_command("repair t").stdout
-      == "finished the interrupted change\n{run_command("repair finished").stdout}"
-    expect read_file_bytes("t") == read_file_bytes("finished")
-    expect read_file_bytes("t.journal") is none
+    expect_to_end_as_finished()
   })
 }
 
@@ -673,8 +705,7 @@ test "--force finishes a journal whose file has had every page garbled" with sce
 
     expect read_file_bytes("t") == garbled
     expect run_command("repair t --force").exit_code == 0
-    expect audit.contents(storage.to_blocks(read_file_bytes("t") else []))
-      == audit.contents(fixtures.healthy())
+    expect audit.contents(read_pages("t")) == audit.contents(fixtures.healthy())
   })
 }
 
@@ -1196,22 +1227,17 @@ test "an accept-all that's stopped after any page is seen whole, and ends with t
   with_tool(() => {
     write_file("f.db", scraps.row_alone())
     expect run_command("repair f.db --force --backup t").exit_code == 0
-    before = read_file_bytes("f.db") else panic("it was just repaired")
+    before = read_pages("f.db")
     expect run_command(command).exit_code == 0
-    after = read_file_bytes("f.db") else panic("it was just changed")
+    after = read_pages("f.db")
     (rows, left) = (run_command("list f.db"), run_command("review f.db"))
 
-    change = patch.between(storage.to_blocks(before), storage.to_blocks(after))
-    expect change.writes.size > 10
-    for stop_after in 0..=change.writes.size {
-      var file = storage.to_blocks(before)
-      write_file("f.db.journal", Journal(file, change).encode())
-      Patch { ..change, writes: change.writes[..stop_after] }.apply(edit file)
-      write_file("f.db", file.join([]))
+    expect patch.between(before, after).writes.size > 10
+    after_each_page("f.db", before, after, () => {
       expect run_command("list f.db") == rows and run_command("review f.db") == left
       expect run_command(command).stdout.starts_with("0 accepted")
-      expect read_file_bytes("f.db") == after and read_file_bytes("f.db.journal") is none
-    }
+      expect read_pages("f.db") == after and read_file_bytes("f.db.journal") is none
+    })
   })
 }
 
