@@ -1,8 +1,9 @@
-// These tests run the real main on a simulated machine.
+// These tests run the real main on a simulated machine. So do those in scenes/, which has a file
+// for each subject, and shares the helpers here.
+import random { Rng }
 import server/scenarios {
   CommandResult, check_all_or_nothing, check_concurrent, read_file_bytes, run_command, write_file,
 }
-import random { Rng }
 import ./audit
 import ./engine
 import ./fixtures { Blow, Blows }
@@ -13,7 +14,7 @@ import ./sample
 import ./scraps
 
 // The machine starts with a healthy table of 60 rows, named t.
-fn with_tool(scene: fn()) {
+pub fn with_tool(scene: fn()) {
   scenarios.run(main, autostart: false, () => {
     write_file("t", fixtures.healthy().join([]))
     scene()
@@ -24,12 +25,67 @@ fn read_pages(name: Str) -> List<Block> {
   storage.to_blocks(read_file_bytes(name) else panic("the test has made it"))
 }
 
-fn printed(lines: [Str]) -> CommandResult {
+pub fn printed(lines: [Str]) -> CommandResult {
   CommandResult { stdout: lines.map(line => "{line}\n").join("") }
 }
 
 fn refused(exit_code: Int, message: Str) -> CommandResult {
   CommandResult { exit_code, stderr: "tablefix: {message}\n" }
+}
+
+// This damage takes a repair that rewrites pages of every tree, and grows the file.
+fn with_damaged_table(scene: fn()) {
+  with_tool(() => {
+    file = fixtures.battered(fixtures.healthy(), [
+      Blow { kind: :conflict, seed: 1 },
+      Blow { kind: :bit_flip, seed: 2 },
+    ])
+    write_file("t", file.join([])[..22 * 512 + 7])
+    scene()
+  })
+}
+
+// Runs `check` on each state that an interruption could leave this change in: with its journal and
+// any number of its pages written, and just after the journal was removed.
+fn after_each_page(name: Str, before: [Block], after: [Block], check: fn()) {
+  change = patch.between(before, after)
+  for count in 0..=change.writes.size {
+    var file = copy before
+    Patch { ..change, writes: change.writes[..count] }.apply(edit file)
+    write_file(name, file.join([]))
+    write_file("{name}.journal", Journal(before, change).encode())
+    check()
+  }
+
+  write_file(name, after.join([]))
+  check()
+}
+
+// When this repair stops, both versions of row 37 are in the journal alone.
+fn with_interrupted_repair(scene: fn()) {
+  with_tool(() => {
+    _ = run_command("damage t bit-flip --seed 2")
+    _ = run_command("damage t conflict")
+    expect run_command("repair t --stop-after 7").exit_code == 3
+    scene()
+  })
+}
+
+fn flip_lowest_bit(at: Int) {
+  var file = read_file_bytes("t") else panic("the machine starts with it")
+  file[at] ^= 1
+  write_file("t", file)
+}
+
+// This repair rewrites every page, and a power cut has garbled them all.
+fn with_garbled_repair(scene: fn()) {
+  with_tool(() => {
+    write_file("t", fixtures.shifted(fixtures.healthy(), 20, -7).join([]))
+    expect run_command("repair t --stop-after 3").exit_code == 3
+    var rng = random.new(1)
+    write_file("t", fixtures.noise(23 * 512, edit rng))
+    scene()
+  })
 }
 
 test "rows can be put, found and deleted" with scenarios {
@@ -81,106 +137,6 @@ test "a damaged file doesn't open, and isn't changed" with scenarios {
     }
 
     expect read_file_bytes("t") == file and read_file_bytes("t.journal") is none
-  })
-}
-
-// How the first line about each kind of damage starts.
-table symptom(kind: damage.Kind) -> Str {
-  :shared_page => "claimed twice: page 11, by the row tree (from page 5) and the city index"
-  :freed_page  => "claimed twice: page 14, by the row tree (from page 5) and the free list"
-  :key_order   => "keys out of order: page 14, in the row tree"
-  :tree_loop   => "loop: the city index (from page 10) leads back to page 10"
-  :free_loop   => "loop: the free list (from page 19) leads back to page 22"
-  :orphan      => "orphaned: page 13, of the city index"
-  :lost_row    => "entry with no row: the name index has \"Goran\" for row 41"
-  :lost_entry  => "row with no entry: the name index lacks row 30"
-  :conflict    => "conflict: row 37 has 2 versions"
-  :stale_copy  => "orphaned: page 23, of the row tree"
-  :bit_flip    => "unreadable: page 14"
-  :wipe        => "unreadable: page 14"
-  :misplace    => "unreadable: page 11"
-  :header      => "unreadable: the header"
-  :truncate    => "wrong size: 11264 bytes, but the header says 11776"
-}
-
-test "check names each kind of damage, and changes nothing" with scenarios {
-  kind = each(damage.Kind.all)
-  with_tool(() => {
-    expect run_command("check t") == printed(["healthy: 60 rows, 0 set aside, 23 pages, 3 free"])
-    expect run_command("damage t {kind.name.replace("_", "-")}").exit_code == 0
-    before = read_file_bytes("t")
-    checked = run_command("check t")
-    expect checked.exit_code == 1 and checked.stdout.starts_with(symptom(kind))
-    expect read_file_bytes("t") == before
-  })
-}
-
-test "pages shows who owns each page" with scenarios {
-  with_tool(() => {
-    _ = run_command("damage t orphan")
-    lines = run_command("pages t").stdout
-    expect lines.contains("\n13\tnobody\ta leaf of the city index\t10 entries\n")
-    expect lines.contains("\n22\tthe free list\ta free page\tnext 20\n")
-  })
-}
-
-test "a healthy file is left unchanged, and isn't even written" with scenarios {
-  with_tool(() => {
-    before = read_file_bytes("t")
-    for command in ["check t", "plan t", "repair t", "repair t --stop-after 0"] {
-      expect run_command(command) == printed(["healthy: 60 rows, 0 set aside, 23 pages, 3 free"])
-    }
-
-    expect read_file_bytes("t") == before and read_file_bytes("t.journal") is none
-  })
-}
-
-test "repair carries out the plan that was printed" with scenarios {
-  with_tool(() => {
-    _ = run_command("damage t bit-flip")
-    _ = run_command("damage t stale-copy")
-    _ = run_command("damage t free-loop")
-    before = read_file_bytes("t")
-    planned = run_command("plan t")
-    expect planned == CommandResult { exit_code: 1, stdout: expected_plan }
-    expect read_file_bytes("t") == before
-
-    expect run_command("repair t") == CommandResult { stdout: "{expected_plan}repaired\n" }
-    expect run_command("check t") == printed(["healthy: 59 rows, 1 set aside, 24 pages, 3 free"])
-  })
-}
-
-const expected_plan = """
-  loop: the free list (from page 19) leads back to page 22
-  unreadable: page 14
-  orphaned: page 23, of the row tree
-  conflict: row 37 has 2 versions
-  entry with no row: the name index has "Ada" for row 49
-  entry with no row: the city index has "Perth" for row 49
-  plan:
-    recover rows 45-48, 50-53
-    set aside as outvoted: row 37 "Chen" "?" "order 37" (row tree: unsure, name index: yes, city index: no)
-    keep: row 37 "Chen" "Accra" "order 37" (row tree: yes, name index: yes, city index: yes)
-    give up on row 49: only index entries are left
-    rebuild the row tree: 59 entries, in 6 old and 1 new leaves
-    rebuild the name index: 59 entries, in 3 old and 1 new leaves
-    rebuild the city index: 59 entries, in 4 old and 1 new leaves
-    rebuild the review list: 1 entry, in 0 old and 1 new leaves
-    relink the free list
-    write pages 0, 2, 5, 8, 10, 14, 19, 21, 23
-
-  """
-
-test "a plan says when it can't name every row that's gone" with scenarios {
-  with_tool(() => {
-    write_file("t", fixtures.healthy(1000).join([])[..50_000])
-    for command in ["plan t", "repair t"] {
-      expect run_command(command).stdout.contains(
-        ": only index entries are left\n  other rows may have been lost without a trace\n  rebuild"
-      )
-    }
-
-    expect run_command("list t").stdout.lines().size < 400
   })
 }
 
@@ -310,33 +266,6 @@ test "both rows of a conflict wait for review, until one is accepted" with scena
   })
 }
 
-test "an old copy that a whole index contradicts is set aside" with scenarios {
-  with_tool(() => {
-    expect run_command("create t.db --sample 8") == printed([])
-    expect run_command("damage t.db stale-copy")
-      == printed(["page 6 is now a copy of page 1, with another city for row 1"])
-    expect run_command("damage t.db wipe --seed 2") == printed(["filled page 1 with zeros"])
-    expect run_command("repair t.db") == CommandResult { stdout: old_copy_report }
-    expect run_command("review t.db") == printed(["1\t1\tunconfirmed\tBruno\t?\torder 1"])
-  })
-}
-
-const old_copy_report = """
-  unreadable: page 1
-  orphaned: page 6, of the row tree
-  entry with no row: the city index has "Lima" for row 1
-  plan:
-    recover rows 2-8
-    set aside as unconfirmed: row 1 "Bruno" "?" "order 1" (row tree: unsure, name index: yes, city index: no)
-    rebuild the row tree: 7 entries, in 0 old and 1 new leaves
-    rebuild the name index: 7 entries, in 0 old and 1 new leaves
-    rebuild the city index: 7 entries, in 0 old and 1 new leaves
-    rebuild the review list: 1 entry, in 0 old and 1 new leaves
-    write pages 0-3, 6
-  repaired
-
-  """
-
 test "discarding an outvoted row leaves the winner, and other rows' versions" with scenarios {
   with_tool(() => {
     _ = run_command("damage t stale-copy")
@@ -346,18 +275,6 @@ test "discarding an outvoted row leaves the winner, and other rows' versions" wi
     expect run_command("discard t 37") == refused(1, "row 37 isn't set aside")
     expect run_command("get t 37") == printed(["37\tChen\tAccra\torder 37"])
     expect run_command("review t").stdout.lines().size == 2
-  })
-}
-
-// This damage takes a repair that rewrites pages of every tree, and grows the file.
-fn with_damaged_table(scene: fn()) {
-  with_tool(() => {
-    file = fixtures.battered(fixtures.healthy(), [
-      Blow { kind: :conflict, seed: 1 },
-      Blow { kind: :bit_flip, seed: 2 },
-    ])
-    write_file("t", file.join([])[..22 * 512 + 7])
-    scene()
   })
 }
 
@@ -446,22 +363,6 @@ const stopped_plan = """
 
   """
 
-// Runs `check` on each state that an interruption could leave this change in: with its journal and
-// any number of its pages written, and just after the journal was removed.
-fn after_each_page(name: Str, before: [Block], after: [Block], check: fn()) {
-  change = patch.between(before, after)
-  for count in 0..=change.writes.size {
-    var file = copy before
-    Patch { ..change, writes: change.writes[..count] }.apply(edit file)
-    write_file(name, file.join([]))
-    write_file("{name}.journal", Journal(before, change).encode())
-    check()
-  }
-
-  write_file(name, after.join([]))
-  check()
-}
-
 // It gives each of eight ids a long row and then a short one.
 fn repeating_input() -> Text {
   long = "{"n".repeat(40)}\t{"c".repeat(40)}\t{"x".repeat(64)}"
@@ -503,22 +404,6 @@ test "a backup from before a bit flipped isn't taken for a torn write" with scen
     expect run_command("repair t").exit_code == 2
     expect read_file_bytes("t") == fixtures.healthy().join([])
   })
-}
-
-// When this repair stops, both versions of row 37 are in the journal alone.
-fn with_interrupted_repair(scene: fn()) {
-  with_tool(() => {
-    _ = run_command("damage t bit-flip --seed 2")
-    _ = run_command("damage t conflict")
-    expect run_command("repair t --stop-after 7").exit_code == 3
-    scene()
-  })
-}
-
-fn flip_lowest_bit(at: Int) {
-  var file = read_file_bytes("t") else panic("the machine starts with it")
-  file[at] ^= 1
-  write_file("t", file)
 }
 
 test "a repair is finished though another page was damaged while its journal waited"
@@ -676,17 +561,6 @@ test "an interrupted repair isn't finished on another file that has no readable 
     write_file("t", second)
     expect run_command(each("get t 1", "repair t")).exit_code == 2
     expect read_file_bytes("t") == second
-  })
-}
-
-// This repair rewrites every page, and a power cut has garbled them all.
-fn with_garbled_repair(scene: fn()) {
-  with_tool(() => {
-    write_file("t", fixtures.shifted(fixtures.healthy(), 20, -7).join([]))
-    expect run_command("repair t --stop-after 3").exit_code == 3
-    var rng = random.new(1)
-    write_file("t", fixtures.noise(23 * 512, edit rng))
-    scene()
   })
 }
 
