@@ -29,27 +29,45 @@ If any page is missing or garbled, it also doesn't fit if:
 - The file doesn't look like a table. This is the only ground that `--force` waives.
 
 ## Other rules
-- A file is refused, and never written, if it has neither the header's magic word nor one undamaged page in its right place, unless it's forced and has a readable row. A waiting journal is still finished if its own change left the file that way.
-- A file whose header is a later version's is always refused. If the file doesn't look like a table, that goes for such a header at any offset.
-- While a journal is waiting, readers see the file as if the change were finished, `check` exits with 1, and the next command that writes finishes it.
+### Journals
+- While a journal is waiting, readers see the file as if the change were finished, and `check` exits with 1. A command that writes finishes it first, even on a file that it then refuses, and even if the change has left the file not looking like a table.
 - Finishing a journal doesn't bring back pages that were cut off. Those before a page that it writes become zeros, and the rest stay missing.
-- Finishing a journal keeps any pages that the file has outgrown its change by, for `repair` to mend, so an interrupted `damage truncate` then cuts nothing off. Added bytes that lie in a page that the change writes or cuts off are lost with it, as a torn write's are.
-- If the change itself adds pages, the extra ones are first saved in its journal, and then count among the pages that it writes.
-- The journal goes beside the file that a symbolic link leads to, and only its owner can read it. A second hard link to the file doesn't find it, nor does a file that's been renamed, and a repair without it can lose rows. A file whose name is too long to take `.journal` is refused.
-- `repair` writes nothing if it can't print its plan. It needs permission to write even a healthy file.
+- Finishing a journal keeps any pages that the file has outgrown the change by, for `repair` to mend, so an interrupted `damage truncate` then cuts nothing off. If the change itself adds pages, the extra ones are first saved in its journal, and then count among the pages that it writes.
+- The journal goes beside the file that a symbolic link leads to, and only its owner can read it. A file whose name is too long to take `.journal` is refused.
 - `--stop-after` counts from a change's first page, even when it's finishing an interrupted one.
+
+### Repairs
+- A file looks like a table if it has the header's magic word, or one undamaged page in its right place. If it doesn't, a later version's header gets it refused at any offset.
+- `repair` writes nothing if it can't print its plan. It needs permission to write even a healthy file.
 - A repair never shrinks a file, and grows it only if there's no free page. It wipes the pages that it frees, as a delete does.
-- A row can be read if its bytes are whole, at any offset in the file, unless they lie inside another whole entry, or in a readable branch whose links all stay within the file. If that entry or branch is damaged too, a row that was crafted to hide in it can't be told from a real one.
+- A page records its tree and level, or that it's free. If two links of one tree both agree with that, the page goes to the parent whose range holds its keys.
+- A row can be read if its bytes are whole, at any offset in the file, unless they lie inside another whole entry, or in a readable branch whose links all stay within the file.
 - An index entry in a page that its index doesn't link to counts as a yes only if that index is broken. Otherwise it may be an old copy, and counts for neither side.
 - If the row tree links to a ruined page that has a version of a row, it says yes to that row's versions in every ruined page, since bytes may have slid from one to another.
-- A version that's outvoted is set aside, and never dropped, since a vote can be wrong.
-- The review list is inside the table file, so that one journal covers both a repair and the rows that it sets aside. They stay through later repairs, and don't make a file unhealthy.
-- A backup that `list` would refuse stops `plan` or `repair` before anything else, so a waiting journal stays unfinished. `--force` never applies to the backup.
+
+### Backups
+- A backup is read as `list` reads it, so its review list is ignored. One that `list` would refuse stops `plan` or `repair` before anything else, even with `--force`, so a waiting journal stays unfinished.
 - A backup is read once, before the command waits for FILE, and isn't kept locked. A file that's given as its own backup still has its journal finished.
 - A backup's rows don't count as the readable row that `--force` needs.
-- If an id has several versions in review, `accept-all` takes one only if REASON singles it out and none of them is a `conflict`. The others stay in review.
-- If old pages of the review list give one row several reasons, a repair lists it once, and as a `conflict` if any of them does.
-- If `accept-all` can't print its line, it fails, but its change has been made. It doesn't count rows that it accepts by finishing a waiting journal.
+- A backup's row has no vote on the file's own versions, but the three witnesses are asked about it. A *trace* of its id is an index entry with no row, or a version that this repair or an earlier one sets aside. The row gets the first fate that fits:
+
+| Fate | When |
+|-|-|
+| same | That very row is kept or is in review |
+| changed | Another version of its id is kept |
+| restored | Both indexes say yes, or one does and no witness says no. Also, its id has no version in review, and no trace gives it another name or city |
+| deleted | Its id has no trace, a witness says no, and the review list is whole |
+| set aside | Otherwise, as `backup` if its id has a trace, and else as `untraced` |
+
+### The review list
+- Rows in review stay through later repairs, and don't make a file unhealthy.
+- A repair lists a version once. It keeps the reason that it has, unless it ties or any old page of the list calls it a `conflict`, which makes it one.
+- An id's `backup` versions are numbered after its others, and `untraced` ones last.
+- If an id has several versions in review, `accept-all` takes one only if REASON singles it out and none of them is a `conflict`. The others stay in review. It takes a `conflict` whose rival has been lost only if REASON is `conflict`.
+- `accept-all` refuses an unknown REASON before it touches the file. Having nothing to accept isn't a failure.
+- `accept-all` prints how many rows it accepted and how many are left, and doesn't count those that it accepts by finishing a waiting journal. If it can't print that line, it fails, but its change has been made.
+
+### Any command
 - If `load` is given an id more than once, the last row counts.
 - Text has to be UTF-8, can't have ASCII control characters, and `find` matches it byte for byte.
 - Commands on one file wait for each other. Other programs don't, so a change is refused if its file has been changed, moved or replaced since it was read. That isn't noticed once the change has started to write.

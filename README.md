@@ -1,159 +1,166 @@
 # tablefix
 
-A small paged storage engine, with a checker for files that no longer open. It builds tables and damages them on purpose. It then cross-examines a file's trees, indexes and free list, prints a repair plan, and carries that out under a journal.
+tablefix repairs a table file that no longer opens. It finds what's wrong, prints a plan, and rebuilds the file from the rows that can still be read. When it can't tell whether a row is right, it sets the row aside for you to review. It can also make tables and damage them on purpose, so that you can practice.
 
-`stet build -o tablefix` builds it.
+## Repairing a damaged file
+Build the tool, and make a damaged table to try it on:
 
+    stet build -o tablefix
     ./tablefix create orders.db --sample 60
-    ./tablefix damage orders.db freed-page
     ./tablefix damage orders.db conflict
-    ./tablefix plan orders.db                     # prints the findings and the plan
-    ./tablefix repair orders.db --stop-after 2    # interrupts itself after two pages
-    ./tablefix repair orders.db                   # finishes from the journal
-    ./tablefix review orders.db                   # shows both versions of row 37
+
+Keep a copy, since a repair erases what's left of any row that it can't save. Then ask for the plan, which changes nothing:
+
+    cp orders.db orders.copy
+    ./tablefix plan orders.db
+
+It says what's wrong, and then what a repair would do. Here it starts:
+
+    conflict: row 37 has 2 versions
+    plan:
+      set aside as conflict: row 37 "Chen" "Accra" "?" (row tree: yes, name index: yes, city index: yes)
+      set aside as conflict: row 37 "Chen" "Accra" "order 37" (row tree: yes, name index: yes, city index: yes)
+
+The file has two different rows with the id 37, which are called *versions*, and the evidence in brackets is the same for each. So both will go to the *review list*, which is a part of the file that holds doubtful rows outside the table. Carry out the plan, look at that list, and choose the second version:
+
+    ./tablefix repair orders.db
+    ./tablefix review orders.db
     ./tablefix accept orders.db 37 2
     ./tablefix check orders.db
 
-| Command | What it does |
-|-|-|
-| `create FILE [--sample N]` | Makes a table |
-| `put FILE ID NAME CITY [NOTE]`, `delete FILE ID` | Adds or replaces a row, or deletes one |
-| `load FILE` | Puts all the rows on standard input, or none. It reads what `list` prints |
-| `get FILE ID`, `find FILE name\|city VALUE`, `list FILE` | Prints rows, with tabs between the fields |
-| `damage FILE KIND [--seed N]` | Does one of 15 kinds of damage, which `damage --help` lists |
-| `pages FILE` | Prints each page's owner and links |
-| `check FILE [--force]`, `plan FILE [--force] [--backup OLD]` | Prints what's wrong. `plan` adds what a repair would do |
-| `repair FILE [--stop-after N] [--force] [--backup OLD]` | Prints the plan, and carries it out |
-| `review FILE` | Prints the rows that were set aside: id, version, reason, name, city and note |
-| `accept FILE ID VERSION`, `discard FILE ID` | Drops a row's versions from the review list. `accept` puts the chosen one in the table, in place of any that's there |
-| `accept-all FILE [REASON]` | Fills the table's gaps from the review list, in one change |
+The last command prints `healthy: 60 rows, 0 set aside, 23 pages, 3 free`. A *healthy* file is one whose parts all agree. A repair leaves such a file unchanged.
 
-It exits with 1 if `check` or `plan` finds work to do, or the row isn't there, with 2 if the command fails or is refused, and with 3 if `--stop-after` stopped it.
+### If a repair is interrupted
+Run it again. Every change is first saved in a *journal*, a file named FILE.journal, and the next command that writes finishes the change from there. Keep the journal with its table. You can try this with `repair --stop-after 2`.
 
-A file that doesn't look like a table is refused, as one is if its first bytes have moved. `--force` says "this is my table", and waives that test alone. The file is then repaired by the usual rules, if it has a readable row and isn't a later version's. Everything else in it is wiped, so don't force an archive that holds a table. `--force` also finishes a waiting journal whose file no longer looks like a table, as after a power cut that garbled every page. It can't tell such a file from a text file that's no longer than the table was. Where `--force` would help, the refusal says so.
+### If the file isn't recognized
+A file that doesn't look like a table is refused, as one is if its first bytes have moved. `--force` says "this is my table", and waives that test alone, both for a repair and for finishing a journal. The file still has to have a readable row or a waiting journal, and can't be from a later version of the format. The refusal tells you when `--force` would help.
 
-## Filling in lost rows from a backup
-`--backup OLD` brings back rows that the damage destroyed, and keeps the changes that survived it.
+### If you have a backup
+`--backup OLD` brings back rows that the damage destroyed, and keeps the changes that survived it. Give it to the first repair, which erases the evidence that it needs.
 
     ./tablefix create shop.db --sample 20
     cp shop.db old.db                          # the backup
     ./tablefix put shop.db 2 Chen Quito moved  # the table goes on changing
-    ./tablefix put shop.db 12 Freya Accra paid
     ./tablefix delete shop.db 20
     ./tablefix damage shop.db wipe --seed 9    # rows 1 to 9 are gone
-    ./tablefix plan shop.db --backup old.db    # read the totals first
+    ./tablefix plan shop.db --backup old.db
     ./tablefix repair shop.db --backup old.db
-    ./tablefix review shop.db                  # shows the backup's row 2, with its old city
-    ./tablefix accept shop.db 2 1              # or discard it, and put it as it should be
-    ./tablefix check shop.db
 
-The plan starts:
+The plan counts what becomes of the backup's rows:
 
-    backup: 9 same, 1 changed, 8 restored, 1 deleted, 1 set aside
-    restore rows 1, 3-9 from the backup
-    set aside as backup: row 2 "Chen" "Accra" "order 2" (row tree: unsure, name index: yes, city index: no)
+    backup: 10 same, 0 changed, 8 restored, 1 deleted, 1 set aside
 
-OLD is read as `list` reads it, so its review list is ignored, and neither it nor its journal is changed, unless it's also named as FILE (NOTES.md). If `list` would refuse it, the command exits with 2 before it does anything else. A healthy file takes nothing from a backup. One journal covers the repair and the backup's rows, so once that's saved, `repair` finishes both, with or without the option.
+A row is *same* if the file still has it, and *changed* if the file keeps another version. It's *restored* to the table if the damaged file shows that it belongs there, and left out as *deleted* if the file shows that it doesn't. The rest are set aside, as the backup's row 2 is here, with its old city.
 
-- A restored row's note may be out of date, and so may a name or city whose index was unsure.
-- Nothing shows that OLD is this table's backup, so read the plan's totals first.
-- A repair without the backup erases the traces, so give it the first time.
-- A deleted row can come back, if a broken index still has an old copy of its entry.
-- Earlier releases take a file with `backup` or `untraced` rows in review to be damaged, and their `repair` drops those rows.
+### Settling the review list
+`accept` puts one version in the table, in place of any that's there, and drops its rivals. `discard` drops them all. Each version is listed with the reason that it was set aside:
 
-## Accepting the rows in review in one go
-`accept-all` moves rows from the review list into the table. With a REASON, which is `conflict`, `outvoted`, `unconfirmed`, `backup` or `untraced`, it takes only those that were set aside for it.
+| Reason | What it means |
+|-|-|
+| `conflict` | Another version had just as much evidence. This is called a *tie* |
+| `outvoted` | Another version had more |
+| `unconfirmed` | There was too little evidence that it belongs in the table |
+| `backup` | It's from the backup, and the file had some trace of its id |
+| `untraced` | It's from the backup, and the file couldn't say whether it was deleted |
 
-    ./tablefix create monday.db --sample 20
-    head -c 512 monday.db > today.db               # every row is lost
-    ./tablefix repair today.db --backup monday.db  # sets all 20 aside, as untraced
-    ./tablefix put today.db 2 Zoe Quito paid
-    ./tablefix accept-all today.db untraced        # prints "19 accepted, 1 left in review"
-    ./tablefix review today.db                     # shows the backup's row 2
+`accept-all` accepts many rows in one change, or just those with the REASON that you give. It only fills gaps in the table, and it never chooses between versions for you. For example, `./tablefix accept-all shop.db backup` accepts row 2 above.
 
-A row stays in review, with its reason, for `accept` or `discard` to settle, if:
-- its id is in the table, since that row may be newer
-- another version of its id was asked for too, as they all are if there's no REASON
-- its id has several versions, and any of them is a `conflict`
-- it's a `conflict` whose rival has been lost, and REASON isn't `conflict`.
+## Commands
+| Command | What it does |
+|-|-|
+| `check FILE [--force]` | Prints what's wrong |
+| `plan FILE [--force] [--backup OLD]` | Prints that, and what a repair would do |
+| `repair FILE [--force] [--backup OLD] [--stop-after N]` | Prints the plan, and carries it out |
+| `review FILE` | Prints each row in review: its id, version number, reason, name, city and note |
+| `accept FILE ID VERSION`, `discard FILE ID`, `accept-all FILE [REASON]` | Settles rows in review |
+| `create FILE [--sample N]` | Makes a table |
+| `put FILE ID NAME CITY [NOTE]`, `delete FILE ID` | Adds or replaces a row, or deletes one |
+| `get FILE ID`, `find FILE name\|city VALUE`, `list FILE` | Prints rows, with tabs between the fields |
+| `load FILE` | Puts all the rows on standard input, or none. It reads what `list` prints |
+| `damage FILE KIND [--seed N]` | Does one of the 15 kinds of damage that `damage --help` lists |
+| `pages FILE` | Prints how the file is laid out |
 
-Having nothing to accept isn't a failure. The command weighs no evidence, so it can bring back a row that's out of date or was deleted, even since the repair: `delete` leaves an id's versions in review. `discard` those first.
-
-## The file
-A row has an id from 0 to 2^63 - 1, a name and a city of up to 40 bytes, and a note of up to 64. A file is made of 512-byte pages: a header, a free list and four B+trees, for the rows, the name index, the city index and the review list. src/page.stet gives the format. While a change is under way there's also a FILE.journal, which has to stay with the file. If other pages are damaged while it waits, or bytes are added to the table's end, it's still finished, and the same `repair` then mends them.
-
-Every command reads and checks the whole file, which suits small tables. A million rows (150 MB) take about 1.5 s to check, and 4 s and 1.4 GB of memory to repair. With a backup as large, a repair takes up to half as long again, and 1.6 GB. Accepting a million rows takes about 4 s and 0.8 GB.
-
-## Limits
-- It repairs only its own format: one table to a file, with fixed columns and two indexes.
-- Someone who can put rows can craft a part of one, or the end of one and the start of the next, to read as a further row. Once that page is damaged, the made-up row turns up for review.
-- A journal can only judge a file by its pages. A backup or another table is taken for its own if each undamaged page is one that the change could have left.
-- A journal from before `--force` was added is still finished, but not after more damage to the table's own pages (NOTES.md). Those releases can't read today's journals.
-- Earlier releases didn't mark a tie between versions that were all in review already. Nothing in such a file shows that they tied, so `accept-all` can take one, if REASON singles it out.
+The tool exits with 1 if `check` or `plan` finds work to do, or if a row isn't there. It exits with 2 if the command fails or is refused, and with 3 if `--stop-after` stopped it.
 
 ## How it decides
-**A page that's claimed twice** goes to the claim that agrees with the page's own stamp: its tree and level, or "free". Within a tree, it goes to the parent whose range holds its keys.
+A file is made of 512-byte *pages*. The first is the *header*, which links to a list of free pages and to four trees of pages. The *row tree* holds the table, two *indexes* list its ids by name and by city, and the fourth tree is the review list. Each row or listing is an *entry* in a *leaf*, which is a page at the bottom of its tree. An entry has its own checksum, so it can be read even in a ruined page. src/page.stet gives the format.
 
-**A row** is looked for in every page, even an orphaned or ruined one, since each has its own checksum. It's found even if damage has moved it across the edge of a page. Three witnesses are asked about each version of it: the row tree and the two indexes. A witness with a broken link or an unreadable page can say yes, but never no. A version stays if it has more yeses than any other, at least one, and no fewer than its noes. If it has as many noes as yeses, the row tree has to say yes. The rest are set aside as `conflict` (a tie), `outvoted` or `unconfirmed`. A version that's in review already keeps its reason, unless it ties, which makes it a `conflict`.
+If two links lead to one page, it goes to the one that agrees with the page's own record of where it belongs.
 
-A row that can't be read anywhere is lost, unless a backup has it. The report gives what the indexes knew of it, and the repair then erases that, so keep a copy of a file that matters. If an older copy of the row survives, that may be recovered in its place, or set aside if a whole index contradicts it. Otherwise the plan says `give up on row 15`, or `only the review list still has row 15` if any version of it is in review.
+The row tree and the two indexes are the three *witnesses*. Each is asked whether it has each version of a row. A tree is *whole* if the header can be read, and the tree has no broken link or unreadable page. Only a whole witness can say no. A version stays in the table if it has more yeses than any other, at least one, and no fewer than its noes. If it has as many noes as yeses, the row tree has to say yes. The other versions are set aside.
 
-A witness or the review list is *whole* if the header can be read, and it has no broken link or unreadable page. If none of the three witnesses is whole, or the review list isn't, the plan says `other rows may have been lost without a trace`. It can't tell whether any were. Nor does a plan without that step show that none were, since old pages can hide a loss: a witness that has gone back to an earlier state may look whole, and know nothing of later rows.
+A row that can't be read anywhere is lost, unless a backup has it. If an index remembers it, the plan says `give up on row 15`, or `only the review list still has row 15`. If no witness is whole, or the review list isn't, the plan warns that `other rows may have been lost without a trace`.
 
-**A backup's row** has no vote on the file's own versions. The three witnesses are asked about it too. A *trace* of its id is an entry with no row, or a version that this repair or an earlier one sets aside. It gets the first fate that fits:
+NOTES.md has the finer rules.
 
-| Fate | When | What's done |
-|-|-|-|
-| same | That very row is kept or is in review | Nothing |
-| changed | Another version of its id is kept | Nothing |
-| restored | Both indexes say yes, or one does and no witness says no. Also, its id has no version in review, and no trace gives it another name or city | It goes in the table |
-| deleted | Its id has no trace, a witness says no, and the review list is whole | It's left out |
-| set aside | Otherwise | It goes in review, as `backup` if its id has a trace, and else as `untraced` |
+## Limits
+**Format and size**
+- It repairs only its own format, with one table to a file. A row has an id from 0 to 2^63 - 1, a name and a city of up to 40 bytes, and a note of up to 64.
+- Every command reads the whole file. A million rows (150 MB) take about 1.5 s to check, and 4 s and 1.4 GB of memory to repair. With a backup as large, a repair takes up to half as long again, and 1.6 GB. Accepting a million rows takes about 4 s and 0.8 GB.
 
-An id's `backup` versions are numbered after its others, and `untraced` ones last.
+**Wrong or missing rows**
+- Someone who can put rows can craft them so that a part reads as a further row. Once that page is damaged, the made-up row can turn up in review, go straight into the table, or tie with a real row.
+- An old copy of a page, as a lost write leaves, can pass for healthy if it differs only in a note or in the review list. Old pages can also hide a loss, so a plan with no warning doesn't show that nothing was lost.
+- An old header can send every newer row to review.
+- An old version of a row can be kept in place of a lost one, even if the backup has the right one.
 
-## What's proved
-The numbers are those of the rules in NOTES.md. The proofs rest on these parts, which are only tested:
-- reading and writing the bytes of one page or one entry, and telling whether a page is undamaged
-- the B+trees, and so the answers to queries, and what a change does to the rows
-- following every link in a file, to find which pages a tree owns and whether it's whole
-- finding keys out of order, and indexes that don't match the rows.
+**Backups**
+- Nothing shows that OLD is this table's backup, so read the plan's totals first.
+- A restored row's note may be out of date, and so may its name or city if that index was damaged. A deleted row can come back, if a broken index has an old entry for it.
 
-**Leaving a file alone (1).** `check`, `plan`, `pages` and the queries write nothing. `repair` starts no change to a file that it has found healthy. That a sound file is found healthy is only tested.
+**Journals**
+- A damaged journal is refused, but it may hold whole rows. `plan FILE.journal --force` shows them.
+- A journal can be taken for a table, so never `repair` one.
+- A renamed file leaves its journal behind, and a second hard link doesn't find it. A repair without the journal can lose rows.
+- Restoring a copy from just before an interrupted change doesn't undo that change. A journal takes any file for its own if each undamaged page is one that the change could have left.
+- Bytes that are added to the table while a journal waits are lost if they lie in a page that the change writes or cuts off. If they put a whole new entry in a page that it writes, the journal is refused.
 
-**Finding the rows (2).** Every entry of a readable leaf is found. So is every whole entry that starts anywhere in an unreadable page, unless it lies inside another whole one. Nothing is found that isn't there, though crafted bytes can read as a row (see Limits). Each of the row tree's rows that's found is chosen either to stay or to be set aside, and no other row is. Leaving out an entry that lies inside another is only tested, as is choosing which readable branches to search too.
+**Commands**
+- `--force` wipes everything in the file but its rows, so don't force an archive that holds a table. With a journal waiting, it can't tell a garbled table from a text file that's no longer than the table was.
+- `accept-all` weighs no evidence, so it can bring back a row that's out of date or was deleted. `delete` leaves an id's versions in review, so `discard` those first.
+- `load` takes a last line that's cut short.
 
-**Choosing between them (3, 8).** Each witness answers as src/evidence.stet says, and a version is chosen to stay exactly when "How it decides" says so. If the best two tie, no row with their id stays. A version that a whole witness denies stays only if the row tree or both indexes say yes. The reason that a row is set aside with is only tested, and so is whether a tie is marked as a `conflict`.
+**Earlier releases**
+- They didn't mark a tie between versions that were all in review already, so `accept-all` can take one of those if REASON singles it out.
+- A journal from before `--force` was added is still finished, but not after more damage to the pages that it doesn't write. Those releases can't read today's journals.
+- Those that don't know the reasons `backup` and `untraced` take a file with such rows in review to be damaged, and their `repair` drops the rows.
 
-**Using a backup (9).** A backup's row is chosen to be restored exactly when the table of fates says so. That's only if an index says yes, and no version of its id can be read in the file. No row is added that isn't the backup's, none is called deleted unless the review list was found whole, and the totals add up to its number of rows. Reading a backup writes nothing, and succeeds only if it's found healthy. Until then no report is printed, and FILE isn't opened to write. It's only tested that the plan is given the rows that were read, and otherwise which of the other four fates a row gets.
+## What's proved, and what's only tested
+`stet prove` shows that the proved statements hold for every input, and `stet test --scripts` runs the tests. The numbers below are those of the rules in NOTES.md.
 
-**Accepting in one go (3, 5, 10).** `accept-all` puts a row only if it was read from the review list, and a lookup of its id in the table finds nothing. It removes entries from the review list alone. It starts at most one change, and prints its line only after that's written. With an unknown reason, it doesn't open the file to write.
+The proofs rest on four parts that are only tested:
+- reading and writing one page or entry, and telling whether a page is undamaged
+- searching and changing the trees, and so the answers to queries
+- following a file's links, to find which pages a tree owns and whether it's whole
+- finding entries that are out of order, and indexes that don't match the rows.
 
-Two of its steps are proved, but it's only tested that the command uses them rightly, and so that it obeys your REASON and leaves a tie alone:
-- Given a reason, it puts no row that has another. Given none, it puts no `conflict`.
-- Given an id's versions, it picks one exactly if that alone was asked for, and either it has no rival or none of them is a `conflict`. A `conflict` is asked for only by name.
+**Leaving a file alone (1).** It's proved that `check`, `plan`, `pages` and the queries write nothing, and that `repair` starts no change to a file that it has found healthy. That an undamaged file is found healthy is only tested.
 
-It's also only tested that every gap that can be filled is, that the other rows stay in review, and that the two numbers are right.
+**Finding the rows (2).** It's proved that every entry of a readable leaf is found, and so is every whole entry that starts in an unreadable page, unless it lies inside another. Nothing is found that isn't in the file's bytes. Each of the row tree's rows that's found is chosen to stay or to be set aside, and no other row is. Leaving out an entry that lies inside another is only tested, as is choosing which other pages to search.
 
-**Owning pages (4).** A file is called healthy only if all of its pages are readable, each has an owner, and no link that was followed was turned down. A repair's allocator is told which pages stay. It hands out none of those, and no page twice, and lists each of the rest as spare exactly once.
+**Choosing between versions (3, 8).** It's proved that a version is chosen to stay exactly when "How it decides" says so, and that none stays if the best two tie. One that a whole witness denies stays only if the row tree or both indexes say yes. The reason that a row is set aside with is only tested.
 
-**Being interrupted (5, 7).**
-- `repair` starts no change but the plan that it made for this file and any backup, checked and printed. It doesn't succeed on a damaged file without writing that. The plan's wording is only tested.
-- No page of an existing file is written until a journal has been saved that records that very change. Exactly its pages are then written, each in its place, and the journal is removed only after they're synced.
-- A change starts only if the file is still in its place, and still holds what the change was made from.
-- A writer finishes any waiting journal before it starts a change, and only if that journal fits the file. Readers see the file as if it were finished, with any pages that it has outgrown the change by. Where pages have been cut off, or the last one is short, what they see is only tested.
-- A journal fits the file that its own interruption leaves, and finishing it gives the intended pages. A page that was being written may be *torn*: any mix of its old bytes, its new bytes and zeros. It may even be missing or garbled, unless the file then looks like another (NOTES.md). The one torn page that's refused is an undamaged one, with an entry that neither the old page nor the new one had.
-- It still fits if pages that it doesn't write become unreadable or are cut off, or if any number of unreadable pages are added. For that, the pages that it writes have to be wholly old or new, the file has to look like a table of this version, and one page has to start with its old checksum.
-- Forced or not, it never fits a file with an undamaged page that the change couldn't have left. A page that it writes has to be old, new or torn, and any other has to have its old checksum and 64-bit fingerprint.
+**Owning pages (4).** It's proved that a file is called healthy only if every page is readable and has an owner, and no link that was followed was turned down. Once a repair has said which pages stay, none of those is handed out again, no page is handed out twice, and each of the rest is listed as spare once.
 
-The last three are about pages in memory, and today's journals. These are only tested: what a disk keeps after a crash, recognizing a torn page, earlier releases' journals, and the other grounds for refusing another file. So is ending with the very same file, when a command is run again or when damage comes or bytes are added while a journal waits.
+**Building the repaired file (2, 4, 9).** This isn't proved, but it's checked on every repair, before anything is written. The new file has to be healthy, and its table has to hold exactly the rows that were to be kept or restored. With its review list, it has to hold exactly the rows that were found and those that the backup adds.
 
-**Saying what's lost (11).** This is only tested: which ids the plan gives up on or finds only in review, and when it says that others may have been lost.
+**Being interrupted (5, 7).** These are proved:
+- `repair` starts no change but the plan that it checked and printed, and doesn't succeed on a damaged file without writing that.
+- A change starts only if the file is still in its place and unchanged. No page is written until the journal is saved, and the journal is removed only once all of its pages are written and synced.
+- A writer first finishes any waiting journal, and only if that fits the file. Readers see the file as if it were finished, though that's only tested if pages have been cut off or the last one is short.
+- A journal fits the file that its own interruption leaves, and finishing it gives the intended pages. A page may be *torn*, which means any mix of its old bytes, its new bytes and zeros, unless that makes an undamaged page with a new entry. It may even be missing or garbled, unless the file then looks like another.
+- It still fits if other pages are ruined or cut off, or unreadable ones are added. For that, each page that it writes has to be wholly old or new, the file has to look like a table of this version, and one page has to start with its old checksum.
+- Even if forced, it never fits a file with an undamaged page that the change couldn't have left. A page that it doesn't write is known by its checksum and a 64-bit fingerprint.
 
-**Forcing.** A file is diagnosed exactly if it isn't a later version's, and either looks like a table or is forced and has a readable row. Only `repair --force` opens a file to write as forced. Recognizing a table or a later version, that forcing changes nothing else, and when a refusal names `--force` are only tested.
+The last three are about pages in memory, and today's journals. What a disk keeps after a crash is only tested. So are recognizing a torn page, earlier releases' journals, the other grounds for refusing a journal, keeping added bytes, and ending with the very same file.
 
-**Refusing a damaged file (6).** A command prints, succeeds, says that a row is missing, or starts a change only after it has found its file healthy. Only `create`, `damage`, `pages`, `check`, `plan` and `repair` are let off. A command that writes finishes any waiting journal first, even on a file that it then refuses. "Healthy" means that the pages agree with each other, so an old copy of a page isn't noticed if it differs only in a note, or in the review list. That no damage makes the tool crash or hang is only tested.
+**Refusing a damaged file (6).** It's proved that a command answers or starts a change only after it has found its file healthy, apart from `create`, `damage`, `pages`, `check`, `plan` and `repair`. A file is diagnosed exactly if it isn't a later version's, and either looks like a table or is forced and has a readable row. Only `repair --force` opens a file to write as forced. Recognizing a table or a later version is only tested, as is that no damage makes the tool crash or hang.
 
-**Checked on every repair, before it writes (2, 4, 9).** Building the new pages isn't proved, so the repaired file is diagnosed again, and has to be healthy. Its table has to hold exactly the rows that were to be kept or restored. The table and the review list together have to hold exactly the rows that were found before, and those that the backup adds.
+**Using a backup (9).** It's proved that a row is chosen to be restored exactly when NOTES.md says so, and so only if an index says yes and no version of its id can be read in the file. No row is added that isn't the backup's, none is called deleted unless the review list was found whole, and the totals count every row. A backup is only read, and has to be found healthy before a report is printed or FILE is opened to write. It's only tested that the plan is given the rows that were read, and otherwise which total a row counts toward.
 
-**How it's tested.** Repairs are tried on the 15 kinds of damage, on lost and torn writes, on wild links, and on bytes that were put in, taken out or overwritten anywhere. An audit and a referee that share no code with the program then say, from the bytes alone, whether the result is sound, which side each row belongs on, and what reason it has in review. Pages that are malformed under a right checksum get just the audit. The referee also works out the fate of each of a backup's rows, and the result has to be that of a repair without the backup, with just those rows added. Where pages are wiped or cut off, the plan has to account for each row that the file had before. A repair, a forced one, one with a backup, one that follows new damage or added bytes, a put and an `accept-all` are tried with a kill, a power cut and a failing disk at each file operation. A repair, with or without a backup, a put and an `accept-all` are also tried beside other commands.
+**Accepting in one go (3, 5, 10).** It's proved that `accept-all` puts a row only if it was in review and a lookup doesn't find its id, and that it removes entries from the review list alone. It starts at most one change, and reports it only once it's written. Its steps that obey a reason and leave a tie alone are proved, but it's only tested that the command uses them rightly, fills every gap that it can, and counts correctly.
+
+**Saying what's lost (11).** This is only tested, as is all of the plan's wording.
+
+**How it's tested.** Repairs are tried on the 15 kinds of damage, on lost and torn writes, on wild links, and on bytes that were put in, taken out or overwritten anywhere. Two judges that share no code with the program then read the bytes: an *audit* says whether the result is sound, and a *referee* says where each row belongs and why. Repairs, `put` and `accept-all` are also tried with a kill, a power cut and a failing disk at each file operation, and beside other commands.
