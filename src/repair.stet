@@ -55,6 +55,14 @@ fn restored_rows(merge: Merge?) -> [Row] {
 // Whether the repaired file is healthy, and holds exactly the rows that could be read before,
 // and those that the backup adds.
 fn is_faithful(before: Diagnosis, repaired: [Block], merge: Merge?) -> Bool {
+  claim if result {
+    if diagnosis.examine(repaired) returns examined {
+      every row: Row {
+        examined.kept.has(row) == (before.kept.has(row) or restored_rows(merge).has(row))
+      }
+    }
+  }
+
   after = diagnosis.examine(repaired) catch _ { return false }
   var wanted = readable_rows(before)
   if merge is some(merged) {
